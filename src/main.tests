@@ -20,3 +20,14 @@ test "points prints a direction for each point" with scenarios {
     expect run_command("points --level 9").exit_code == 2
   })
 }
+
+test "sample prints scans that depend only on the seed" with scenarios {
+  with_tool(() => {
+    printed = output_of("sample --count 70 --level 1")
+    harvest = printed.lines().map(line => scans.parse(line))
+    expect harvest.size == 70 and harvest.all(scan => scan.level == 1)
+    expect (harvest[0].name, harvest[69].name) == ("P0001", "P0070")
+    expect printed.starts_with(output_of("sample --count 3 --level 1"))
+    expect not printed.starts_with(output_of("sample --count 3 --level 1 --seed 2"))
+  })
+}

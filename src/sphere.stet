@@ -17,6 +17,8 @@ pub fn point_count(level: Level) -> Size { 10 * (1 << (2 * level)) + 2 }
 
 // Returns the level that has this many points, if there is one.
 pub fn level_with(points: Int) -> Level? {
+  claim if result is some(level) { point_count(level) == points }
+
   for level in 0..=max_level {
     if point_count(level) == points { return level }
   }

@@ -1,0 +1,91 @@
+// Scans as text. Each is one line: the pearl's name, and then its radius at each point of the
+// sphere, in micrometers. Spaces or tabs separate them.
+import ./sphere { Level, level_with }
+
+pub const max_radius = 65_535
+
+// Scanners write 0 where they saw nothing, so that isn't a radius.
+pub type Radius = u16 where it >= 1
+pub type Name = Text where is_name(it)
+
+fn is_name(text: Str) -> Bool {
+  not text.is_empty()
+    and not text.starts_with("#")
+    and text.chars.all(c => not c.is_space() and not c.is_unsafe_to_print())
+}
+
+pub data Scan { name: Name, level: Level, radii: List<Radius> }
+
+pub type Malformed = bad_name | bad_radius(ordinal: Int) | bad_count(Size)
+
+pub Malformed is Shown {
+  fn text(self) -> LogLine {
+    match self {
+      :bad_name => "the name has to be one word of printable UTF-8"
+      :bad_radius(ordinal) => "radius {ordinal} isn't a whole number of micrometers from 1 to 65535"
+      :bad_count(count) => "a scan has 12, 42, 162, 642, 2562, 10242, 40962, 163842 or 655362 radii, and this has {count}"
+    }
+  }
+}
+
+const blanks = ascii_set(" \t")
+
+// Whether a line is blank or a comment.
+pub fn is_ignored(line: [u8]) -> Bool {
+  start = line.skip(0, blanks)
+  start == line.size or line[start] == '#'
+}
+
+pub fn parse_name(word: [u8]) -> Name? { Name.of(try word.utf8()) }
+
+pub fn parse(line: [u8]) -> Scan {
+  claim if succeeds { result.radii.size == sphere.point_count(result.level) }
+
+  rest = line.trim_start_chars(blanks)
+  name_size = rest.find_in_or_end(blanks)
+  name = parse_name(rest[..name_size]) else fail Malformed.bad_name
+  radii = parse_radii(rest[name_size..])
+  level = level_with(radii.size) else fail Malformed.bad_count(radii.size)
+  Scan { name, level, radii }
+}
+
+fn parse_radii(text: [u8]) -> List<Radius> {
+  var radii = List<Radius>(), at: Size = 0
+  radii.reserve(text.size / 5)
+  while at < text.size {
+    if text.le64(at) is some(word) and four_digit_radius(word) is some(radius) {
+      radii.push(radius)
+      at += 5
+    } else if blanks.has(text[at]) {
+      at += 1
+    } else {
+      end = at + text[at..].find_in_or_end(blanks)
+      radii.push(parse_radius(text[at..end]) else fail Malformed.bad_radius(radii.size + 1))
+      at = end
+    }
+  }
+
+  radii
+}
+
+fn parse_radius(digits: [u8]) -> Radius? { Radius.of(try u16.of(try digits.parse_digits(10))) }
+
+// Reads four digits and a space at once, from the low bytes of a word. Nearly all radii are like
+// that.
+fn four_digit_radius(word: u64) -> Radius? {
+  digits = (word ^ 0x20_30303030) & 0xff_ffffffff
+  if ((digits | (digits + 0x06060606)) & 0xff_f0f0f0f0) != 0 { return none }
+  pairs = digits * 10 + (digits >> 8)
+  Radius.of(u16((pairs & 0x7f) * 100 + ((pairs >> 16) & 0x7f)))
+}
+
+pub fn format(name: Name, radii: [Radius]) -> List<u8> {
+  var line = copy name.bytes
+  for radius in radii {
+    line.push(' ')
+    line.extend_number(radius, 10)
+  }
+
+  line.push('\n')
+  line
+}
