@@ -1,9 +1,11 @@
-// The command line. Only this module reads and writes files.
+// The command line.
 import cli
 import io
 import parallel
+import ./harvest
 import ./samples
 import ./scans
+import ./shapes { Thresholds }
 import ./sphere { Level, Sphere }
 
 const batch_size = 64
@@ -12,6 +14,7 @@ const batch_size = 64
 data Pearls { command: Command }
 
 type Command =
+  | classify(scans: cli.FileOrDash, Thresholds)  // print the shape class of each scan
   | points(Points)  // print the direction of each point of a scan, in order
   | sample(Sample)  // print made-up scans, to try the other commands on
 
@@ -28,6 +31,14 @@ data Sample {
 Pearls is cli.Cli { command as "COMMAND" }
 Points is cli.Cli
 Sample is cli.Cli
+
+fn print_classes(input: Path?, thresholds: Thresholds) {
+  (_, classes) = harvest.map(io.reader_or_stdin(input), (sphere, scan) => {
+    shapes.classify(sphere, scan.radii, thresholds)
+  })
+
+  for name, class in classes { Console.print("{name} {class.label}") }
+}
 
 fn print_points(options: Points) {
   io.with_stdout(add => {
@@ -57,6 +68,7 @@ fn print_samples(options: Sample) {
 
 fn run(command: Command) {
   match command {
+    :classify(input, thresholds) => print_classes(input.path(), thresholds)
     :points(options) => print_points(options)
     :sample(options) => print_samples(options)
   }

@@ -1,0 +1,76 @@
+// Reads a file of scans, and works through them on all cores.
+import cores
+import io
+import ./scans { Name, Scan }
+import ./sphere { Level, Sphere }
+
+pub type Problem =
+  | malformed(scans.Malformed)
+  | other_level(Level, first: Level)
+  | repeated_name(Name)
+
+pub data BadScan { line: Int, problem: Problem }
+pub data NoScans {}
+
+pub BadScan is Shown {
+  fn text(self) -> LogLine {
+    match @problem {
+      :malformed(reason) => "line {@line}: {reason}"
+      :other_level(level, first) =>
+        "line {@line}: this scan has level {level}, and the first has level {first}"
+      :repeated_name(name) => "line {@line}: there's already a pearl named {name}"
+    }
+  }
+}
+
+pub NoScans is Shown {
+  fn text(self) -> LogLine { "there are no scans in the input" }
+}
+
+data Line { number: Int, bytes: List<u8> }
+
+type Lines { reader: io.Reader, count: Int = 0 }
+
+fn Lines.next(edit self) -> Line? {
+  loop {
+    bytes = try @reader.read_line()
+    @count += 1
+    if not scans.is_ignored(bytes) { return Line { number: @count, bytes } }
+  }
+}
+
+fn Line.parse(self) -> Scan {
+  scans.parse(@bytes) catch e { fail BadScan { line: @number, problem: :malformed(e) } }
+}
+
+// Returns the level of the scans, and the result of `work` for each, by name and in their order.
+// Only a few scans are in memory at a time.
+pub inline fn map<R: Copy + Owned>(
+  take reader: io.Reader,
+  work: pure fn(Sphere, Scan) -> R,
+) -> (Level, Map<Name, R>) {
+  var lines = Lines { reader }
+  first = (lines.next() else fail NoScans {}).parse()
+  sphere = Sphere(first.level)
+  (results, _) = cores.fold_stream(
+    lines,
+    Lines.next,
+    :in_order,
+    Map<Name, R>.of_pairs([(first.name, work(sphere, first))]),
+    line => {
+      scan = line.parse()
+      if scan.level != sphere.level {
+        fail BadScan { line: line.number, problem: :other_level(scan.level, sphere.level) }
+      }
+
+      (line.number, scan.name, work(sphere, scan))
+    },
+    (edit results, take done) => {
+      (line, name, outcome) = take done
+      if results.has(name) { fail BadScan { line, problem: :repeated_name(name) } }
+      results[name] = outcome
+    },
+  )
+
+  (sphere.level, results)
+}
