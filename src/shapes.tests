@@ -1,11 +1,10 @@
-import random
+import ./helpers { scan_of }
 import ./samples { Dimple, Form, Ring }
 import ./sphere { Vector }
 
 fn class_of(form: Form, level: Level = 4) -> Class {
   sphere = Sphere(level)
-  var rng = random.new(1)
-  classify(sphere, form.scan(sphere, edit rng), Thresholds {})
+  classify(sphere, scan_of(form, sphere), Thresholds {})
 }
 
 test "a variation that's exactly at a threshold falls in the next class" {
