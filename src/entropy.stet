@@ -1,0 +1,146 @@
+// Codes the corrections as two streams of bytes: the coarse levels, and the detail.
+//
+// Most corrections are 0, and the others gather along rings and around dimples. So a level begins
+// with a bit for whether it has any, as does each block of neighboring points in it. A correction
+// is then a bit for whether it's 0, its sign and its size, whose odds depend on the corrections
+// nearby.
+import ./arithmetic { Coder, Decoder, Encoder, Odds }
+import ./sphere { Level, Sphere, corner_count, point_count }
+import ./wavelet { Correction }
+
+// Pairs are suggested from the levels up to this one, which have 162 points.
+const last_coarse_level = 2
+const block_size = 24
+
+pub fn coarse_level(level: Level) -> Level { min(level, last_coarse_level) }
+
+pub data Streams { coarse: List<u8>, detail: List<u8> }
+
+// What's been learned from the corrections so far. The detail carries on from the coarse levels.
+type Model {
+  level_is_used: Odds = Odds.percent(70),
+  block_is_used: [Odds; 3] = [Odds.percent(10), Odds.percent(30), Odds.percent(70)],
+  is_used: [Odds; 6] = [
+    Odds.percent(5),
+    Odds.percent(15),
+    Odds.percent(25),
+    Odds.percent(30),
+    Odds.percent(40),
+    Odds.percent(50),
+  ],
+  is_negative: [Odds; 3] = [Odds.percent(50); 3],
+  is_longer: [[Odds; 15]; 2] = [[Odds.percent(30); 15]; 2],
+  second_bit: Odds = Odds.percent(40),
+  // For each point, the number of corrections that were made at it or at the middle of an edge from
+  // it, and the sum of their signs.
+  activity: List<u8>,
+  lean: List<i8>,
+}
+
+fn Model.new(points: Size) -> Model {
+  Model { activity: List.filled(points, 0), lean: List.filled(points, 0) }
+}
+
+pub fn encode(sphere: Sphere, take corrections: List<Correction>) -> Streams {
+  require corrections.size == sphere.size()
+
+  var model = Model(sphere.size()), coarse = Encoder(), detail = Encoder()
+  for level in 0..=sphere.level {
+    edit encoder = if level <= last_coarse_level { coarse } else { detail }
+    model.code_level(edit encoder, sphere, level, edit corrections)
+  }
+
+  Streams { coarse: coarse.finish(), detail: detail.finish() }
+}
+
+// Returns a correction for each point of the sphere. With a coarse sphere, the detail isn't read.
+pub fn decode(sphere: Sphere, coarse_bytes: [u8], detail_bytes: [u8]) -> List<Correction> {
+  var model = Model(sphere.size()), coarse = Decoder(coarse_bytes), detail = Decoder(detail_bytes)
+  var corrections = List<Correction>.filled(sphere.size(), 0)
+  for level in 0..=sphere.level {
+    edit decoder = if level <= last_coarse_level { coarse } else { detail }
+    model.code_level(edit decoder, sphere, level, edit corrections)
+  }
+
+  corrections
+}
+
+// An encoder leaves the corrections as they are. A decoder is given zeros, and fills them in.
+fn Model.code_level<C: Coder>(
+  edit self,
+  edit coder: C,
+  sphere: Sphere,
+  level: Level,
+  edit corrections: [Correction],
+) {
+  first = if level == 0 { 0 } else { point_count(level - 1) }
+  end = point_count(level)
+  if not coder.code(edit @level_is_used, has_any(corrections[first..end])) { return }
+  for start in first..end by block_size {
+    stop = min(start + block_size, end)
+    if level > last_coarse_level {
+      var nearby = 0
+      for point in start..stop { nearby += @activity_at(ends_of(sphere, point)) }
+      context = Int(nearby > 0) + Int(nearby > block_size)
+      if not coder.code(edit @block_is_used[context], has_any(corrections[start..stop])) {
+        continue
+      }
+    }
+
+    for point in start..stop {
+      corrections[point] =
+        @code_correction(edit coder, point, ends_of(sphere, point), corrections[point])
+    }
+  }
+}
+
+inline fn has_any(corrections: [Correction]) -> Bool {
+  corrections.any(correction => correction != 0)
+}
+
+// A corner isn't on an edge, so it stands for both ends itself.
+inline fn ends_of(sphere: Sphere, point: Size) -> [u32; 2] {
+  if point < corner_count { [u32(point); 2] } else { sphere.butterflies[point - corner_count].ends }
+}
+
+inline fn Model.activity_at(self, ends: [u32; 2]) -> Int {
+  Int(@activity[ends[0]]) + Int(@activity[ends[1]])
+}
+
+inline fn Model.code_correction<C: Coder>(
+  edit self,
+  edit coder: C,
+  point: Size,
+  ends: [u32; 2],
+  correction: Correction,
+) -> Correction {
+  nearby = @activity_at(ends)
+  if not coder.code(edit @is_used[min(nearby, 5)], correction != 0) { return 0 }
+  lean = Int(@lean[ends[0]]) + Int(@lean[ends[1]])
+  is_negative = coder.code(edit @is_negative[lean.sign() + 1], correction < 0)
+  size = @code_size(edit coder, u16(correction.abs()), nearby > 3)
+  for at in [u32(point), ends[0], ends[1]] {
+    @activity[at] += 1
+    @lean[at] += if is_negative { -1 } else { 1 }
+  }
+
+  if is_negative { -i32(size) } else { i32(size) }
+}
+
+// A size is its number of bits, in unary, and then those below the top one.
+fn Model.code_size<C: Coder>(edit self, edit coder: C, size: u16, is_busy: Bool) -> u16 {
+  var low_bits = 0
+  while low_bits < 15
+      and coder.code(edit @is_longer[Int(is_busy)][low_bits], (size >> low_bits) > 1) {
+    low_bits += 1
+  }
+
+  var coded = u16(1) << low_bits
+  for position in reverse 0..low_bits {
+    var even = Odds.percent(50)
+    edit odds = if position == low_bits - 1 { @second_bit } else { even }
+    if coder.code(edit odds, ((size >> position) & 1) == 1) { coded |= u16(1) << position }
+  }
+
+  coded
+}
