@@ -5,7 +5,7 @@
 // is then a bit for whether it's 0, its sign and its size, whose odds depend on the corrections
 // nearby.
 import ./arithmetic { Coder, Decoder, Encoder, Odds }
-import ./sphere { Level, Sphere, corner_count, point_count }
+import ./sphere { Level, Sphere, corner_count, first_point, point_count }
 import ./wavelet { Correction }
 
 // Pairs are suggested from the levels up to this one, which have 162 points.
@@ -73,8 +73,7 @@ fn Model.code_level<C: Coder>(
   level: Level,
   edit corrections: [Correction],
 ) {
-  first = if level == 0 { 0 } else { point_count(level - 1) }
-  end = point_count(level)
+  (first, end) = (first_point(level), point_count(level))
   if not coder.code(edit @level_is_used, has_any(corrections[first..end])) { return }
   for start in first..end by block_size {
     stop = min(start + block_size, end)

@@ -1,7 +1,7 @@
 // Shape classes. They're worked out in whole numbers, so every machine gives the same class.
 import cli
 import ./scans { Radius }
-import ./sphere { Level, Point, Sphere, corner_count, point_count }
+import ./sphere { Level, Point, Sphere, corner_count, first_point, point_count }
 
 // A catalog stores a class as its position in this table.
 pub table Class | label: Str {
@@ -42,7 +42,7 @@ pub inline fn diameter(radii: [Radius], ends: [Point; 2]) -> Diameter {
 pub fn probe_range(level: Level) -> (Size, Size) {
   if level < 3 { return (0, 0) }
   probed = min(level, 4)
-  (point_count(probed - 1), point_count(probed))
+  (first_point(probed), point_count(probed))
 }
 
 // Whether a point's radius is at least `depth` less than the mean of the two that it lies between.

@@ -15,6 +15,11 @@ pub const corner_count = 12
 
 pub fn point_count(level: Level) -> Size { 10 * (1 << (2 * level)) + 2 }
 
+// Returns the first of the points that a level adds.
+pub fn first_point(level: Level) -> Size {
+  if level == 0 { 0 } else { point_count(level - 1) }
+}
+
 // Returns the level that has this many points, if there is one.
 pub fn level_with(points: Int) -> Level? {
   claim if result is some(level) { point_count(level) == points }

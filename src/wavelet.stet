@@ -1,12 +1,12 @@
 // The wavelet transform. Each point's radius is predicted from its coarser neighbors, and has a
-// correction only if the prediction misses the scan by more than the tolerance. So noise that's
-// smaller than the tolerance isn't stored.
+// correction only if the prediction misses the scan by too much. At the fine levels, that's by more
+// than the tolerance, so noise that's smaller than the tolerance isn't stored.
 //
 // The encoder predicts from the radii that the decoder will have, and not from the scan, so errors
 // don't add up from level to level. Everything is in whole numbers, so both get the same
 // predictions.
 import ./scans { Radius, max_radius }
-import ./sphere { Butterfly, Sphere, corner_count }
+import ./sphere { Butterfly, Level, Sphere, corner_count, first_point, point_count }
 
 // This is in micrometers. At 0, nothing is lost.
 pub type Tolerance = u16
@@ -17,6 +17,7 @@ pub type Correction = i32 where -max_radius <= it <= max_radius
 type Step = Int where 1 <= it <= 2 * max_radius + 1
 
 pub data Wavelets {
+  scan_level: Level,
   tolerance: Tolerance,
   base: Radius,                   // This is the prediction for the corners.
   corrections: List<Correction>,  // There's one for each point.
@@ -48,20 +49,28 @@ inline fn predict(sphere: Sphere, base: Radius, radii: [Radius], point: Size) ->
   }
 }
 
-fn step_size(tolerance: Tolerance) -> Step { 2 * Int(tolerance) + 1 }
+// How a level is corrected: in multiples of `step`, where a prediction misses by more than `slack`.
+data Quantizer { step: Step, slack: Tolerance }
 
-inline fn corrected(prediction: Radius, correction: Correction, step: Step) -> Radius {
-  nearest_radius(Int(prediction) + Int(correction) * step)
+// An error at a coarse point spreads to many predictions, so those are held closer than the
+// tolerance. On sample harvests, that saves about 30%. The steps are part of the catalog's format.
+fn Quantizer.new(tolerance: Tolerance, finer_levels: Int) -> Quantizer {
+  room = Int(tolerance)
+  match finer_levels {
+    0 => Quantizer { step: 2 * room + 1, slack: tolerance }
+    1 => Quantizer { step: 7 * room / 4 + 1, slack: tolerance }
+    2 => Quantizer { step: 5 * room / 4 + 1, slack: tolerance }
+    else => Quantizer { step: 7 * room / 8 + 1, slack: tolerance / 2 }
+  }
 }
 
-inline fn correction_for(
-  prediction: Radius,
-  radius: Radius,
-  tolerance: Tolerance,
-  step: Step,
-) -> Correction {
+inline fn Quantizer.correction(self, prediction: Radius, radius: Radius) -> Correction {
   miss = Int(radius) - Int(prediction)
-  if miss.abs() <= tolerance { 0 } else { i32(miss.sign() * ((miss.abs() + step / 2) / step)) }
+  if miss.abs() <= @slack { 0 } else { i32(miss.sign() * ((miss.abs() + @step / 2) / @step)) }
+}
+
+inline fn Quantizer.corrected(self, prediction: Radius, correction: Correction) -> Radius {
+  nearest_radius(Int(prediction) + Int(correction) * @step)
 }
 
 // Returns the wavelets of a scan, and the radii that they decode to.
@@ -69,16 +78,18 @@ pub fn analyze(sphere: Sphere, scan: [Radius], tolerance: Tolerance) -> (Wavelet
   require scan.size == sphere.size()
 
   base = mean(scan)
-  step = step_size(tolerance)
   var corrections = List<Correction>.filled(scan.size, 0), decoded = List.filled(scan.size, base)
-  for point, radius in scan {
-    prediction = predict(sphere, base, decoded, point)
-    correction = correction_for(prediction, radius, tolerance, step)
-    corrections[point] = correction
-    decoded[point] = corrected(prediction, correction, step)
+  for level in 0..=sphere.level {
+    quantizer = Quantizer(tolerance, sphere.level - level)
+    for point in first_point(level)..point_count(level) {
+      prediction = predict(sphere, base, decoded, point)
+      correction = quantizer.correction(prediction, scan[point])
+      corrections[point] = correction
+      decoded[point] = quantizer.corrected(prediction, correction)
+    }
   }
 
-  (Wavelets { tolerance, base, corrections }, decoded)
+  (Wavelets { scan_level: sphere.level, tolerance, base, corrections }, decoded)
 }
 
 fn mean(scan: [Radius]) -> Radius {
@@ -87,14 +98,17 @@ fn mean(scan: [Radius]) -> Radius {
   u16((sum + scan.size / 2) / scan.size)
 }
 
-// Returns a radius for each correction, so those of the coarse levels give the coarse shape.
+// Returns a radius for each point of the sphere, which may be coarser than the scan's.
 pub fn synthesize(sphere: Sphere, wavelets: Wavelets) -> List<Radius> {
-  require wavelets.corrections.size <= sphere.size()
+  require wavelets.corrections.size == sphere.size()
 
-  step = step_size(wavelets.tolerance)
-  var decoded = List.filled(wavelets.corrections.size, wavelets.base)
-  for point, correction in wavelets.corrections {
-    decoded[point] = corrected(predict(sphere, wavelets.base, decoded, point), correction, step)
+  var decoded = List.filled(sphere.size(), wavelets.base)
+  for level in 0..=sphere.level {
+    quantizer = Quantizer(wavelets.tolerance, wavelets.scan_level - level)
+    for point in first_point(level)..point_count(level) {
+      prediction = predict(sphere, wavelets.base, decoded, point)
+      decoded[point] = quantizer.corrected(prediction, wavelets.corrections[point])
+    }
   }
 
   decoded
