@@ -1,0 +1,83 @@
+// Extra detail for a pearl near a threshold. A class usually hangs on a few points, so storing
+// those exactly is much cheaper than a tighter tolerance for the whole pearl.
+import ./scans { Radius }
+import ./shapes { Measures, Thresholds, diameter, is_sunken, measure }
+import ./sphere { Point, Sphere, corner_count }
+
+// A point whose radius is stored exactly. It doesn't affect any prediction.
+pub data TouchUp { point: Point, radius: Radius }
+
+// Beyond this many, halving the tolerance costs about as much.
+const max_rounds = 16
+
+// Returns the touch-ups that give `decoded` the scan's class, or none if a few won't do it.
+pub fn find(
+  sphere: Sphere,
+  scan: [Radius],
+  take decoded: List<Radius>,
+  thresholds: Thresholds,
+) -> List<TouchUp>? {
+  wanted = measure(sphere, scan, thresholds.ring_depth)
+  var touch_ups = List<TouchUp>()
+  for _ in 0..=max_rounds {
+    found = measure(sphere, decoded, thresholds.ring_depth)
+    if found.class(thresholds) == wanted.class(thresholds) { return touch_ups }
+    for point in culprits(sphere, scan, decoded, wanted, found, thresholds) {
+      if decoded[point] == scan[point] { continue }
+      decoded[point] = scan[point]
+      touch_ups.push(TouchUp { point, radius: scan[point] })
+    }
+  }
+
+  none
+}
+
+// Returns some points that are to blame for a wrong class.
+fn culprits(
+  sphere: Sphere,
+  scan: [Radius],
+  decoded: [Radius],
+  wanted: Measures,
+  found: Measures,
+  thresholds: Thresholds,
+) -> List<Point> {
+  if wanted.is_circled(thresholds) != found.is_circled(thresholds) {
+    if wanted.is_circled(thresholds) {
+      probe_sunken_only_in(sphere, scan, decoded, thresholds.ring_depth)
+    } else {
+      probe_sunken_only_in(sphere, decoded, scan, thresholds.ring_depth)
+    }
+  } else if Int(found.class(thresholds)) < Int(wanted.class(thresholds)) {
+    extremes(sphere, scan)  // The decoded pearl is too round.
+  } else {
+    extremes(sphere, decoded)
+  }
+}
+
+// Returns a probe that's sunken in `radii` and not in `other`, with the two points that it lies
+// between.
+fn probe_sunken_only_in(
+  sphere: Sphere,
+  radii: [Radius],
+  other: [Radius],
+  depth: u16,
+) -> List<Point> {
+  (first, end) = shapes.probe_range(sphere.level)
+  for point in first..end {
+    if is_sunken(sphere, radii, point, depth) and not is_sunken(sphere, other, point, depth) {
+      [from, to] = sphere.butterflies[point - corner_count].ends
+      return [u32(point), from, to]
+    }
+  }
+
+  panic("`radii` has more sunken probes than `other`")
+}
+
+// Returns the ends of the narrowest diameter and of the widest.
+fn extremes(sphere: Sphere, radii: [Radius]) -> List<Point> {
+  [a, b] =
+    sphere.diameters.min_by(ends => diameter(radii, ends)) else panic("a sphere has diameters")
+  [c, d] =
+    sphere.diameters.max_by(ends => diameter(radii, ends)) else panic("a sphere has diameters")
+  [a, b, c, d]
+}
