@@ -1,0 +1,76 @@
+import ./helpers { scan_of }
+import ./samples { Form, Ring }
+
+fn Record.size(self) -> Int { @coarse.size + @detail.size }
+
+// Packs a scan, and expects both of the spec's promises of what comes back.
+fn round_trip(
+  sphere: Sphere,
+  scan: [Radius],
+  tolerance: Tolerance,
+  thresholds: Thresholds = Thresholds {},
+) -> Record {
+  record = pack(sphere, scan, tolerance, thresholds)
+  radii = unpack(sphere, record.coarse, record.detail) else panic("it can't be read")
+  expect helpers.worst_error(radii, scan) <= tolerance
+  expect classify(sphere, radii, thresholds) == classify(sphere, scan, thresholds)
+  record
+}
+
+test "any radii keep their tolerance and class" (
+  scan: [Radius; 42],
+  tolerance: Tolerance,
+  thresholds: Thresholds,
+) {
+  _ = round_trip(Sphere(1), scan, tolerance, thresholds)
+}
+
+test "sample pearls keep their tolerance and class" (seed: u8, tolerance: u8, ring_depth: u8) {
+  sphere = Sphere(3)
+  _ = round_trip(sphere, samples.random_scan(sphere, seed, 0), tolerance, Thresholds { ring_depth })
+}
+
+test "a pearl keeps its class as a threshold sweeps past it" {
+  sphere = Sphere(3)
+  scan = scan_of(Form { radius: 5000.0, stretch: 0.02, noise: 5.0 }, sphere)
+  tolerance: Tolerance = each(20, 200)
+  records = List.filled_by(30, i => {
+    round_trip(sphere, scan, tolerance, Thresholds { round: shapes.Hundredths.units(150 + 5 * i) })
+  })
+
+  expect records[0].class == :semi_round and records[29].class == :round
+  expect records.any(record => record.detail[0] > 0)  // Some had touch-ups.
+}
+
+test "rings that are shallower than the tolerance are stored, if they decide the class" {
+  sphere = Sphere(4)
+  scan = scan_of(Form { radius: 5000.0, rings: [Ring { height: 0.3, depth: 150.0 }] }, sphere)
+  record = round_trip(sphere, scan, 2000, Thresholds { ring_share: 2 })
+  expect record.class == :circled
+  expect record.size()
+    > round_trip(sphere, scan, 2000, Thresholds { ring_share: 100, round: 5 }).size()
+}
+
+test "round pearls cost little, and ringed ones cost more" {
+  sphere = Sphere(4)
+  round = Form { radius: 5000.0, noise: 3.0 }
+  ringed = Form { ..round, rings: [Ring { height: 0.3, depth: 150.0 }] }
+  expect round_trip(sphere, scan_of(round, sphere), 20).size() <= 8
+  expect 50 < round_trip(sphere, scan_of(ringed, sphere), 20).size() < 250
+}
+
+test "the coarse bytes alone give the coarse radii" {
+  sphere = Sphere(4)
+  scan = samples.random_scan(sphere, 1, each(0..4))
+  radii = unpack_coarse(Sphere(2), 4, round_trip(sphere, scan, 20).coarse) else panic("unreadable")
+  expect helpers.worst_error(radii, scan[..162]) <= 20
+}
+
+test "impossible bytes are refused" {
+  (coarse, detail) = ([u8(20), 0x88, 0x13], [u8(1), 11, 7, 0])
+  expect unpack(Sphere(0), coarse, detail)?.last() == 7
+  expect unpack(Sphere(0), coarse[..each(0..3)], detail) is none
+  expect unpack(Sphere(0), coarse, detail[..each(0..4)]) is none
+  expect unpack(Sphere(0), [20, 0, 0], detail) is none
+  expect unpack(Sphere(0), coarse, [1, 12, 7, 0]) is none
+}
