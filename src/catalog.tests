@@ -1,0 +1,64 @@
+fn catalog_of(names: [Str]) -> Catalog {
+  var records = Map<Name, Record>()
+  for i, name in names {
+    records[Name(name)] = Record { class: :circled, coarse: [u8(i)], detail: [7, 8] }
+  }
+
+  Catalog { settings: Settings { level: 5, tolerance: 20, thresholds: Thresholds {} }, records }
+}
+
+// Gives an edited index the right checksum, as a forger would.
+fn reseal(edit file: List<u8>, end: Size) {
+  file.store_le32(end - 4, crc.crc32(0, file[..end - 4]))
+}
+
+test "the format, worked by hand" {
+  file = encode(catalog_of(["A1", "A2"]))
+  expect file[..13] == concat(["PRLS", [1, 44, 0, 0, 0, 0, 0, 0, 0]])
+  expect file[13..27] == [5, 20, 0, 200, 0, 0xf4, 1, 0xb0, 4, 100, 0, 40, 0, 2]
+  expect file[27..40] == [0, 2, 'A', '1', 4, 1, 0, 1, 1, '2', 4, 1, 1]
+  expect file[44..50] == [2, 7, 8, 2, 7, 8] and file.size == 54
+}
+
+test "decoding undoes encoding" (settings: Settings, records: List<Record>) {
+  var catalog = Catalog { settings, records: Map() }
+  for i, record in records { catalog.records[Name("P{i * 7}")] = record }
+  expect decode(encode(catalog)) == catalog
+}
+
+test "names keep their order, even if they share much, or part of a character" {
+  long = "x".repeat(300)
+  catalog = catalog_of(["é", "è", "{long}b", "{long}a", long, "x"])
+  expect decode(encode(catalog)).records.keys() == catalog.records.keys()
+}
+
+test "a partial download has its index once that has arrived, and never its detail" {
+  file = encode(catalog_of(["A1", "A2"]))
+  for size in 4..44 { expect decode_index(file[..size]) fails :index_cut }
+  for size in 44..file.size {
+    expect decode_index(file[..size]) == decode_index(file)
+    expect decode(file[..size]) fails :detail_cut
+  }
+}
+
+test "a flipped bit is noticed anywhere, and so is an extra byte" {
+  file = encode(catalog_of(["A1", "A2"]))
+  expect decode(file + [0]) fails :damaged
+  for bit in 0..8 * file.size {
+    var changed = copy file
+    changed[bit / 8] ^= u8(1) << (bit % 8)
+    expect decode(changed) fails _
+    if bit / 8 < 44 { expect decode_index(changed) fails _ }
+  }
+}
+
+test "an impossible index is refused even with the right checksum" {
+  // These are the level, two thresholds, the count twice, the shared bytes, a space in a name, the
+  // class and a repeated name.
+  (at, byte) =
+    each((13, 9), (17, 9), (23, 255), (26, 1), (26, 3), (27, 1), (30, 32), (31, 5), (36, 49))
+  var file = encode(catalog_of(["A1", "A2"]))
+  file[at] = u8(byte)
+  reseal(edit file, 44)
+  expect decode_index(file) fails :damaged
+}
