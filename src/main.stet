@@ -1,12 +1,16 @@
 // The command line.
 import cli
+import error
 import io
 import parallel
+import ./catalog { Catalog, Settings, Unreadable }
 import ./harvest
+import ./record { Record }
 import ./samples
-import ./scans
+import ./scans { Name, Radius }
 import ./shapes { Thresholds }
 import ./sphere { Level, Sphere }
+import ./wavelet { Tolerance }
 
 const batch_size = 64
 
@@ -14,9 +18,16 @@ const batch_size = 64
 data Pearls { command: Command }
 
 type Command =
+  | pack(scans: cli.FileOrDash, Pack, Thresholds)  // store scans in a catalog
+  | unpack(catalog: cli.FileOrDash, names: List<Text>)  // print the named pearls as scans, or all
   | classify(scans: cli.FileOrDash, Thresholds)  // print the shape class of each scan
   | points(Points)  // print the direction of each point of a scan, in order
   | sample(Sample)  // print made-up scans, to try the other commands on
+
+data Pack {
+  out: cli.File,              // the catalog to write
+  tolerance: Tolerance = 20,  // how many micrometers a radius may be off
+}
 
 data Points {
   level: Level = 5,  // how many times the solid is subdivided
@@ -29,8 +40,59 @@ data Sample {
 }
 
 Pearls is cli.Cli { command as "COMMAND" }
+Pack is cli.Cli { out as "-o --out CATALOG", tolerance as "-t --tolerance N" }
 Points is cli.Cli
 Sample is cli.Cli
+
+fn pack(input: Path?, out: Path, tolerance: Tolerance, thresholds: Thresholds) {
+  // A catalog can't bring back the scans, so a slip on the command line mustn't replace them.
+  if holds_other_data(out) {
+    fail error.other("{out} exists and isn't a catalog, so it's been left alone")
+  }
+
+  (level, records) = harvest.map(io.reader_or_stdin(input), (sphere, scan) => {
+    record.pack(sphere, scan.radii, tolerance, thresholds)
+  })
+
+  count = records.size
+  file = catalog.encode(Catalog { settings: Settings { level, tolerance, thresholds }, records })
+  io.save(out, file)
+  Console.print(
+    "{count.with_noun("pearl", "pearls")} in {file.size} bytes, of which the index is the first {catalog.index_end(file)}"
+  )
+}
+
+fn holds_other_data(path: Path) -> Bool {
+  stat = io.stat(path) else return false
+  if stat.kind is not :file { return true }
+  stat.size > 0 and not catalog.has_magic(io.reader(path).next() else [])
+}
+
+fn read_catalog(input: Path?) -> Catalog { catalog.decode(io.reader_or_stdin(input).read_all()) }
+
+fn find_pearl(pearls: Catalog, name: Str) -> (Name, Record) {
+  if Name.of(name) is some(known) and pearls.records.get(known) is some(found) {
+    return (known, found)
+  }
+
+  fail error.other("the catalog has no pearl named {name}")
+}
+
+fn radii_of(sphere: Sphere, stored: Record) -> List<Radius> {
+  record.unpack(sphere, stored.coarse, stored.detail) else fail Unreadable.damaged
+}
+
+fn unpack(input: Path?, names: [Text]) {
+  pearls = read_catalog(input)
+  chosen = if names.is_empty() {
+    pearls.records.map((name, stored) => (name, stored))
+  } else {
+    names.map(name => find_pearl(pearls, name))
+  }
+
+  sphere = Sphere(pearls.settings.level)
+  print_pieces(chosen.size, i => scans.format(chosen[i].0, radii_of(sphere, chosen[i].1)))
+}
 
 fn print_classes(input: Path?, thresholds: Thresholds) {
   (_, classes) = harvest.map(io.reader_or_stdin(input), (sphere, scan) => {
@@ -68,6 +130,9 @@ fn print_samples(options: Sample) {
 
 fn run(command: Command) {
   match command {
+    :pack(input, options, thresholds) =>
+      pack(input.path(), options.out.path(), options.tolerance, thresholds)
+    :unpack(input, names) => unpack(input.path(), names)
     :classify(input, thresholds) => print_classes(input.path(), thresholds)
     :points(options) => print_points(options)
     :sample(options) => print_samples(options)

@@ -1,5 +1,9 @@
 // These tests run the real main on a simulated machine.
-import server/scenarios { CommandResult, run_command }
+import server/scenarios {
+  CommandResult, check_all_or_nothing, check_concurrent, read_file, read_file_bytes, run_command,
+  write_file,
+}
+import ./helpers { worst_error }
 
 fn with_tool(scene: fn()) { scenarios.run(main, autostart: false, scene) }
 
@@ -64,5 +68,79 @@ test "a bad scan is reported by its line" with scenarios {
   with_tool(() => {
     expect run_command("classify -", input: input)
       == CommandResult { exit_code: 1, stderr: "pearls: {message}\n" }
+  })
+}
+
+fn refusal(message: Str) -> CommandResult {
+  CommandResult { exit_code: 1, stderr: "pearls: {message}\n" }
+}
+
+test "a harvest comes back within the tolerance, in its classes and in order" with scenarios {
+  tolerance = each(0, 20, 300)
+  grading = "--round 1 --semi-round 3 --ring-depth 30"
+  with_tool(() => {
+    scanned = output_of("sample --count 12 --level 3")
+    write_file("scans", scanned)
+    expect output_of("pack scans -o lot -t {tolerance} {grading}").starts_with("12 pearls in ")
+    decoded = output_of("unpack lot")
+    expect output_of("classify - {grading}", decoded) == output_of("classify scans {grading}")
+    for i, line in decoded.lines() {
+      expect worst_error(scans.parse(line).radii, scans.parse(scanned.lines()[i]).radii)
+        <= tolerance
+    }
+  })
+}
+
+test "unpack prints the named pearls, or none if a name is unknown" with scenarios {
+  with_tool(() => {
+    summary = output_of("pack - -o lot -t 0", scan_line("a") + scan_line("b", 5100))
+    size = (read_file_bytes("lot") else panic("it was packed")).size
+
+    // Each pearl's detail is a length and a count of 0, and then comes the checksum.
+    expect summary == "2 pearls in {size} bytes, of which the index is the first {size - 8}\n"
+    expect output_of("unpack lot b a") == scan_line("b", 5100) + scan_line("a")
+    expect run_command("unpack lot a c") == refusal("the catalog has no pearl named c")
+  })
+}
+
+test "unpack refuses what isn't a whole catalog" with scenarios {
+  with_tool(() => {
+    _ = output_of("pack - -o lot", scan_line("a"))
+    file = read_file_bytes("lot") else panic("it was packed")
+    expect run_command("unpack -", input: file[..file.size - 1])
+      == refusal("the catalog's detail is incomplete, so only list and pairs can read it")
+    expect run_command("unpack -", input: file + [0]) == refusal("the catalog is damaged")
+    expect run_command("unpack -", input: scan_line("a")) == refusal("this isn't a pearl catalog")
+    expect run_command("unpack nothing") == refusal("\"nothing\": no such file or folder")
+  })
+}
+
+test "a pack that's refused leaves the scans and the old catalog alone" with scenarios {
+  with_tool(() => {
+    write_file("scans", scan_line("a"))
+    expect run_command("pack scans -o scans")
+      == refusal("\"scans\" exists and isn't a catalog, so it's been left alone")
+    expect read_file("scans") == scan_line("a")
+    _ = output_of("pack scans -o lot")
+    expect run_command("pack - -o lot", input: scan_line("b") + scan_line("c", 0)).exit_code == 1
+    expect output_of("unpack lot") == scan_line("a")
+  })
+}
+
+test "whatever fails, the catalog is the old one or the new one" with scenarios {
+  with_tool(() => {
+    _ = output_of("pack - -o lot", scan_line("old"))
+    write_file("scans", scan_line("new"))
+    check_all_or_nothing("pack scans -o lot", reads: ["unpack lot"])
+  })
+}
+
+test "two commands at once act as if one ran after the other" with scenarios {
+  other = each("pack second -o lot", "unpack lot")
+  with_tool(() => {
+    write_file("first", scan_line("a"))
+    write_file("second", scan_line("b"))
+    _ = output_of("pack - -o lot", scan_line("old"))
+    check_concurrent("pack first -o lot", other)
   })
 }
