@@ -3,8 +3,10 @@ import cli
 import error
 import io
 import parallel
-import ./catalog { Catalog, Settings, Unreadable }
+import ./catalog { Catalog, Index, Settings, Unreadable }
+import ./entropy
 import ./harvest
+import ./outline { Outline }
 import ./record { Record }
 import ./samples
 import ./scans { Name, Radius }
@@ -20,6 +22,7 @@ data Pearls { command: Command }
 type Command =
   | pack(scans: cli.FileOrDash, Pack, Thresholds)  // store scans in a catalog
   | unpack(catalog: cli.FileOrDash, names: List<Text>)  // print the named pearls as scans, or all
+  | list(catalog: cli.FileOrDash)  // print each pearl's class and diameter
   | classify(scans: cli.FileOrDash, Thresholds)  // print the shape class of each scan
   | points(Points)  // print the direction of each point of a scan, in order
   | sample(Sample)  // print made-up scans, to try the other commands on
@@ -94,6 +97,36 @@ fn unpack(input: Path?, names: [Text]) {
   print_pieces(chosen.size, i => scans.format(chosen[i].0, radii_of(sphere, chosen[i].1)))
 }
 
+// Stops reading at the end of the index, so it doesn't wait for the rest of a download.
+fn read_index(input: Path?) -> Index {
+  var reader = io.reader_or_stdin(input), start = List<u8>()
+  while start.size < catalog.header_size or start.size < catalog.index_end(start) {
+    start.extend(reader.next() else break)
+  }
+
+  catalog.decode_index(start)
+}
+
+fn outlines(index: Index) -> List<Outline> {
+  level = index.settings.level
+  sphere = Sphere(entropy.coarse_level(level))
+  parallel.map(index.entries.values(), entry => {
+    Outline(sphere, record.unpack_coarse(sphere, level, entry.coarse) else fail Unreadable.damaged)
+  })
+}
+
+fn millimeters(micrometers: u32) -> Text { (F64(micrometers) / 1000.0).to_fixed(2) }
+
+fn list(input: Path?) {
+  index = read_index(input)
+  sizes = outlines(index).map(outline => outline.size())
+  Settings { level, tolerance, thresholds } = index.settings
+  Console.print("# level {level}, packed with --tolerance {tolerance} {thresholds.as_options()}")
+  for i, (name, class) in index.entries.map((name, entry) => (name, entry.class)) {
+    Console.print("{name} {class.label} {millimeters(sizes[i])}")
+  }
+}
+
 fn print_classes(input: Path?, thresholds: Thresholds) {
   (_, classes) = harvest.map(io.reader_or_stdin(input), (sphere, scan) => {
     shapes.classify(sphere, scan.radii, thresholds)
@@ -133,6 +166,7 @@ fn run(command: Command) {
     :pack(input, options, thresholds) =>
       pack(input.path(), options.out.path(), options.tolerance, thresholds)
     :unpack(input, names) => unpack(input.path(), names)
+    :list(input) => list(input.path())
     :classify(input, thresholds) => print_classes(input.path(), thresholds)
     :points(options) => print_points(options)
     :sample(options) => print_samples(options)

@@ -144,3 +144,18 @@ test "two commands at once act as if one ran after the other" with scenarios {
     check_concurrent("pack first -o lot", other)
   })
 }
+
+test "list needs only the index" with scenarios {
+  expected = "# level 0, packed with --tolerance 0 --round 2.00 --semi-round 6.50 "
+    + "--semi-baroque 12.00 --ring-depth 40 --ring-share 1.00\na round 10.00\nb semi-round 10.10\n"
+  with_tool(() => {
+    _ = output_of("pack - -o lot -t 0 --semi-round 6.5", scan_line("a") + scan_line("b", 5600))
+    file = read_file_bytes("lot") else panic("it was packed")
+    end = catalog.index_end(file)
+    expect output_of("list lot") == expected
+    expect output_of("list -", file[..end]) == expected
+    expect run_command("list -", input: file[..end - 1])
+      == refusal("the catalog ends before its index does")
+    expect run_command("list -") == refusal("this isn't a pearl catalog")
+  })
+}

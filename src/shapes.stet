@@ -27,6 +27,11 @@ pub data Thresholds {
 
 pub Thresholds is cli.Cli
 
+pub fn Thresholds.as_options(self) -> Text {
+  "--round {@round} --semi-round {@semi_round} --semi-baroque {@semi_baroque}"
+    + " --ring-depth {@ring_depth} --ring-share {@ring_share}"
+}
+
 pub type Diameter = Int where 0 <= it <= 2 * scans.max_radius
 
 // All that a class depends on.

@@ -1,0 +1,40 @@
+import random
+import ./helpers { scan_of }
+import ./samples { Form }
+
+fn outline_of(form: Form) -> Outline {
+  sphere = Sphere(2)
+  Outline(sphere, scan_of(form, sphere))
+}
+
+test "a sphere's lengths are its diameter, at any level" {
+  sphere = Sphere(each(0..=2))
+  expect Outline(sphere, List.filled(sphere.size(), 5000)).lengths
+    == [10000, 10000, 10000, 10000, 10000, 10000, 0]
+}
+
+test "the gap is the largest difference" {
+  (a, b) = (Outline { lengths: [9, 5, 5, 5, 5, 5, 0] }, Outline { lengths: [5, 5, 5, 5, 5, 5, 7] })
+  expect a.gap(b) == 7 and b.gap(a) == 7 and a.gap(a) == 0
+}
+
+test "turning a drop changes its outline by little" {
+  drop = Form { radius: 5500.0, stretch: 0.1, taper: 0.04 }
+  var rng = random.new(1)
+  for _ in 0..50 {
+    axis = Vector { x: rng.normal(), y: rng.normal(), z: rng.normal() }.unit()
+    expect outline_of(Form { ..drop, axis }).gap(outline_of(drop)) <= 30
+  }
+}
+
+test "a pearl that's off center has no taper" {
+  sphere = Sphere(2)
+  radii = sphere.directions.map(at => Radius(u16((5000.5 + 300.0 * at.y).to_int_clamped(1, 9999))))
+  expect Outline(sphere, radii).gap(outline_of(Form { radius: 5000.0 })) <= 1
+}
+
+test "an oval, a button and a drop of one size are told apart" {
+  oval = outline_of(Form { radius: 5500.0, stretch: 0.1 })
+  expect oval.gap(outline_of(Form { radius: 5500.0, stretch: -0.1 })) > 100
+  expect oval.gap(outline_of(Form { radius: 5500.0, stretch: 0.1, taper: 0.04 })) > 100
+}
