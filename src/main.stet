@@ -7,6 +7,7 @@ import ./catalog { Catalog, Index, Settings, Unreadable }
 import ./entropy
 import ./harvest
 import ./outline { Outline }
+import ./pairing { Pearl }
 import ./record { Record }
 import ./samples
 import ./scans { Name, Radius }
@@ -23,6 +24,7 @@ type Command =
   | pack(scans: cli.FileOrDash, Pack, Thresholds)  // store scans in a catalog
   | unpack(catalog: cli.FileOrDash, names: List<Text>)  // print the named pearls as scans, or all
   | list(catalog: cli.FileOrDash)  // print each pearl's class and diameter
+  | pairs(catalog: cli.FileOrDash, Pairs)  // suggest matching pairs, closest first
   | classify(scans: cli.FileOrDash, Thresholds)  // print the shape class of each scan
   | points(Points)  // print the direction of each point of a scan, in order
   | sample(Sample)  // print made-up scans, to try the other commands on
@@ -30,6 +32,10 @@ type Command =
 data Pack {
   out: cli.File,              // the catalog to write
   tolerance: Tolerance = 20,  // how many micrometers a radius may be off
+}
+
+data Pairs {
+  within: u32 = 100,  // how many micrometers a pair may differ by
 }
 
 data Points {
@@ -44,6 +50,7 @@ data Sample {
 
 Pearls is cli.Cli { command as "COMMAND" }
 Pack is cli.Cli { out as "-o --out CATALOG", tolerance as "-t --tolerance N" }
+Pairs is cli.Cli
 Points is cli.Cli
 Sample is cli.Cli
 
@@ -107,11 +114,12 @@ fn read_index(input: Path?) -> Index {
   catalog.decode_index(start)
 }
 
-fn outlines(index: Index) -> List<Outline> {
+fn coarse_pearls(index: Index) -> List<Pearl> {
   level = index.settings.level
   sphere = Sphere(entropy.coarse_level(level))
-  parallel.map(index.entries.values(), entry => {
-    Outline(sphere, record.unpack_coarse(sphere, level, entry.coarse) else fail Unreadable.damaged)
+  parallel.map(index.entries.entry_list(), entry => {
+    radii = record.unpack_coarse(sphere, level, entry.value.coarse) else fail Unreadable.damaged
+    Pearl { name: entry.key, class: entry.value.class, outline: Outline(sphere, radii) }
   })
 }
 
@@ -119,11 +127,25 @@ fn millimeters(micrometers: u32) -> Text { (F64(micrometers) / 1000.0).to_fixed(
 
 fn list(input: Path?) {
   index = read_index(input)
-  sizes = outlines(index).map(outline => outline.size())
+  pearls = coarse_pearls(index)
   Settings { level, tolerance, thresholds } = index.settings
   Console.print("# level {level}, packed with --tolerance {tolerance} {thresholds.as_options()}")
-  for i, (name, class) in index.entries.map((name, entry) => (name, entry.class)) {
-    Console.print("{name} {class.label} {millimeters(sizes[i])}")
+  for pearl in pearls {
+    Console.print("{pearl.name} {pearl.class.label} {millimeters(pearl.outline.size())}")
+  }
+}
+
+fn print_pairs(input: Path?, max_gap: u32) {
+  var pearls = coarse_pearls(read_index(input))
+  var pairs = pairing.suggest(edit pearls, max_gap)
+  pairs.sort_by_int(pair => pearls[pair.first].outline.gap(pearls[pair.second].outline))
+  for pair in pairs {
+    first = pearls[pair.first]
+    second = pearls[pair.second]
+    size = millimeters((first.outline.size() + second.outline.size()) / 2)
+    Console.print(
+      "{first.name} {second.name} {first.class.label} {size} {first.outline.gap(second.outline)}"
+    )
   }
 }
 
@@ -167,6 +189,7 @@ fn run(command: Command) {
       pack(input.path(), options.out.path(), options.tolerance, thresholds)
     :unpack(input, names) => unpack(input.path(), names)
     :list(input) => list(input.path())
+    :pairs(input, options) => print_pairs(input.path(), options.within)
     :classify(input, thresholds) => print_classes(input.path(), thresholds)
     :points(options) => print_points(options)
     :sample(options) => print_samples(options)

@@ -159,3 +159,17 @@ test "list needs only the index" with scenarios {
     expect run_command("list -") == refusal("this isn't a pearl catalog")
   })
 }
+
+fn ball_line(name: Str, radius: Int) -> Text { "{name}{" {radius}".repeat(642)}\n" }
+
+test "pairs come closest first, from the index alone" with scenarios {
+  sizes = [("a", 4000), ("b", 6000), ("c", 4040), ("d", 6010), ("e", 6025)]
+  with_tool(() => {
+    _ = output_of("pack - -o lot", sizes.map(((name, radius)) => ball_line(name, radius)).join(""))
+    file = read_file_bytes("lot") else panic("it was packed")
+    expect output_of("pairs -", file[..catalog.index_end(file)])
+      == "b d round 12.01 20\na c round 8.04 80\n"
+    expect output_of("pairs lot --within 79") == "b d round 12.01 20\n"
+    expect output_of("pairs lot --within 19") == ""
+  })
+}
