@@ -6,6 +6,7 @@ import parallel
 import ./catalog { Catalog, Index, Settings, Unreadable }
 import ./entropy
 import ./harvest
+import ./model
 import ./outline { Outline }
 import ./pairing { Pearl }
 import ./record { Record }
@@ -23,6 +24,7 @@ data Pearls { command: Command }
 type Command =
   | pack(scans: cli.FileOrDash, Pack, Thresholds)  // store scans in a catalog
   | unpack(catalog: cli.FileOrDash, names: List<Text>)  // print the named pearls as scans, or all
+  | model(catalog: cli.FileOrDash, name: Text)  // print one pearl as a 3D model, in OBJ format
   | list(catalog: cli.FileOrDash)  // print each pearl's class and diameter
   | pairs(catalog: cli.FileOrDash, Pairs)  // suggest matching pairs, closest first
   | classify(scans: cli.FileOrDash, Thresholds)  // print the shape class of each scan
@@ -102,6 +104,13 @@ fn unpack(input: Path?, names: [Text]) {
 
   sphere = Sphere(pearls.settings.level)
   print_pieces(chosen.size, i => scans.format(chosen[i].0, radii_of(sphere, chosen[i].1)))
+}
+
+fn print_model(input: Path?, wanted: Str) {
+  pearls = read_catalog(input)
+  (name, stored) = find_pearl(pearls, wanted)
+  sphere = Sphere(pearls.settings.level)
+  io.with_stdout(add => add(model.to_obj(sphere, name, radii_of(sphere, stored))))
 }
 
 // Stops reading at the end of the index, so it doesn't wait for the rest of a download.
@@ -188,6 +197,7 @@ fn run(command: Command) {
     :pack(input, options, thresholds) =>
       pack(input.path(), options.out.path(), options.tolerance, thresholds)
     :unpack(input, names) => unpack(input.path(), names)
+    :model(input, name) => print_model(input.path(), name)
     :list(input) => list(input.path())
     :pairs(input, options) => print_pairs(input.path(), options.within)
     :classify(input, thresholds) => print_classes(input.path(), thresholds)

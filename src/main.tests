@@ -173,3 +173,16 @@ test "pairs come closest first, from the index alone" with scenarios {
     expect output_of("pairs lot --within 19") == ""
   })
 }
+
+test "model prints a pearl's points in millimeters, and its triangles" with scenarios {
+  with_tool(() => {
+    _ = output_of("pack - -o lot -t 0", scan_line("a") + scan_line("b", 10000))
+    obj = output_of("model lot b")
+    lines = obj.lines()
+    expect lines.size == 2 + 12 + 20
+    expect lines[..4]
+      == ["o b", "s 1", "v -5.257311 8.506508 0.000000", "v 2.628656 4.253254 0.000000"]
+    expect lines[14] == "f 1 12 6"
+    expect run_command("model lot c") == refusal("the catalog has no pearl named c")
+  })
+}
