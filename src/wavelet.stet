@@ -52,15 +52,15 @@ inline fn predict(sphere: Sphere, base: Radius, radii: [Radius], point: Size) ->
 // How a level is corrected: in multiples of `step`, where a prediction misses by more than `slack`.
 data Quantizer { step: Step, slack: Tolerance }
 
-// An error at a coarse point spreads to many predictions, so those are held closer than the
-// tolerance. On sample harvests, that saves about 30%. The steps are part of the catalog's format.
+// A step of twice the tolerance would be the most compact at the finest level, but a point that
+// just misses would then jump so far that it looked like a pit. An error at a coarse point spreads
+// to many predictions, so those are held closer still, which makes records smaller. The steps are
+// part of the catalog's format.
 fn Quantizer.new(tolerance: Tolerance, finer_levels: Int) -> Quantizer {
-  room = Int(tolerance)
-  match finer_levels {
-    0 => Quantizer { step: 2 * room + 1, slack: tolerance }
-    1 => Quantizer { step: 7 * room / 4 + 1, slack: tolerance }
-    2 => Quantizer { step: 5 * room / 4 + 1, slack: tolerance }
-    else => Quantizer { step: 7 * room / 8 + 1, slack: tolerance / 2 }
+  if finer_levels <= 2 {
+    Quantizer { step: 5 * Int(tolerance) / 4 + 1, slack: tolerance }
+  } else {
+    Quantizer { step: 7 * Int(tolerance) / 8 + 1, slack: tolerance / 2 }
   }
 }
 
