@@ -19,8 +19,6 @@ import ./shapes { Class, Hundredths, Percent, Thresholds }
 import ./sphere { Level }
 import ./wavelet { Tolerance }
 
-must not panic
-
 const magic = "PRLS"
 const version = 1
 pub const header_size = 13
@@ -91,6 +89,8 @@ pub fn index_end(file: [u8]) -> Size fails Unreadable {
 
 // Reads the start of a catalog, and ignores whatever follows the index.
 pub fn decode_index(file: [u8]) -> Index fails Unreadable {
+  claim never panics
+
   end = index_end(file)
   if file.size < end { fail :index_cut }
   covered = file[..end - checksum_size]
@@ -137,6 +137,8 @@ fn read_percent(edit input: Cursor) -> Percent {
 }
 
 pub fn decode(file: [u8]) -> Catalog fails Unreadable {
+  claim never panics
+
   index = decode_index(file)
   start = index_end(file)
   rest = file.slice(start, file.size) else fail :index_cut

@@ -39,6 +39,15 @@ fn pair_sorted(pearls: [Pearl], max_gap: u32) -> List<Pair> {
   var pairs = List<Pair>(), chain = List<Size>(), is_free = List.filled(pearls.size, true)
   var start: Size = 0
   while start < pearls.size or not chain.is_empty() {
+    invariant is_free.size == pearls.size
+    invariant every pearl in 0..pearls.size {
+      uses_of(pairs, pearl) + chain.count(link => link == pearl) + Int(is_free[pearl]) <= 1
+    }
+
+    invariant every link in chain { link < pearls.size }
+    invariant every i in 1..chain.size { is_match(pearls, chain[i - 1], chain[i], max_gap) }
+    invariant every pair in pairs { is_match(pearls, pair.first, pair.second, max_gap) }
+
     if chain.is_empty() {
       if is_free[start] {
         is_free[start] = false

@@ -23,9 +23,12 @@ pub data Wavelets {
   corrections: List<Correction>,  // There's one for each point.
 }
 
+spec fn is_near(a: Radius, b: Radius, tolerance: Int) -> Bool {
+  (Int(a) - Int(b)).abs() <= tolerance
+}
+
 pub spec fn is_within(decoded: [Radius], scan: [Radius], tolerance: Int) -> Bool {
-  decoded.size == scan.size
-    and every i in 0..scan.size { (Int(decoded[i]) - Int(scan[i])).abs() <= tolerance }
+  decoded.size == scan.size and every i in 0..scan.size { is_near(decoded[i], scan[i], tolerance) }
 }
 
 // A prediction may overshoot the range of a radius. The scan is inside it, so this only brings it
@@ -65,6 +68,8 @@ fn Quantizer.new(tolerance: Tolerance, finer_levels: Int) -> Quantizer {
 }
 
 inline fn Quantizer.correction(self, prediction: Radius, radius: Radius) -> Correction {
+  claim is_near(@corrected(prediction, result), radius, max(Int(@slack), @step / 2))
+
   miss = Int(radius) - Int(prediction)
   if miss.abs() <= @slack { 0 } else { i32(miss.sign() * ((miss.abs() + @step / 2) / @step)) }
 }
@@ -75,13 +80,22 @@ inline fn Quantizer.corrected(self, prediction: Radius, correction: Correction) 
 
 // Returns the wavelets of a scan, and the radii that they decode to.
 pub fn analyze(sphere: Sphere, scan: [Radius], tolerance: Tolerance) -> (Wavelets, List<Radius>) {
-  require scan.size == sphere.size()
+  require scan.size == sphere.size(), scan.size == point_count(sphere.level)
+  claim is_within(result.1, scan, tolerance)
 
   base = mean(scan)
   var corrections = List<Correction>.filled(scan.size, 0), decoded = List.filled(scan.size, base)
-  for level in 0..=sphere.level {
+  for level in 0..sphere.level + 1 {
+    invariant decoded.size == scan.size
+    invariant every i in 0..(if level == 0 { 0 } else { point_count(level - 1) }) {
+      is_near(decoded[i], scan[i], tolerance)
+    }
+
     quantizer = Quantizer(tolerance, sphere.level - level)
     for point in first_point(level)..point_count(level) {
+      invariant decoded.size == scan.size
+      invariant every i in 0..point { is_near(decoded[i], scan[i], tolerance) }
+
       prediction = predict(sphere, base, decoded, point)
       correction = quantizer.correction(prediction, scan[point])
       corrections[point] = correction
