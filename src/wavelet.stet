@@ -86,14 +86,12 @@ pub fn analyze(sphere: Sphere, scan: [Radius], tolerance: Tolerance) -> (Wavelet
   base = mean(scan)
   var corrections = List<Correction>.filled(scan.size, 0), decoded = List.filled(scan.size, base)
   for level in 0..sphere.level + 1 {
-    invariant decoded.size == scan.size
     invariant every i in 0..(if level == 0 { 0 } else { point_count(level - 1) }) {
       is_near(decoded[i], scan[i], tolerance)
     }
 
     quantizer = Quantizer(tolerance, sphere.level - level)
     for point in first_point(level)..point_count(level) {
-      invariant decoded.size == scan.size
       invariant every i in 0..point { is_near(decoded[i], scan[i], tolerance) }
 
       prediction = predict(sphere, base, decoded, point)
