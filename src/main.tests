@@ -1,4 +1,6 @@
 // These tests run the real main on a simulated machine.
+import codec
+import crc
 import server/scenarios {
   CommandResult, check_all_or_nothing, check_concurrent, read_file, read_file_bytes, run_command,
   write_file,
@@ -184,5 +186,18 @@ test "model prints a pearl's points in millimeters, and its triangles" with scen
       == ["o b", "s 1", "v -5.257311 8.506508 0.000000", "v 2.628656 4.253254 0.000000"]
     expect lines[14] == "f 1 12 6"
     expect run_command("model lot c") == refusal("the catalog has no pearl named c")
+  })
+}
+
+// A round trip would still pass if the odds, the steps or the order of the points changed, but the
+// catalogs that buyers already have would decode wrongly. This one is a circled pearl with
+// touch-ups.
+test "a catalog of version 1 still decodes to the same radii" with scenarios {
+  encoded = "UFJMUwEwAAAAAAAAAARQAMgA9AGwBGQAKAABAAVQMDAwMQQIUI8VuFI+Vv2lHeY5cBXkBkwV3wFrFd4B"
+    + "lhXmBjQVOpkV4AGJFecGMxWpBykV8AGOFeMBlBW3CDkVFYkVlQI7FbkIMhWXApUV7QgrFaICkRVKlBWK"
+    + "CywVYJMV7gKVFWhGceKMjURQOUW4oif3HnBfCk/b32uu2t57PbF4NIG2lBnc"
+  file = codec.from_base64(encoded) else panic("it's base64")
+  with_tool(() => {
+    expect crc.crc32(0, output_of("unpack -", file)) == 0x3cd215e9
   })
 }

@@ -1,7 +1,50 @@
 #!/bin/sh
-# Runs the built program, $PROGRAM, in an empty folder.
+# Runs the built program, $PROGRAM, on harvests of real size. It starts in an empty folder.
 set -eu
 
-# Scans and catalogs depend on the order of the points.
-"$PROGRAM" points > points
-test "$(wc -l < points)" -eq 10242
+# Packs the file `scans` as `lot`, and checks what comes back. It takes a tolerance and thresholds.
+round_trip() {
+  tolerance=$1
+  shift
+  "$PROGRAM" pack scans -o lot -t "$tolerance" "$@"
+  "$PROGRAM" unpack lot > decoded
+  awk -v tolerance="$tolerance" '
+    {
+      if ((getline line < "decoded") <= 0 || split(line, back) != NF || back[1] != $1) exit 1
+      for (i = 2; i <= NF; i++) if ($i - back[i] > tolerance || back[i] - $i > tolerance) exit 1
+    }' scans
+  "$PROGRAM" classify scans "$@" > classes
+  "$PROGRAM" classify decoded "$@" | cmp - classes
+  "$PROGRAM" list lot | tail -n +2 | cut -d ' ' -f 1,2 | cmp - classes
+}
+
+echo 'An ordinary harvest'
+"$PROGRAM" sample --count 500 > scans
+round_trip 20
+test "$(wc -c < lot)" -lt 125000
+STET_CORES=1 "$PROGRAM" pack scans -o again
+cmp lot again
+
+echo 'A tolerance that would blur the classes'
+round_trip 400 --round 1 --ring-depth 25
+
+echo 'The finest level'
+"$PROGRAM" sample --count 2 --level 8 > scans
+round_trip 20
+test "$("$PROGRAM" model lot P0002 | grep -c '^v ')" -eq 655362
+test "$("$PROGRAM" points --level 8 | sort -u | wc -l)" -eq 655362
+
+echo 'Pairs from a large harvest'
+"$PROGRAM" sample --count 100000 --level 2 | "$PROGRAM" pack - -o lot > summary
+"$PROGRAM" pairs lot > pairs
+test "$(wc -l < pairs)" -gt 45000
+test -z "$(awk '{ print $1; print $2 }' pairs | sort | uniq -d)"
+
+echo 'A download that stalls after the index'
+mkfifo download
+"$PROGRAM" pairs - < download > early &
+exec 3> download
+head -c "$(awk '{ print $NF }' summary)" lot >&3
+wait $!
+exec 3>&-
+cmp pairs early
