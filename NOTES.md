@@ -17,3 +17,14 @@
 4. The pearls of a suggested pair have the same class, and are as alike as I asked.
 5. A damaged or half-downloaded catalog is refused, and never shown as the wrong pearls.
 6. A pack that fails leaves my scans and my old catalog as they were.
+
+## Other rules
+- A point is sunken if its radius is at least the ring depth below the mean of the two points that it
+  lies between. The share is of the points that level 4 adds, or level 3 in a scan of that level. A
+  coarser scan is never circled.
+- The coarse levels are 0 to 2. Outlines, gaps and listed diameters come from their decoded radii, so
+  a loose tolerance makes them less exact.
+- `pack` and `classify` refuse the whole input if it has no scans, a bad line or a repeated name.
+- `pack` replaces a catalog or an empty file, and refuses to replace anything else.
+- Pearls keep the order of their scans, and the same scans and options always give the same catalog.
+- `list` and `pairs` don't notice damage in the detail. `unpack` and `model` need the whole catalog.
