@@ -53,10 +53,11 @@ Their index is 0.44 MB, and pairing them takes 0.03 s. The format is described i
 
 **Checked for every pearl as it's packed.** Its record is decoded from its bytes. Unless every radius
 is within the tolerance and the class is the scan's, `pack` stops and saves nothing. It's proved that
-no record skips this check.
+the function that makes a record can't skip this check.
 
 **Only tested**
-- That this check always passes, and that records come out of the catalog file as they went in.
+- That this check always passes, that it's given the command line's tolerance and thresholds, and
+  that records come out of the catalog file as they went in.
 - The sphere's geometry, the measures behind classes and outlines, and reading and printing text.
 - That no closer pair is passed over.
 - That a damaged or incomplete catalog is refused, and that a forged record can't crash the decoder.
