@@ -73,13 +73,14 @@ fn put_settings(edit out: List<u8>, settings: Settings) {
   out.put_le16(ring_depth)
 }
 
-pub fn has_magic(file: [u8]) -> Bool { file.starts_with(magic) }
+// A pearl's name may begin with the magic too, but no name has the version's byte in it.
+pub fn has_signature(file: [u8]) -> Bool { file.starts_with(magic) and file.get(4) == version }
 
 // Returns how much of the file `decode_index` needs, given at least its header.
 pub fn index_end(file: [u8]) -> Size fails Unreadable {
   claim if succeeds { result >= header_size + checksum_size }
 
-  if not has_magic(file) { fail :not_a_catalog }
+  if not file.starts_with(magic) { fail :not_a_catalog }
   if file.size < header_size { fail :index_cut }
   if file[4] != version { fail :other_version }
   end = Size.of(file.load_le64(5)) else fail :damaged

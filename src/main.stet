@@ -77,7 +77,7 @@ fn pack(input: Path?, out: Path, tolerance: Tolerance, thresholds: Thresholds) {
 fn holds_other_data(path: Path) -> Bool {
   stat = io.stat(path) else return false
   if stat.kind is not :file { return true }
-  stat.size > 0 and not catalog.has_magic(io.reader(path).next() else [])
+  stat.size > 0 and not catalog.has_signature(io.reader(path).next() else [])
 }
 
 fn read_catalog(input: Path?) -> Catalog { catalog.decode(io.reader_or_stdin(input).read_all()) }

@@ -129,6 +129,27 @@ test "a pack that's refused leaves the scans and the old catalog alone" with sce
   })
 }
 
+test "scans aren't mistaken for a catalog, whatever the first pearl is named" with scenarios {
+  scanned = each(scan_line("PRLS-001"), scan_line("PRLS"), scan_line("PRLS").replace(" ", "\t"))
+  with_tool(() => {
+    write_file("scans", scanned)
+    expect run_command("pack scans -o scans")
+      == refusal("\"scans\" exists and isn't a catalog, so it's been left alone")
+    expect read_file("scans") == scanned
+    expect run_command("classify -", input: scan_line("PRLS\u{1}")).exit_code == 1
+  })
+}
+
+test "pack replaces an empty file or a partial download" with scenarios {
+  size = each(0, 5, 20)
+  with_tool(() => {
+    _ = output_of("pack - -o lot", scan_line("old"))
+    write_file("lot", (read_file_bytes("lot") else panic("it was packed"))[..size])
+    _ = output_of("pack - -o lot", scan_line("new"))
+    expect output_of("unpack lot") == scan_line("new")
+  })
+}
+
 test "whatever fails, the catalog is the old one or the new one" with scenarios {
   with_tool(() => {
     _ = output_of("pack - -o lot", scan_line("old"))
