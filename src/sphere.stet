@@ -54,6 +54,15 @@ pub fn Vector.unit(self) -> Vector { @times(1.0 / @dot(self).sqrt()) }
 //     wing --- side --- wing
 pub data Butterfly { ends: [Point; 2], sides: [Point; 2], wings: [Point; 4] }
 
+// Whether all eight come before a point, so that a decoder has their radii when it gets there.
+pub fn Butterfly.precedes(self, point: Int) -> Bool {
+  @ends.all(end => end < point)
+    and @sides.all(side => side < point)
+    and @wings.all(wing => wing < point)
+}
+
+// The proofs know a sphere only by these conditions. They're checked as it's made, and a test makes
+// one of each level.
 pub type Sphere {
   pub readonly level: Level,
   pub readonly directions: List<Vector>,
@@ -61,24 +70,39 @@ pub type Sphere {
   pub readonly butterflies: List<Butterfly>,  // There's one for each point after the corners.
   pub readonly diameters: List<[Point; 2]>,   // These are the opposite points, coarsest first.
 }
+  where directions.size == point_count(level),
+    butterflies.size == directions.size - corner_count,
+    every i, around in butterflies { around.precedes(corner_count + i) },
+    2 * diameters.size == directions.size,
+    diameters.all(ends => ends[0] < directions.size and ends[1] < directions.size)
 
 pub fn Sphere.new(level: Level) -> Sphere {
-  var sphere = icosahedron()
-  for _ in 0..level { sphere.subdivide() }
-  sphere
+  claim result.level == level
+
+  var mesh = icosahedron()
+  for _ in 0..level { mesh.subdivide() }
+  Mesh { directions, triangles, butterflies, diameters } = take mesh
+  Sphere { level, directions, triangles, butterflies, diameters }
 }
 
 pub fn Sphere.size(self) -> Size { @directions.size }
 
-fn icosahedron() -> Sphere {
+// A sphere that's still being subdivided.
+type Mesh {
+  directions: List<Vector>,
+  triangles: List<Triangle>,
+  butterflies: List<Butterfly>,
+  diameters: List<[Point; 2]>,
+}
+
+fn icosahedron() -> Mesh {
   golden = (1.0 + F64(5).sqrt()) / 2.0
   signs = [(-1.0, golden), (1.0, golden), (-1.0, -golden), (1.0, -golden)]
   corners = signs.map(((a, b)) => Vector { x: a, y: b, z: 0.0 })
     + signs.map(((a, b)) => Vector { x: 0.0, y: a, z: b })
     + signs.map(((a, b)) => Vector { x: b, y: 0.0, z: a })
 
-  Sphere {
-    level: 0,
+  Mesh {
     directions: corners.map(corner => corner.unit()),
     triangles: [
       [0, 11, 5],
@@ -115,9 +139,7 @@ fn Edges.at(self, from: Point, to: Point) -> Point {
 }
 
 // Splits each triangle in four. Midpoints are numbered in the order that their edges come up.
-fn Sphere.subdivide(edit self) {
-  require @level < max_level
-
+fn Mesh.subdivide(edit self) {
   var apexes = Edges {}
   for [a, b, c] in @triangles {
     for (from, to, apex) in [(a, b, c), (b, c, a), (c, a, b)] { apexes.points[(from, to)] = apex }
@@ -139,7 +161,6 @@ fn Sphere.subdivide(edit self) {
   }
 
   @triangles = triangles
-  @level += 1
   @add_diameters(midpoints)
 }
 
@@ -158,14 +179,14 @@ fn butterfly_around(from: Point, to: Point, apexes: Edges) -> Butterfly {
 }
 
 // The point opposite an edge's midpoint is the midpoint of the opposite edge.
-fn Sphere.add_diameters(edit self, midpoints: Edges) {
+fn Mesh.add_diameters(edit self, midpoints: Edges) {
   var opposites = List.filled(2 * @diameters.size, u32(0))
   for [a, b] in @diameters {
     opposites[a] = b
     opposites[b] = a
   }
 
-  for point in opposites.size..@size() {
+  for point in opposites.size..@directions.size {
     [from, to] = @butterflies[point - corner_count].ends
     opposite = midpoints.at(opposites[from], opposites[to])
     if point < opposite { @diameters.push([u32(point), opposite]) }

@@ -10,6 +10,13 @@ test "a level is known by its number of points" {
   expect level_with(each(0, 11, 43, 2621442)) is none
 }
 
+// Making a sphere checks the conditions on its type, and there are only these nine.
+test "a sphere of every level is as the proofs take it to be" {
+  set_time_limit(120s)
+  level = each(0..=max_level)
+  expect Sphere(level).size() == point_count(level)
+}
+
 test "each level begins with the level before it" {
   level = each(1..=3)
   (fine, coarse) = (Sphere(level), Sphere(level - 1))

@@ -80,7 +80,7 @@ inline fn Quantizer.corrected(self, prediction: Radius, correction: Correction) 
 
 // Returns the wavelets of a scan, and the radii that they decode to.
 pub fn analyze(sphere: Sphere, scan: [Radius], tolerance: Tolerance) -> (Wavelets, List<Radius>) {
-  require scan.size == sphere.size(), scan.size == point_count(sphere.level)
+  require scan.size == sphere.size()
   claim is_within(result.1, scan, tolerance)
 
   base = mean(scan)
