@@ -77,6 +77,7 @@ pub fn Encoder.finish(take self) -> List<u8> {
 
 // Any bytes decode to some bits, so damage has to be found by a checksum.
 pub type Decoder { interval: Interval, window: u32, rest: [u8] }
+  claim not @interval.is_byte_settled()
 
 pub fn Decoder.new(bytes: [u8]) -> Decoder {
   var decoder = Decoder { interval: Interval {}, window: 0, rest: bytes }
@@ -96,13 +97,16 @@ pub Decoder is Coder {
   inline fn code(edit self, edit odds: Odds, _bit: Bool) -> Bool {
     split = @interval.split(odds)
     bit = @window <= split
-    @interval = @interval.narrowed(split, bit)
+    var interval = @interval.narrowed(split, bit)
     odds.learn(bit)
-    while @interval.is_byte_settled() {
+    while interval.is_byte_settled() {
+      decreases 0xffff_ffff - (interval.high - interval.low)
+
       @read_byte()
-      @interval = @interval.shifted()
+      interval = interval.shifted()
     }
 
+    @interval = interval
     bit
   }
 }

@@ -32,7 +32,9 @@ type Model {
   is_longer: [[Odds; 15]; 2] = [[Odds.percent(30); 15]; 2],
   second_bit: Odds = Odds.percent(40),
   // For each point, the number of corrections that were made at it or at the middle of an edge from
-  // it, and the sum of their signs.
+  // it, and the sum of their signs. They only choose the odds, and in the same way on both sides,
+  // so stopping at a limit would be harmless. With six edges at each level, they never get that
+  // far.
   activity: List<u8>,
   lean: List<i8>,
 }
@@ -119,8 +121,8 @@ inline fn Model.code_correction<C: Coder>(
   is_negative = coder.code(edit @is_negative[lean.sign() + 1], correction < 0)
   size = @code_size(edit coder, u16(correction.abs()), nearby > 3)
   for at in [u32(point), ends[0], ends[1]] {
-    @activity[at] += 1
-    @lean[at] += if is_negative { -1 } else { 1 }
+    @activity[at] = @activity[at].saturating_add(1)
+    @lean[at] = @lean[at].saturating_add(if is_negative { -1 } else { 1 })
   }
 
   if is_negative { -i32(size) } else { i32(size) }

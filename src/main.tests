@@ -222,3 +222,43 @@ test "a catalog of version 1 still decodes to the same radii" with scenarios {
     expect crc.crc32(0, output_of("unpack -", file)) == 0x3cd215e9
   })
 }
+
+// Returns a catalog whose checksums are right, whatever its records hold.
+fn forged_catalog(level: Level, records: [Record]) -> List<u8> {
+  var named = Map<Name, Record>()
+  for i, forged in records { named[Name("P{i}")] = forged }
+  settings = Settings { level, tolerance: 20, thresholds: Thresholds {} }
+  catalog.encode(Catalog { settings, records: named })
+}
+
+type SmallLevel = Int where 0 <= it <= 3
+
+test "any streams make pearls that can be listed, paired and shown" (
+  level: SmallLevel,
+  streams: [(List<u8>, List<u8>); 2],
+) with scenarios {
+  // Each has a tolerance of 127, a base radius of 5 mm and no touch-ups.
+  records = streams.map(((coarse, detail)) => {
+    Record {
+      class: :round,
+      coarse: concat([[127, 0x88, 0x13], coarse]),
+      detail: concat([[0], detail]),
+    }
+  })
+
+  file = forged_catalog(level, records)
+  with_tool(() => {
+    expect output_of("list -", file).lines().size == 3
+    expect output_of("pairs - --within 4000000000", file).lines().size == 1
+    expect output_of("unpack -", file).lines().all(line => scans.parse(line).level == level)
+    expect output_of("model - P1", file).starts_with("o P1\n")
+  })
+}
+
+test "a record that can't be read is refused by every command" with scenarios {
+  command = each("list -", "pairs -", "unpack -", "model - P0")
+  file = forged_catalog(0, [Record { class: :round, coarse: [20, 0, 0], detail: [0] }])
+  with_tool(() => {
+    expect run_command(command, input: file) == refusal("the catalog is damaged")
+  })
+}

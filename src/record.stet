@@ -76,8 +76,13 @@ fn write(sphere: Sphere, class: Class, take wavelets: Wavelets, exact: [TouchUp]
   Record { class, coarse: coarse + streams.coarse, detail: detail + streams.detail }
 }
 
-// Returns every radius, or none if the bytes aren't a record for this sphere.
+// Returns every radius, or none if the bytes aren't a record for this sphere. They may come from
+// anyone.
 pub fn unpack(sphere: Sphere, coarse: [u8], detail: [u8]) -> List<Radius>? {
+  claim never panics
+  claim terminates
+  claim if result is some(radii) { radii.size == sphere.size() }
+
   var input = cursor.new(detail)
   exact = try read_touch_ups(edit input)
   var radii = try decode(sphere, sphere.level, coarse, input.rest)
@@ -92,6 +97,9 @@ pub fn unpack(sphere: Sphere, coarse: [u8], detail: [u8]) -> List<Radius>? {
 // Returns the radii of the coarse levels, which need none of the detail.
 pub fn unpack_coarse(sphere: Sphere, scan_level: Level, coarse: [u8]) -> List<Radius>? {
   require sphere.level == entropy.coarse_level(scan_level)
+  claim never panics
+  claim terminates
+  claim if result is some(radii) { radii.size == sphere.size() }
 
   decode(sphere, scan_level, coarse, [])
 }
