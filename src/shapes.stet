@@ -58,9 +58,20 @@ pub inline fn is_sunken(sphere: Sphere, radii: [Radius], point: Size, depth: u16
 
 pub fn measure(sphere: Sphere, radii: [Radius], ring_depth: u16) -> Measures {
   require radii.size == sphere.size()
+  claim every ends in sphere.diameters { result.narrowest <= span(radii, ends) <= result.widest }
+  claim any ends in sphere.diameters { span(radii, ends) == result.narrowest }
+  claim any ends in sphere.diameters { span(radii, ends) == result.widest }
+  spec probed = probe_range(sphere.level)
+  claim result.probes == probed.1 - probed.0
+  claim result.sunken
+    == range_list(probed.0, probed.1).count(point => dips_by(sphere, radii, point, ring_depth))
 
   var narrowest: Diameter = 2 * scans.max_radius, widest: Diameter = 0
-  for ends in sphere.diameters {
+  for i, ends in sphere.diameters {
+    invariant if i == 0 { narrowest == 2 * scans.max_radius and widest == 0 }
+    invariant i == 0 or any k in 0..i { span(radii, sphere.diameters[k]) == narrowest }
+    invariant i == 0 or any k in 0..i { span(radii, sphere.diameters[k]) == widest }
+
     length = diameter(radii, ends)
     narrowest = min(narrowest, length)
     widest = max(widest, length)
@@ -89,5 +100,56 @@ pub fn Measures.class(self, thresholds: Thresholds) -> Class {
 }
 
 pub fn classify(sphere: Sphere, radii: [Radius], thresholds: Thresholds) -> Class {
+  require radii.size == sphere.size()
+  claim never panics
+  claim result == class_by_the_rules(sphere, radii, thresholds)
+
   measure(sphere, radii, thresholds.ring_depth).class(thresholds)
+}
+
+// ## The rules, as README.md and NOTES.md give them
+// These call none of the code above, so that a slip in it can't change them too.
+
+spec fn class_by_the_rules(sphere: Sphere, radii: [Radius], thresholds: Thresholds) -> Class {
+  require radii.size == sphere.size()
+
+  if has_rings(sphere, radii, thresholds) { return :circled }
+  if varies_under(sphere, radii, thresholds.round) { return :round }
+  if varies_under(sphere, radii, thresholds.semi_round) { return :semi_round }
+  if varies_under(sphere, radii, thresholds.semi_baroque) { :semi_baroque } else { :baroque }
+}
+
+// Level 3 adds the points from 162 to 641, and level 4 those from 642 to 2561.
+spec fn has_rings(sphere: Sphere, radii: [Radius], thresholds: Thresholds) -> Bool {
+  require radii.size == sphere.size()
+
+  if sphere.level < 3 { return false }
+  (first, end) = if sphere.level == 3 { (162, 642) } else { (642, 2562) }
+  sunken =
+    range_list(first, end).count(point => dips_by(sphere, radii, point, thresholds.ring_depth))
+  100 * 100 * sunken > thresholds.ring_share.units * (end - first)
+}
+
+spec fn dips_by(sphere: Sphere, radii: [Radius], point: Int, depth: Int) -> Bool {
+  require radii.size == sphere.size(), corner_count <= point < radii.size
+
+  [from, to] = sphere.butterflies[point - corner_count].ends
+  2 * (Int(radii[point]) + depth) <= Int(radii[from]) + Int(radii[to])
+}
+
+// Whether no diameter is longer than another by that percentage or more.
+spec fn varies_under(sphere: Sphere, radii: [Radius], limit: Percent) -> Bool {
+  require radii.size == sphere.size()
+
+  every long in sphere.diameters {
+    every short in sphere.diameters {
+      100 * 100 * span(radii, long) < (100 * 100 + limit.units) * span(radii, short)
+    }
+  }
+}
+
+spec fn span(radii: [Radius], ends: [Point; 2]) -> Int {
+  require ends[0] < radii.size, ends[1] < radii.size
+
+  Int(radii[ends[0]]) + Int(radii[ends[1]])
 }

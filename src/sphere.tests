@@ -14,7 +14,23 @@ test "a level is known by its number of points" {
 test "a sphere of every level is as the proofs take it to be" {
   set_time_limit(120s)
   level = each(0..=max_level)
-  expect Sphere(level).size() == point_count(level)
+  sphere = Sphere(level)
+  expect sphere.size() == point_count(level)
+
+  // The class rules also take it that each point is on one diameter, and midway between its ends.
+  var uses = List.filled(sphere.size(), 0)
+  for [a, b] in sphere.diameters {
+    expect (sphere.distance(a, b) - 2.0).abs() < 1e-12
+    uses[a] += 1
+    uses[b] += 1
+  }
+
+  expect uses.all(count => count == 1)
+  for i, around in sphere.butterflies {
+    [from, to] = around.ends
+    middle = sphere.directions[from].plus(sphere.directions[to]).unit()
+    expect from != to and sphere.directions[corner_count + i].dot(middle) > 1.0 - 1e-12
+  }
 }
 
 test "each level begins with the level before it" {
