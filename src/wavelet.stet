@@ -81,7 +81,13 @@ inline fn Quantizer.corrected(self, prediction: Radius, correction: Correction) 
 // Returns the wavelets of a scan, and the radii that they decode to.
 pub fn analyze(sphere: Sphere, scan: [Radius], tolerance: Tolerance) -> (Wavelets, List<Radius>) {
   require scan.size == sphere.size()
+  claim never panics
   claim is_within(result.1, scan, tolerance)
+  claim result.0.scan_level == sphere.level and result.0.corrections.size == scan.size
+  claim every i in 0..scan.size { follows(sphere, result.0, result.1, i) }
+  claim synthesize(sphere, result.0) == result.1 by {
+    only_one_follows(sphere, result.0, result.1, synthesize(sphere, result.0), scan.size)
+  }
 
   base = mean(scan)
   var corrections = List<Correction>.filled(scan.size, 0), decoded = List.filled(scan.size, base)
@@ -90,9 +96,30 @@ pub fn analyze(sphere: Sphere, scan: [Radius], tolerance: Tolerance) -> (Wavelet
       is_near(decoded[i], scan[i], tolerance)
     }
 
+    invariant corrections.size == scan.size and decoded.size == scan.size
+    invariant every i in 0..(if level == 0 { 0 } else { point_count(level - 1) }) {
+      follows(
+        sphere,
+        Wavelets { scan_level: sphere.level, tolerance, base, corrections },
+        decoded,
+        i,
+      )
+    }
+
     quantizer = Quantizer(tolerance, sphere.level - level)
     for point in first_point(level)..point_count(level) {
       invariant every i in 0..point { is_near(decoded[i], scan[i], tolerance) }
+      invariant corrections.size == scan.size and decoded.size == scan.size
+      invariant every i in 0..point {
+        follows(
+          sphere,
+          Wavelets { scan_level: sphere.level, tolerance, base, corrections },
+          decoded,
+          i,
+        )
+      }
+
+      prove level_of(point) == level
 
       prediction = predict(sphere, base, decoded, point)
       correction = quantizer.correction(prediction, scan[point])
@@ -113,15 +140,68 @@ fn mean(scan: [Radius]) -> Radius {
 // Returns a radius for each point of the sphere, which may be coarser than the scan's.
 pub fn synthesize(sphere: Sphere, wavelets: Wavelets) -> List<Radius> {
   require wavelets.corrections.size == sphere.size()
+  claim result.size == sphere.size()
+  claim every i in 0..result.size { follows(sphere, wavelets, result, i) }
 
   var decoded = List.filled(sphere.size(), wavelets.base)
-  for level in 0..=sphere.level {
+  for level in 0..sphere.level + 1 {
+    invariant decoded.size == sphere.size()
+    invariant every i in 0..(if level == 0 { 0 } else { point_count(level - 1) }) {
+      follows(sphere, wavelets, decoded, i)
+    }
+
     quantizer = Quantizer(wavelets.tolerance, wavelets.scan_level - level)
     for point in first_point(level)..point_count(level) {
+      invariant decoded.size == sphere.size()
+      invariant every i in 0..point { follows(sphere, wavelets, decoded, i) }
+
+      prove level_of(point) == level
       prediction = predict(sphere, wavelets.base, decoded, point)
       decoded[point] = quantizer.corrected(prediction, wavelets.corrections[point])
     }
   }
 
   decoded
+}
+
+// ## Why `synthesize` undoes `analyze`
+
+// Returns the level that adds a point.
+spec fn level_of(point: Int) -> Int {
+  [12, 42, 162, 642, 2562, 10242, 40962, 163842].count(size => size <= point)
+}
+
+// Whether a point's radius is its corrected prediction. Only one list of radii is like that at
+// every point, so this is what ties the encoder's radii to the decoder's.
+spec fn follows(sphere: Sphere, wavelets: Wavelets, radii: [Radius], point: Int) -> Bool {
+  opaque
+
+  require 0 <= point < radii.size,
+    radii.size == sphere.size(),
+    wavelets.corrections.size == radii.size
+
+  quantizer = Quantizer(wavelets.tolerance, wavelets.scan_level - level_of(point))
+  radii[point] == quantizer.corrected(
+    predict(sphere, wavelets.base, radii, point),
+    wavelets.corrections[point],
+  )
+}
+
+proof fn only_one_follows(
+  sphere: Sphere,
+  wavelets: Wavelets,
+  a: [Radius],
+  b: [Radius],
+  count: Int,
+) {
+  require a.size == sphere.size(), b.size == a.size, wavelets.corrections.size == a.size
+  require 0 <= count <= a.size
+  require every i in 0..a.size { follows(sphere, wavelets, a, i) }
+  require every i in 0..a.size { follows(sphere, wavelets, b, i) }
+  claim every i in 0..count { a[i] == b[i] }
+
+  if count > 0 {
+    only_one_follows(sphere, wavelets, a, b, count - 1)
+    prove follows(sphere, wavelets, a, count - 1) and follows(sphere, wavelets, b, count - 1)
+  }
 }
