@@ -14,6 +14,7 @@ pub fn Outline.size(self) -> u32 { @lengths[0] }
 // Returns the most that any of the lengths differs by.
 pub fn Outline.gap(self, other: Outline) -> u32 {
   claim every i, length in @lengths { (Int(length) - Int(other.lengths[i])).abs() <= result }
+  claim any i, length in @lengths { (Int(length) - Int(other.lengths[i])).abs() == result }
 
   var gap = u32(0)
   for i, length in @lengths {

@@ -17,7 +17,47 @@ spec fn is_match(pearls: [Pearl], a: Int, b: Int, max_gap: Int) -> Bool {
   0 <= a < pearls.size
     and 0 <= b < pearls.size
     and pearls[a].class == pearls[b].class
-    and pearls[a].outline.gap(pearls[b].outline) <= max_gap
+    and gap_of(pearls, a, b) <= max_gap
+}
+
+// Returns the gap between the pearls at two positions.
+spec fn gap_of(pearls: [Pearl], a: Int, b: Int) -> Int {
+  opaque
+
+  claim result >= 0
+
+  if 0 <= a < pearls.size and 0 <= b < pearls.size {
+    pearls[a].outline.gap(pearls[b].outline)
+  } else {
+    0
+  }
+}
+
+// Whether a pearl has a partner that's within a gap of it.
+spec fn has_partner(pearls: [Pearl], pairs: [Pair], pearl: Int, gap: Int) -> Bool {
+  any pair in pairs {
+    (pair.first == pearl or pair.second == pearl) and gap_of(pearls, pair.first, pair.second) <= gap
+  }
+}
+
+// Whether two pearls that match are kept apart only for a partner that's at least as close.
+spec fn is_fair_to(pearls: [Pearl], pairs: [Pair], a: Int, b: Int, max_gap: Int) -> Bool {
+  if a != b and is_match(pearls, a, b, max_gap) {
+    has_partner(pearls, pairs, a, gap_of(pearls, a, b))
+      or has_partner(pearls, pairs, b, gap_of(pearls, a, b))
+  } else {
+    true
+  }
+}
+
+spec fn is_in_order(pearls: [Pearl]) -> Bool {
+  every b in 0..pearls.size {
+    every a in 0..b {
+      Int(pearls[a].class) < Int(pearls[b].class)
+        or (pearls[a].class == pearls[b].class
+          and pearls[a].outline.size() <= pearls[b].outline.size())
+    }
+  }
 }
 
 // Sorts the pearls by class and size, and returns pairs of positions in that order.
@@ -25,6 +65,9 @@ pub fn suggest(edit pearls: List<Pearl>, max_gap: u32) -> List<Pair> {
   claim is_permutation(pearls, old pearls)
   claim every pearl in 0..pearls.size { uses_of(result, pearl) <= 1 }
   claim every pair in result { is_match(pearls, pair.first, pair.second, max_gap) }
+  claim every a in 0..pearls.size {
+    every b in 0..pearls.size { is_fair_to(pearls, result, a, b, max_gap) }
+  }
 
   pearls.sort_by(pearl => (Int(pearl.class), pearl.outline.size()))
   pair_sorted(pearls, max_gap)
@@ -33,13 +76,22 @@ pub fn suggest(edit pearls: List<Pearl>, max_gap: u32) -> List<Pair> {
 // Follows a chain from each pearl to its closest match, until the last two are each other's
 // closest. The gaps shrink along the chain, so a pearl that's in it is never wanted by a later one.
 fn pair_sorted(pearls: [Pearl], max_gap: u32) -> List<Pair> {
+  proved require is_in_order(pearls)
+  claim never panics
+  claim terminates
+  claim every a in 0..pearls.size {
+    every b in 0..pearls.size { is_fair_to(pearls, result, a, b, max_gap) }
+  }
+
   claim every pearl in 0..pearls.size { uses_of(result, pearl) <= 1 }
   claim every pair in result { is_match(pearls, pair.first, pair.second, max_gap) }
 
   var pairs = List<Pair>(), chain = List<Size>(), is_free = List.filled(pearls.size, true)
   var start: Size = 0
+  spec var is_done = List.filled(pearls.size, false)
   while start < pearls.size or not chain.is_empty() {
-    invariant is_free.size == pearls.size
+    decreases 2 * is_free.count(free => free) + chain.size + pearls.size - start
+    invariant start <= pearls.size and is_free.size == pearls.size
     invariant every pearl in 0..pearls.size {
       uses_of(pairs, pearl) + chain.count(link => link == pearl) + Int(is_free[pearl]) <= 1
     }
@@ -47,6 +99,39 @@ fn pair_sorted(pearls: [Pearl], max_gap: u32) -> List<Pair> {
     invariant every link in chain { link < pearls.size }
     invariant every i in 1..chain.size { is_match(pearls, chain[i - 1], chain[i], max_gap) }
     invariant every pair in pairs { is_match(pearls, pair.first, pair.second, max_gap) }
+    invariant every pearl in 0..min(start, pearls.size) { not is_free[pearl] }
+
+    // Each pearl is free, in the chain or done.
+    invariant is_done.size == pearls.size
+    invariant every pearl in 0..pearls.size { is_free[pearl] or is_done[pearl] or chain.has(pearl) }
+    invariant every link in chain { not is_free[link] and not is_done[link] }
+    invariant every pearl in 0..pearls.size { not (is_free[pearl] and is_done[pearl]) }
+    invariant every j in 0..chain.size {
+      every i in 0..j { chain[i] != chain[j] }
+    }
+
+    // The gaps shrink along the chain, and each link is the closest that's left for the one before.
+    invariant every j in 1..chain.size {
+      every i in 1..j {
+        gap_of(pearls, chain[j - 1], chain[j]) <= gap_of(pearls, chain[i - 1], chain[i])
+      }
+    }
+
+    invariant every i in 1..chain.size {
+      every other in 0..pearls.size {
+        if not is_done[other]
+            and other != chain[i - 1]
+            and is_match(pearls, chain[i - 1], other, max_gap) {
+          gap_of(pearls, chain[i - 1], chain[i]) <= gap_of(pearls, chain[i - 1], other)
+        }
+      }
+    }
+
+    invariant every a in 0..pearls.size {
+      every b in 0..pearls.size {
+        if is_done[a] { is_fair_to(pearls, pairs, a, b, max_gap) }
+      }
+    }
 
     if chain.is_empty() {
       if is_free[start] {
@@ -71,7 +156,11 @@ fn pair_sorted(pearls: [Pearl], max_gap: u32) -> List<Pair> {
       chain.push(closer)
     } else {
       _ = chain.pop()
-      if chain.pop() is some(partner) { pairs.push(Pair { first: partner, second: last }) }
+      spec is_done[last] = true
+      if chain.pop() is some(partner) {
+        pairs.push(Pair { first: partner, second: last })
+        spec is_done[partner] = true
+      }
     }
   }
 
@@ -82,13 +171,48 @@ fn pair_sorted(pearls: [Pearl], max_gap: u32) -> List<Pair> {
 // least the difference in size, so the search spreads outward only until that's too large.
 fn closest(pearls: [Pearl], is_free: [Bool], from: Size, max_gap: Int) -> Size? {
   require from < pearls.size, is_free.size == pearls.size
+  proved require is_in_order(pearls)
   claim if result is some(found) { is_match(pearls, from, found, max_gap) and is_free[found] }
+  claim every other in 0..pearls.size {
+    if is_free[other] and other != from and is_match(pearls, from, other, max_gap) {
+      result is some(found) and gap_of(pearls, from, found) <= gap_of(pearls, from, other)
+    }
+  }
 
   pearl = pearls[from]
   var best: Size? = none, limit = max_gap
-  for direction in [1, -1] {
+  for pass, direction in [1, -1] {
+    invariant if best is some(found) {
+      is_match(pearls, from, found, max_gap)
+        and is_free[found]
+        and limit == gap_of(pearls, from, found) - 1
+    } else {
+      limit == max_gap
+    }
+
+    invariant every i in 0..pearls.size {
+      if (pass >= 1 and i > from) or (pass >= 2 and i < from) {
+        not (is_free[i] and is_match(pearls, from, i, limit))
+      }
+    }
+
     var at = from + direction
     while 0 <= at < pearls.size and pearls[at].class == pearl.class {
+      invariant if pass == 0 { from < at <= pearls.size } else { -1 <= at < from }
+      invariant if best is some(found) {
+        is_match(pearls, from, found, max_gap)
+          and is_free[found]
+          and limit == gap_of(pearls, from, found) - 1
+      } else {
+        limit == max_gap
+      }
+
+      invariant every i in 0..pearls.size {
+        if from < i < at or (pass == 1 and at < i and i != from) {
+          not (is_free[i] and is_match(pearls, from, i, limit))
+        }
+      }
+
       other = pearls[at].outline
       if (Int(other.size()) - Int(pearl.outline.size())).abs() > limit { break }
       if is_free[at] and pearl.outline.gap(other) <= limit {
@@ -101,4 +225,16 @@ fn closest(pearls: [Pearl], is_free: [Bool], from: Size, max_gap: Int) -> Size? 
   }
 
   best
+}
+
+proof fn gap_is_symmetric(pearls: [Pearl], a: Int, b: Int) {
+  about gap_of(pearls, a, b)
+  claim gap_of(pearls, a, b) == gap_of(pearls, b, a)
+}
+
+proof fn gap_is_at_least_the_difference_in_size(pearls: [Pearl], a: Int, b: Int) {
+  about gap_of(pearls, a, b)
+  claim if 0 <= a < pearls.size and 0 <= b < pearls.size {
+    (Int(pearls[a].outline.size()) - Int(pearls[b].outline.size())).abs() <= gap_of(pearls, a, b)
+  }
 }
