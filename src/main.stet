@@ -4,16 +4,14 @@ import error
 import io
 import parallel
 import ./catalog { Catalog, Index, Settings, Unreadable }
-import ./entropy
 import ./harvest
 import ./model
-import ./outline { Outline }
-import ./pairing { Pearl }
 import ./record { Record }
 import ./samples
 import ./scans { Name, Radius }
 import ./shapes { Thresholds }
 import ./sphere { Level, Sphere }
+import ./suggestions { Suggestion }
 import ./wavelet { Tolerance }
 
 const batch_size = 64
@@ -123,20 +121,11 @@ fn read_index(input: Path?) -> Index {
   catalog.decode_index(start)
 }
 
-fn coarse_pearls(index: Index) -> List<Pearl> {
-  level = index.settings.level
-  sphere = Sphere(entropy.coarse_level(level))
-  parallel.map(index.entries.entry_list(), entry => {
-    radii = record.unpack_coarse(sphere, level, entry.value.coarse) else fail Unreadable.damaged
-    Pearl { name: entry.key, class: entry.value.class, outline: Outline(sphere, radii) }
-  })
-}
-
 fn millimeters(micrometers: u32) -> Text { (F64(micrometers) / 1000.0).to_fixed(2) }
 
 fn list(input: Path?) {
   index = read_index(input)
-  pearls = coarse_pearls(index)
+  pearls = suggestions.pearls_of(index)
   Settings { level, tolerance, thresholds } = index.settings
   Console.print("# level {level}, packed with --tolerance {tolerance} {thresholds.as_options()}")
   for pearl in pearls {
@@ -144,17 +133,31 @@ fn list(input: Path?) {
   }
 }
 
+fn pair_line(pair: Suggestion) -> Text {
+  claim result.starts_with("{pair.first.name} {pair.second.name} {pair.first.class.label} ")
+  claim result.ends_with(" {pair.gap()}")
+
+  size = millimeters((pair.first.outline.size() + pair.second.outline.size()) / 2)
+  "{pair.first.name} {pair.second.name} {pair.first.class.label} {size} {pair.gap()}"
+}
+
+spec fn listing(pairs: [Suggestion]) -> [u8] {
+  pairs.flat_map(pair => pair_line(pair).bytes + ['\n'])
+}
+
 fn print_pairs(input: Path?, max_gap: u32) {
-  var pearls = coarse_pearls(read_index(input))
-  var pairs = pairing.suggest(edit pearls, max_gap)
-  pairs.sort_by_int(pair => pearls[pair.first].outline.gap(pearls[pair.second].outline))
-  for pair in pairs {
-    first = pearls[pair.first]
-    second = pearls[pair.second]
-    size = millimeters((first.outline.size() + second.outline.size()) / 2)
-    Console.print(
-      "{first.name} {second.name} {first.class.label} {size} {first.outline.gap(second.outline)}"
-    )
+  // It prints each pair that's suggested for this index, once and in order, and nothing else.
+  claim if succeeds {
+    any read_index(_) returned index {
+      io.printed() == listing(suggestions.among(suggestions.pearls_of(index), max_gap))
+    }
+  }
+
+  pairs = suggestions.among(suggestions.pearls_of(read_index(input)), max_gap)
+  for i, pair in pairs {
+    invariant io.printed() == listing(pairs[..i])
+
+    Console.print(pair_line(pair))
   }
 }
 

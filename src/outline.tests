@@ -13,6 +13,22 @@ test "a sphere's lengths are its diameter, at any level" {
     == [10000, 10000, 10000, 10000, 10000, 10000, 0]
 }
 
+test "an outline, worked by hand" {
+  sphere = Sphere(0)
+  var radii = List<Radius>.filled(12, 5000)
+  for i, [a, b] in sphere.diameters {
+    radius = Radius(u16([5300, 5000, 5050, 5600, 5100, 5201][i]))
+    (radii[a], radii[b]) = (radius, radius)
+  }
+
+  // With six diameters, the widest fifth has two.
+  expect Outline(sphere, radii).lengths == [10417, 10000, 10100, 10200, 10402, 10900, 0]
+
+  // An offset explains half of the square of one imbalance, so this is 600 / sqrt(12).
+  radii[0] += 600
+  expect Outline(sphere, radii).lengths[6] == 173
+}
+
 test "the gap is the largest difference" {
   (a, b) = (Outline { lengths: [9, 5, 5, 5, 5, 5, 0] }, Outline { lengths: [5, 5, 5, 5, 5, 5, 7] })
   expect a.gap(b) == 7 and b.gap(a) == 7 and a.gap(a) == 0

@@ -21,7 +21,7 @@ spec fn is_match(pearls: [Pearl], a: Int, b: Int, max_gap: Int) -> Bool {
 }
 
 // Returns the gap between the pearls at two positions.
-spec fn gap_of(pearls: [Pearl], a: Int, b: Int) -> Int {
+pub spec fn gap_of(pearls: [Pearl], a: Int, b: Int) -> Int {
   opaque
 
   claim result >= 0
@@ -41,7 +41,7 @@ spec fn has_partner(pearls: [Pearl], pairs: [Pair], pearl: Int, gap: Int) -> Boo
 }
 
 // Whether two pearls that match are kept apart only for a partner that's at least as close.
-spec fn is_fair_to(pearls: [Pearl], pairs: [Pair], a: Int, b: Int, max_gap: Int) -> Bool {
+pub spec fn is_fair_to(pearls: [Pearl], pairs: [Pair], a: Int, b: Int, max_gap: Int) -> Bool {
   if a != b and is_match(pearls, a, b, max_gap) {
     has_partner(pearls, pairs, a, gap_of(pearls, a, b))
       or has_partner(pearls, pairs, b, gap_of(pearls, a, b))

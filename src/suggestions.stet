@@ -1,0 +1,155 @@
+// The pairs that a buyer is shown. These claims go from the names in a catalog's index to the names
+// in the pairs, where those in pairing.stet speak of positions.
+import parallel
+import ./catalog { Entry, Index, Unreadable }
+import ./entropy
+import ./outline { Outline }
+import ./pairing { Pair, Pearl }
+import ./record
+import ./scans { Name }
+import ./sphere { Level, Sphere }
+
+pub data Suggestion { first: Pearl, second: Pearl }
+
+pub fn Suggestion.gap(self) -> u32 { @first.outline.gap(@second.outline) }
+
+spec fn Suggestion.names(self, name: Name) -> Bool { @first.name == name or @second.name == name }
+
+// Whether a pearl is in a pair with at most this gap.
+spec fn is_paired(pairs: [Suggestion], name: Name, gap: Int) -> Bool {
+  any pair in pairs { pair.names(name) and pair.gap() <= gap }
+}
+
+spec fn has_distinct_names(pearls: [Pearl]) -> Bool {
+  every j in 0..pearls.size {
+    every i in 0..j { pearls[i].name != pearls[j].name }
+  }
+}
+
+// Returns the pearls of an index, in its order.
+pub fn pearls_of(index: Index) -> List<Pearl> fails Unreadable {
+  spec entries = index.entries.entry_list()
+  spec level = index.settings.level
+  claim if succeeds { result.size == entries.size and has_distinct_names(result) }
+  claim if succeeds {
+    every i, pearl in result {
+      pearl.name == entries[i].key
+        and pearl.class == entries[i].value.class
+        and pearl.outline
+          == outline_of(Sphere(entropy.coarse_level(level)), level, entries[i].value)
+    }
+  }
+
+  scan_level = index.settings.level
+  sphere = Sphere(entropy.coarse_level(scan_level))
+  parallel.map(index.entries.entry_list(), entry => {
+    Pearl {
+      name: entry.key,
+      class: entry.value.class,
+      outline: outline_of(sphere, scan_level, entry.value),
+    }
+  })
+}
+
+fn outline_of(sphere: Sphere, scan_level: Level, entry: Entry) -> Outline fails Unreadable {
+  Outline(sphere, record.unpack_coarse(sphere, scan_level, entry.coarse) else fail :damaged)
+}
+
+// Returns the pairs among some pearls, closest first.
+pub fn among(take pearls: List<Pearl>, max_gap: u32) -> List<Suggestion> {
+  proved require has_distinct_names(pearls)
+
+  // No name is paired with itself, or is in two pairs.
+  claim every pair in result { pair.first.name != pair.second.name }
+  claim every j, later in result {
+    every i in 0..j {
+      not result[i].names(later.first.name) and not result[i].names(later.second.name)
+    }
+  }
+
+  claim every pair in result {
+    pearls.has(pair.first)
+      and pearls.has(pair.second)
+      and pair.first.class == pair.second.class
+      and pair.gap() <= max_gap
+  }
+
+  // If two pearls match, then at least one of them has a partner that's as close.
+  claim every a in pearls {
+    every b in pearls {
+      if a.name != b.name and a.class == b.class and a.outline.gap(b.outline) <= max_gap {
+        is_paired(result, a.name, a.outline.gap(b.outline))
+          or is_paired(result, b.name, a.outline.gap(b.outline))
+      }
+    }
+  }
+
+  claim every i in 1..result.size { result[i - 1].gap() <= result[i].gap() }
+
+  spec given = pearls
+  var sorted = pearls
+  var pairs = pairing.suggest(edit sorted, max_gap)
+  prove has_distinct_names(sorted)
+  spec unsorted = pairs
+  pairs.sort_by_int(pair => sorted[pair.first].outline.gap(sorted[pair.second].outline))
+  prove every pearl in 0..sorted.size { pairing.uses_of(pairs, pearl) <= 1 }
+  prove are_disjoint(pairs) by { once_is_disjoint(pairs, sorted.size) }
+  named = pairs.map(pair => Suggestion { first: sorted[pair.first], second: sorted[pair.second] })
+  prove every pair in unsorted { pairs.has(pair) }
+  prove every pair in pairs {
+    is_paired(named, sorted[pair.first].name, pairing.gap_of(sorted, pair.first, pair.second))
+      and is_paired(
+        named,
+        sorted[pair.second].name,
+        pairing.gap_of(sorted, pair.first, pair.second),
+      )
+  }
+
+  prove every a in 0..sorted.size {
+    every b in 0..sorted.size {
+      if a != b
+          and sorted[a].class == sorted[b].class
+          and sorted[a].outline.gap(sorted[b].outline) <= max_gap {
+        is_paired(named, sorted[a].name, sorted[a].outline.gap(sorted[b].outline))
+          or is_paired(named, sorted[b].name, sorted[a].outline.gap(sorted[b].outline))
+      }
+    }
+  } by {
+    prove pairing.gap_of(sorted, a, b) == sorted[a].outline.gap(sorted[b].outline)
+    prove pairing.is_fair_to(sorted, unsorted, a, b, max_gap)
+  }
+
+  prove every pearl in given { sorted.has(pearl) }
+  named
+}
+
+spec fn are_disjoint(pairs: [Pair]) -> Bool {
+  every j, later in pairs {
+    later.first != later.second and every i in 0..j {
+      pairs[i].first != later.first
+        and pairs[i].first != later.second
+        and pairs[i].second != later.first
+        and pairs[i].second != later.second
+    }
+  }
+}
+
+proof fn once_is_disjoint(pairs: [Pair], count: Int) {
+  require every pair in pairs { pair.first < count and pair.second < count }
+  require every pearl in 0..count { pairing.uses_of(pairs, pearl) <= 1 }
+  claim are_disjoint(pairs)
+
+  if pairs.last() is some(last) {
+    earlier = pairs[..pairs.size - 1]
+    prove every pearl in 0..count {
+      pairing.uses_of(pairs, pearl)
+        == pairing.uses_of(earlier, pearl) + Int(last.first == pearl) + Int(last.second == pearl)
+    }
+
+    once_is_disjoint(earlier, count)
+    prove pairing.uses_of(earlier, last.first) == 0 and pairing.uses_of(earlier, last.second) == 0
+    prove last.first != last.second
+    prove every pair in earlier { pair.first != last.first and pair.second != last.first }
+    prove every pair in earlier { pair.first != last.second and pair.second != last.second }
+  }
+}
