@@ -10,6 +10,8 @@
 // string), the class (1 byte) and the coarse levels (a string). A string is a varint and that many
 // bytes. A checksum is the CRC-32 of the whole file before it, less any earlier checksum. Numbers
 // are little-endian, and percentages are in hundredths.
+part catalog_layout
+
 import crc
 import cursor { Cursor }
 import leb128
@@ -41,18 +43,41 @@ pub Unreadable is Shown {
   fn text(self) -> LogLine { @message }
 }
 
+// Unlike `==`, this minds the order of the pearls.
+pub spec fn is_same(a: Catalog, b: Catalog) -> Bool {
+  a.settings == b.settings and a.records.entry_list() == b.records.entry_list()
+}
+
+// Every pearl comes back under its own name, with its own class and record, and in its place.
+pub proof fn reads_back(catalog: Catalog) { claim is_same(decode(encode(catalog)), catalog) }
+
+// The index alone gives the same names, classes and coarse levels, however much detail has arrived.
+pub proof fn index_reads_back(catalog: Catalog, size: Size) {
+  spec file = encode(catalog)
+  claim if index_end(file) <= size <= file.size {
+    is_index_of(decode_index(file[..size]), catalog)
+  } by {
+    front_has_its_parts(file)
+  }
+}
+
 pub fn encode(catalog: Catalog) -> List<u8> {
+  claim result == file_bytes(catalog)
+
   var index = List<u8>(), detail = List<u8>(), previous: [u8] = []
   put_settings(edit index, catalog.settings)
   leb128.put(edit index, u64(catalog.records.size))
+  spec pearls = catalog.records.entry_list()
+  spec var done = 0
   for name, record in catalog.records {
-    shared = min(name.bytes.common_prefix(previous).size, 255)
-    index.push(u8(shared))
-    cursor.put_length_prefixed(edit index, name.bytes[shared..])
-    index.push(u8(Int(record.class)))
-    cursor.put_length_prefixed(edit index, record.coarse)
+    invariant done == pearls.size - _rest.size() and previous == name_before(pearls, done)
+    invariant index + entries_from(pearls, done) == index_bytes(catalog)
+    invariant detail + details_from(pearls, done) == details_from(pearls, 0)
+
+    put_entry(edit index, previous, name, record)
     cursor.put_length_prefixed(edit detail, record.detail)
     previous = name.bytes
+    spec done += 1
   }
 
   var file = concat([magic, [version]])
@@ -66,11 +91,23 @@ pub fn encode(catalog: Catalog) -> List<u8> {
 }
 
 fn put_settings(edit out: List<u8>, settings: Settings) {
+  claim out == old out + settings_bytes(settings)
+
   Thresholds { round, semi_round, semi_baroque, ring_depth, ring_share } = settings.thresholds
   out.push(u8(settings.level))
   out.put_le16(settings.tolerance)
   for percent in [round, semi_round, semi_baroque, ring_share] { out.put_le16(u16(percent.units)) }
   out.put_le16(ring_depth)
+}
+
+fn put_entry(edit out: List<u8>, previous: [u8], name: Name, record: Record) {
+  claim out == old out + entry_bytes(previous, name, record)
+
+  shared = min(name.bytes.common_prefix(previous).size, 255)
+  out.push(u8(shared))
+  cursor.put_length_prefixed(edit out, name.bytes[shared..])
+  out.push(u8(Int(record.class)))
+  cursor.put_length_prefixed(edit out, record.coarse)
 }
 
 // A pearl's name may begin with the magic too, but no name has the version's byte in it.
@@ -79,6 +116,11 @@ pub fn has_signature(file: [u8]) -> Bool { file.starts_with(magic) and file.get(
 // Returns how much of the file `decode_index` needs, given at least its header.
 pub fn index_end(file: [u8]) -> Size fails Unreadable {
   claim if succeeds { result >= header_size + checksum_size }
+  claim every end: Size {
+    if end >= header_size + checksum_size and file.starts_with(header_bytes(end)) {
+      succeeds and result == end
+    }
+  }
 
   if not file.starts_with(magic) { fail :not_a_catalog }
   if file.size < header_size { fail :index_cut }
@@ -91,7 +133,11 @@ pub fn index_end(file: [u8]) -> Size fails Unreadable {
 // Reads the start of a catalog, and ignores whatever follows the index.
 pub fn decode_index(file: [u8]) -> Index fails Unreadable {
   claim never panics
+  claim every catalog: Catalog {
+    if file.starts_with(front_bytes(catalog)) { succeeds and is_index_of(result, catalog) }
+  }
 
+  proof front_has_its_parts(file)
   end = index_end(file)
   if file.size < end { fail :index_cut }
   covered = file[..end - checksum_size]
@@ -100,24 +146,75 @@ pub fn decode_index(file: [u8]) -> Index fails Unreadable {
 }
 
 fn read_index(bytes: [u8]) -> Index {
+  claim every catalog: Catalog {
+    if bytes == index_bytes(catalog) { succeeds and is_index_of(result, catalog) }
+  }
+
   var input = cursor.new(bytes), entries = Map<Name, Entry>(), spelling = List<u8>()
   settings = read_settings(edit input)
-  for _ in 0..input.varint_size() {
-    shared = input.u8()
-    if shared > spelling.size { fail Unreadable.damaged }
-    spelling.truncate(shared)
-    spelling.extend(input.length_prefixed())
-    name = scans.parse_name(spelling) else fail Unreadable.damaged
+  count = input.varint_size()
+  for i in 0..count {
+    invariant every catalog: Catalog {
+      pearls = catalog.records.entry_list()
+      if bytes == index_bytes(catalog) {
+        settings == catalog.settings
+          and count == pearls.size
+          and entries.size == i
+          and begins(entries, pearls)
+          and spelling == name_before(pearls, i)
+          and input.rest == entries_from(pearls, i)
+      }
+    }
+
+    (name, entry) = read_entry(edit input, edit spelling)
     if entries.has(name) { fail Unreadable.damaged }
-    class = Class.all.get(input.u8()) else fail Unreadable.damaged
-    entries[name] = Entry { class, coarse: input.length_prefixed() }
+    entries[name] = entry
   }
 
   if not input.is_at_end() { fail Unreadable.damaged }
   Index { settings, entries }
 }
 
+// `spelling` is the name before, and becomes this one.
+fn read_entry(edit input: Cursor, edit spelling: List<u8>) -> (Name, Entry) {
+  claim every pearl: MapEntry<Name, Record> {
+    bytes = entry_bytes(old spelling, pearl.key, pearl.value)
+    if (old input.rest).starts_with(bytes) {
+      succeeds
+        and result.0 == pearl.key
+        and spelling == pearl.key.bytes
+        and result.1.class == pearl.value.class
+        and result.1.coarse == pearl.value.coarse
+        and old input.rest == bytes + input.rest
+    }
+  }
+
+  shared = input.u8()
+  if shared > spelling.size { fail Unreadable.damaged }
+  spelling.truncate(shared)
+  spelling.extend(read_string(edit input))
+  name = scans.parse_name(spelling) else fail Unreadable.damaged
+  class = Class.all.get(input.u8()) else fail Unreadable.damaged
+  (name, Entry { class, coarse: read_string(edit input) })
+}
+
+fn read_string(edit input: Cursor) -> List<u8> {
+  claim every bytes: List<u8> {
+    if (old input.rest).starts_with(string_bytes(bytes)) {
+      succeeds and result == bytes and old input.rest == string_bytes(bytes) + input.rest
+    }
+  }
+
+  input.length_prefixed()
+}
+
 fn read_settings(edit input: Cursor) -> Settings {
+  claim every settings: Settings {
+    if (old input.rest).starts_with(settings_bytes(settings)) {
+      succeeds and result == settings and old input.rest == settings_bytes(settings) + input.rest
+    }
+  }
+
   level = Level.of(input.u8()) else fail Unreadable.damaged
   tolerance = input.le16()
   round = read_percent(edit input)
@@ -139,18 +236,59 @@ fn read_percent(edit input: Cursor) -> Percent {
 
 pub fn decode(file: [u8]) -> Catalog fails Unreadable {
   claim never panics
+  claim every catalog: Catalog {
+    if file == file_bytes(catalog) { succeeds and is_same(result, catalog) }
+  }
 
+  proof front_has_its_parts(file)
   index = decode_index(file)
   start = index_end(file)
   rest = file.slice(start, file.size) else fail :index_cut
-  var input = cursor.new(rest), records = Map<Name, Record>()
-  for name, entry in index.entries {
-    detail = input.length_prefixed() catch _ { fail :detail_cut }
-    records[name] = Record { class: entry.class, coarse: entry.coarse, detail }
-  }
-
-  checksum = crc.crc32(file.load_le32(start - checksum_size), rest.first_items(input.position()))
+  var input = cursor.new(rest)
+  records = read_details(edit input, index.entries) catch _ { fail :detail_cut }
+  checksum =
+    crc.crc32(file.load_le32(start - checksum_size), rest.first_items(rest.size - input.rest.size))
   stored = input.le32() catch _ { fail :detail_cut }
   if stored != checksum or not input.is_at_end() { fail :damaged }
   Catalog { settings: index.settings, records }
+}
+
+fn read_details(edit input: Cursor, entries: Map<Name, Entry>) -> Map<Name, Record> {
+  claim input.rest.size <= old input.rest.size
+  claim every records: Map<Name, Record> {
+    pearls = records.entry_list()
+    if entries.size == pearls.size
+        and begins(entries, pearls)
+        and (old input.rest).starts_with(details_from(pearls, 0)) {
+      succeeds
+        and result.entry_list() == pearls
+        and old input.rest == details_from(pearls, 0) + input.rest
+    }
+  }
+
+  var found = Map<Name, Record>()
+  spec var done = 0
+  for name, entry in entries {
+    invariant done == entries.size - _rest.size() and input.rest.size <= old input.rest.size
+    invariant every records: Map<Name, Record> {
+      pearls = records.entry_list()
+      if entries.size == pearls.size
+          and begins(entries, pearls)
+          and (old input.rest).starts_with(details_from(pearls, 0)) {
+        found.entry_list() == pearls[..done]
+          and input.rest
+            == details_from(pearls, done) + (old input.rest)[details_from(pearls, 0).size..]
+      }
+    }
+
+    found[name] = Record {
+      class: entry.class,
+      coarse: entry.coarse,
+      detail: read_string(edit input),
+    }
+
+    spec done += 1
+  }
+
+  found
 }
