@@ -61,6 +61,19 @@ pub proof fn index_reads_back(catalog: Catalog, size: Size) {
   }
 }
 
+// A download that stops anywhere short is refused, as is an index that hasn't all arrived.
+pub proof fn partial_download_is_refused(catalog: Catalog, size: Size) {
+  spec file = encode(catalog)
+  claim if size < file.size { decode(file[..size]) fails _ } by {
+    prove if size < file.size { is_cut_from(file[..size], file_bytes(catalog)) }
+  }
+
+  claim if size < index_end(file) and size <= file.size { decode_index(file[..size]) fails _ } by {
+    front_has_its_parts(file)
+    prove if size < index_end(file) { is_cut_from(file[..size], front_bytes(catalog)) }
+  }
+}
+
 pub fn encode(catalog: Catalog) -> List<u8> {
   claim result == file_bytes(catalog)
 
@@ -115,7 +128,10 @@ pub fn has_signature(file: [u8]) -> Bool { file.starts_with(magic) and file.get(
 
 // Returns how much of the file `decode_index` needs, given at least its header.
 pub fn index_end(file: [u8]) -> Size fails Unreadable {
-  claim if succeeds { result >= header_size + checksum_size }
+  claim if succeeds {
+    file.size >= header_size and result >= header_size + checksum_size
+  }
+
   claim every end: Size {
     if end >= header_size + checksum_size and file.starts_with(header_bytes(end)) {
       succeeds and result == end
@@ -135,6 +151,12 @@ pub fn decode_index(file: [u8]) -> Index fails Unreadable {
   claim never panics
   claim every catalog: Catalog {
     if file.starts_with(front_bytes(catalog)) { succeeds and is_index_of(result, catalog) }
+  }
+
+  claim every catalog: Catalog {
+    if is_cut_from(file, front_bytes(catalog)) { fails }
+  } by {
+    header_gives_size(file, catalog)
   }
 
   proof front_has_its_parts(file)
@@ -205,6 +227,12 @@ fn read_string(edit input: Cursor) -> List<u8> {
     }
   }
 
+  claim every bytes: List<u8> {
+    if is_cut_from(old input.rest, string_bytes(bytes)) { fails }
+  } by {
+    cut_string_is_short(old input.rest, bytes)
+  }
+
   input.length_prefixed()
 }
 
@@ -240,10 +268,27 @@ pub fn decode(file: [u8]) -> Catalog fails Unreadable {
     if file == file_bytes(catalog) { succeeds and is_same(result, catalog) }
   }
 
+  claim every catalog: Catalog {
+    if is_cut_from(file, file_bytes(catalog)) { fails }
+  }
+
   proof front_has_its_parts(file)
   index = decode_index(file)
   start = index_end(file)
   rest = file.slice(start, file.size) else fail :index_cut
+  prove every catalog: Catalog {
+    if is_cut_from(file, file_bytes(catalog)) {
+      details = details_from(catalog.records.entry_list(), 0)
+      is_index_of(index, catalog)
+        and rest.size < details.size + checksum_size
+        and (is_cut_from(rest, details) or rest.starts_with(details))
+    }
+  } by {
+    prove not is_cut_from(file, front_bytes(catalog))
+    prove file.starts_with(front_bytes(catalog))
+    prove start == front_bytes(catalog).size
+  }
+
   var input = cursor.new(rest)
   records = read_details(edit input, index.entries) catch _ { fail :detail_cut }
   checksum =
@@ -266,6 +311,13 @@ fn read_details(edit input: Cursor, entries: Map<Name, Entry>) -> Map<Name, Reco
     }
   }
 
+  claim every records: Map<Name, Record> {
+    if entries.size == records.size
+        and is_cut_from(old input.rest, details_from(records.entry_list(), 0)) {
+      fails
+    }
+  }
+
   var found = Map<Name, Record>()
   spec var done = 0
   for name, entry in entries {
@@ -278,6 +330,13 @@ fn read_details(edit input: Cursor, entries: Map<Name, Entry>) -> Map<Name, Reco
         found.entry_list() == pearls[..done]
           and input.rest
             == details_from(pearls, done) + (old input.rest)[details_from(pearls, 0).size..]
+      }
+    }
+
+    invariant every records: Map<Name, Record> {
+      pearls = records.entry_list()
+      if entries.size == records.size and is_cut_from(old input.rest, details_from(pearls, 0)) {
+        is_cut_from(input.rest, details_from(pearls, done))
       }
     }
 
