@@ -264,6 +264,7 @@ fn read_percent(edit input: Cursor) -> Percent {
 
 pub fn decode(file: [u8]) -> Catalog fails Unreadable {
   claim never panics
+  claim terminates
   claim every catalog: Catalog {
     if file == file_bytes(catalog) { succeeds and is_same(result, catalog) }
   }

@@ -4,7 +4,7 @@ part of catalog
 
 type Pearl = MapEntry<Name, Record>
 
-spec fn file_bytes(catalog: Catalog) -> [u8] {
+pub spec fn file_bytes(catalog: Catalog) -> [u8] {
   detail = details_from(catalog.records.entry_list(), 0)
   front_bytes(catalog)
     + detail

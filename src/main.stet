@@ -16,6 +16,9 @@ import ./wavelet { Tolerance }
 
 const batch_size = 64
 
+// No command changes a file, except that `pack` saves its catalog.
+claim never uses files except [files.read, pack]
+
 // Stores scanned pearl surfaces in a compact catalog, and suggests matching pairs.
 data Pearls { command: Command }
 
@@ -55,6 +58,24 @@ Points is cli.Cli
 Sample is cli.Cli
 
 fn pack(input: Path?, out: Path, tolerance: Tolerance, thresholds: Thresholds) {
+  claim never uses files except [files.read, io.save]
+  claim io.save.calls.size <= 1
+  claim if succeeds { io.save returned _ }
+  claim before record.pack(_, _, loosest, grading) {
+    loosest == tolerance and grading == thresholds
+  }
+
+  // Nothing is saved until every scan is packed, and what's saved is the file of just those
+  // records.
+  claim before io.save(path, bytes, _) {
+    path == out
+      and holds_other_data(out) returned false
+      and any harvest.map<Record>(_, _) returned packed {
+        settings = Settings { level: packed.0, tolerance, thresholds }
+        bytes == catalog.file_bytes(Catalog { settings, records: packed.1 })
+      }
+  }
+
   // A catalog can't bring back the scans, so a slip on the command line mustn't replace them.
   if holds_other_data(out) {
     fail error.other("{out} exists and isn't a catalog, so it's been left alone")
@@ -196,6 +217,14 @@ fn print_samples(options: Sample) {
 }
 
 fn run(command: Command) {
+  claim before pack(_, _, tolerance, thresholds) {
+    command is :pack(_, options, given) and tolerance == options.tolerance and thresholds == given
+  }
+
+  claim before print_pairs(_, max_gap) {
+    command is :pairs(_, options) and max_gap == options.within
+  }
+
   match command {
     :pack(input, options, thresholds) =>
       pack(input.path(), options.out.path(), options.tolerance, thresholds)

@@ -94,6 +94,18 @@ test "a harvest comes back within the tolerance, in its classes and in order" wi
   })
 }
 
+// There are enough for several batches, and for the cores to finish them out of order.
+test "each pearl of a large harvest comes back under its own name" with scenarios {
+  scanned = List.filled_by(200, i => scan_line("P{i * 37 % 200}", 4000 + 11 * i)).join("")
+  with_tool(() => {
+    _ = output_of("pack - -o lot -t 0", scanned)
+    expect output_of("unpack lot") == scanned
+    listed = output_of("list lot")
+    expect listed.lines()[1..].map(line => line.cut_last(' ').0)
+      == output_of("classify -", scanned).lines()
+  })
+}
+
 test "unpack prints the named pearls, or none if a name is unknown" with scenarios {
   with_tool(() => {
     summary = output_of("pack - -o lot -t 0", scan_line("a") + scan_line("b", 5100))
