@@ -4,7 +4,9 @@
 // with a bit for whether it has any, as does each block of neighboring points in it. A correction
 // is then a bit for whether it's 0, its sign and its size, whose odds depend on the corrections
 // nearby.
-import ./arithmetic { Coder, Decoder, Encoder, Odds }
+part entropy_reading
+
+import ./arithmetic { Coder, Decoder, Encoder, Odds, Reading }
 import ./sphere { Level, Sphere, corner_count, first_point, point_count }
 import ./wavelet { Correction }
 
@@ -75,6 +77,9 @@ fn Model.code_level<C: Coder>(
   level: Level,
   edit corrections: [Correction],
 ) {
+  proved require @is_for(sphere), level <= sphere.level
+  claim @is_for(sphere)
+
   (first, end) = (first_point(level), point_count(level))
   if not coder.code(edit @level_is_used, has_any(corrections[first..end])) { return }
   for start in first..end by block_size {
@@ -115,31 +120,127 @@ inline fn Model.code_correction<C: Coder>(
   ends: [u32; 2],
   correction: Correction,
 ) -> Correction {
+  proved require @has(point) and @has(ends[0]) and @has(ends[1])
+  claim if C.is_encoder { result == correction }
+  claim @activity.size == old @activity.size and @lean.size == old @lean.size
+  claim every stream: List<u8> {
+    if coder.leads_to(stream) {
+      (old coder).leads_to(stream)
+        and (self, coder.reading(stream), result)
+          == read_correction(old self, (old coder).reading(stream), point, ends)
+    }
+  }
+
   nearby = @activity_at(ends)
   if not coder.code(edit @is_used[min(nearby, 5)], correction != 0) { return 0 }
   lean = Int(@lean[ends[0]]) + Int(@lean[ends[1]])
   is_negative = coder.code(edit @is_negative[lean.sign() + 1], correction < 0)
   size = @code_size(edit coder, u16(correction.abs()), nearby > 3)
-  for at in [u32(point), ends[0], ends[1]] {
-    @activity[at] = @activity[at].saturating_add(1)
-    @lean[at] = @lean[at].saturating_add(if is_negative { -1 } else { 1 })
-  }
-
+  @note(point, is_negative)
+  @note(ends[0], is_negative)
+  @note(ends[1], is_negative)
   if is_negative { -i32(size) } else { i32(size) }
+}
+
+// Counts a correction that was made at or beside a point.
+inline fn Model.note(edit self, point: Size, is_negative: Bool) {
+  @activity[point] = @activity[point].saturating_add(1)
+  @lean[point] = @lean[point].saturating_add(if is_negative { -1 } else { 1 })
 }
 
 // A size is its number of bits, in unary, and then those below the top one.
 fn Model.code_size<C: Coder>(edit self, edit coder: C, size: u16, is_busy: Bool) -> u16 {
-  var low_bits = 0
-  while low_bits < 15
-      and coder.code(edit @is_longer[Int(is_busy)][low_bits], (size >> low_bits) > 1) {
+  claim result >= 1
+  claim if C.is_encoder and size >= 1 { result == size }
+  claim @activity == old @activity and @lean == old @lean
+  claim every stream: List<u8> {
+    if coder.leads_to(stream) {
+      (old coder).leads_to(stream)
+        and (self, coder.reading(stream), result)
+          == read_size(old self, (old coder).reading(stream), is_busy)
+    }
+  }
+
+  low_bits = code_length(edit coder, edit @is_longer[Int(is_busy)], size)
+  code_low_bits(edit coder, edit @second_bit, size, low_bits)
+}
+
+type BitCount = Int where 0 <= it <= 15
+
+// Codes how many bits a size has below its top one.
+inline fn code_length<C: Coder>(edit coder: C, edit is_longer: [Odds; 15], size: u16) -> BitCount {
+  claim if C.is_encoder and size >= 1 { (size >> result) == 1 }
+  claim every stream: List<u8> {
+    if coder.leads_to(stream) {
+      (old coder).leads_to(stream)
+        and (is_longer, coder.reading(stream), result)
+          == read_length(old is_longer, (old coder).reading(stream), 0)
+    }
+  }
+
+  var low_bits: BitCount = 0
+  while low_bits < 15 {
+    invariant if C.is_encoder and size >= 1 { (size >> low_bits) >= 1 }
+    invariant every stream: List<u8> {
+      if coder.leads_to(stream) {
+        (old coder).leads_to(stream)
+          and read_length(is_longer, coder.reading(stream), low_bits)
+            == read_length(old is_longer, (old coder).reading(stream), 0)
+      }
+    }
+
+    if not coder.code(edit is_longer[low_bits], (size >> low_bits) > 1) { break }
     low_bits += 1
+  }
+
+  low_bits
+}
+
+// Codes those bits, from the highest down. Only that one is worth learning.
+inline fn code_low_bits<C: Coder>(
+  edit coder: C,
+  edit second_bit: Odds,
+  size: u16,
+  low_bits: BitCount,
+) -> u16 {
+  claim result >= 1
+  claim if C.is_encoder and (size >> low_bits) == 1 { result == size }
+  claim every stream: List<u8> {
+    if coder.leads_to(stream) {
+      (old coder).leads_to(stream)
+        and (second_bit, coder.reading(stream), result) == read_low_bits(
+          old second_bit,
+          (old coder).reading(stream),
+          low_bits,
+          low_bits,
+          u16(1) << low_bits,
+        )
+    }
   }
 
   var coded = u16(1) << low_bits
   for position in reverse 0..low_bits {
+    invariant coded >= 1
+    invariant if C.is_encoder and (size >> low_bits) == 1 {
+      coded == (size >> position) << position
+    }
+
+    invariant every stream: List<u8> {
+      if coder.leads_to(stream) {
+        (old coder).leads_to(stream)
+          and read_low_bits(second_bit, coder.reading(stream), low_bits, position, coded)
+            == read_low_bits(
+              old second_bit,
+              (old coder).reading(stream),
+              low_bits,
+              low_bits,
+              u16(1) << low_bits,
+            )
+      }
+    }
+
     var even = Odds.percent(50)
-    edit odds = if position == low_bits - 1 { @second_bit } else { even }
+    edit odds = if position == low_bits - 1 { second_bit } else { even }
     if coder.code(edit odds, ((size >> position) & 1) == 1) { coded |= u16(1) << position }
   }
 
