@@ -47,9 +47,28 @@ fn Model.new(points: Size) -> Model {
 
 pub fn encode(sphere: Sphere, take corrections: List<Correction>) -> Streams {
   require corrections.size == sphere.size()
+  claim never panics
+  claim decode(sphere, result.coarse, result.detail) == corrections
+  claim read_levels(sphere, result.coarse, result.detail, sphere.level + 1).corrections
+    == corrections
 
+  spec given = corrections
   var model = Model(sphere.size()), coarse = Encoder(), detail = Encoder()
-  for level in 0..=sphere.level {
+  for level in 0..sphere.level + 1 {
+    invariant model.is_for(sphere) and corrections == given
+    invariant every coarse_bytes: List<u8> {
+      every detail_bytes: List<u8> {
+        if coarse.leads_to(coarse_bytes) and detail.leads_to(detail_bytes) {
+          read_levels(sphere, coarse_bytes, detail_bytes, level) == Levels {
+            model,
+            coarse: coarse.reading(coarse_bytes),
+            detail: detail.reading(detail_bytes),
+            corrections: given[..points_below(level)],
+          }
+        }
+      }
+    }
+
     edit encoder = if level <= last_coarse_level { coarse } else { detail }
     model.code_level(edit encoder, sphere, level, edit corrections)
   }
@@ -59,9 +78,21 @@ pub fn encode(sphere: Sphere, take corrections: List<Correction>) -> Streams {
 
 // Returns a correction for each point of the sphere. With a coarse sphere, the detail isn't read.
 pub fn decode(sphere: Sphere, coarse_bytes: [u8], detail_bytes: [u8]) -> List<Correction> {
+  claim result.size == sphere.size()
+  claim result == read_levels(sphere, coarse_bytes, detail_bytes, sphere.level + 1).corrections
+
   var model = Model(sphere.size()), coarse = Decoder(coarse_bytes), detail = Decoder(detail_bytes)
   var corrections = List<Correction>.filled(sphere.size(), 0)
-  for level in 0..=sphere.level {
+  for level in 0..sphere.level + 1 {
+    invariant model.is_for(sphere) and corrections.size == sphere.size()
+    invariant is_zero_from(corrections, points_below(level))
+    invariant read_levels(sphere, coarse_bytes, detail_bytes, level) == Levels {
+      model,
+      coarse: coarse.reading(coarse_bytes),
+      detail: detail.reading(detail_bytes),
+      corrections: corrections[..points_below(level)],
+    }
+
     edit decoder = if level <= last_coarse_level { coarse } else { detail }
     model.code_level(edit decoder, sphere, level, edit corrections)
   }
@@ -77,27 +108,137 @@ fn Model.code_level<C: Coder>(
   level: Level,
   edit corrections: [Correction],
 ) {
-  proved require @is_for(sphere), level <= sphere.level
+  proved require @is_for(sphere), level <= sphere.level, corrections.size == sphere.size()
+  proved require C.is_encoder or is_zero_from(corrections, first_point(level))
   claim @is_for(sphere)
+  claim if C.is_encoder {
+    corrections == old corrections
+  } else {
+    is_zero_from(corrections, point_count(level))
+  }
+
+  claim every stream: List<u8> {
+    if coder.leads_to(stream) {
+      (old coder).leads_to(stream)
+        and (self, coder.reading(stream), corrections[..point_count(level)]) == read_level(
+          old self,
+          (old coder).reading(stream),
+          (old corrections)[..first_point(level)],
+          sphere,
+          level,
+        )
+    }
+  }
 
   (first, end) = (first_point(level), point_count(level))
-  if not coder.code(edit @level_is_used, has_any(corrections[first..end])) { return }
-  for start in first..end by block_size {
-    stop = min(start + block_size, end)
-    if level > last_coarse_level {
-      var nearby = 0
-      for point in start..stop { nearby += @activity_at(ends_of(sphere, point)) }
-      context = Int(nearby > 0) + Int(nearby > block_size)
-      if not coder.code(edit @block_is_used[context], has_any(corrections[start..stop])) {
-        continue
+  if not coder.code(edit @level_is_used, has_any(corrections[first..end])) {
+    prove corrections[..end] == corrections[..first] + zeros(end - first)
+    return
+  }
+
+  spec (model_before, coder_before) = (self, coder)
+  var start = first
+  while start < end {
+    invariant @is_for(sphere) and first <= start <= end
+    invariant if C.is_encoder {
+      corrections == old corrections
+    } else {
+      is_zero_from(corrections, start)
+    }
+
+    invariant every stream: List<u8> {
+      if coder.leads_to(stream) {
+        coder_before.leads_to(stream)
+          and read_blocks(self, coder.reading(stream), corrections[..start], sphere, level)
+            == read_blocks(
+              model_before,
+              coder_before.reading(stream),
+              (old corrections)[..first],
+              sphere,
+              level,
+            )
       }
     }
 
-    for point in start..stop {
-      corrections[point] =
-        @code_correction(edit coder, point, ends_of(sphere, point), corrections[point])
+    stop = min(start + block_size, end)
+    @code_block(edit coder, sphere, level, start, stop, edit corrections)
+    start = stop
+  }
+}
+
+inline fn Model.code_block<C: Coder>(
+  edit self,
+  edit coder: C,
+  sphere: Sphere,
+  level: Level,
+  start: Size,
+  stop: Size,
+  edit corrections: [Correction],
+) {
+  proved require @is_for(sphere), start <= stop <= sphere.size(), corrections.size == sphere.size()
+  proved require C.is_encoder or is_zero_from(corrections, start)
+  claim @is_for(sphere)
+  claim if C.is_encoder { corrections == old corrections } else { is_zero_from(corrections, stop) }
+  claim every stream: List<u8> {
+    if coder.leads_to(stream) {
+      (old coder).leads_to(stream)
+        and (self, coder.reading(stream), corrections[..stop]) == read_block(
+          old self,
+          (old coder).reading(stream),
+          (old corrections)[..start],
+          sphere,
+          level,
+          stop,
+        )
     }
   }
+
+  if level > last_coarse_level {
+    context = @block_context(sphere, start, stop)
+    if not coder.code(edit @block_is_used[context], has_any(corrections[start..stop])) {
+      prove corrections[..stop] == corrections[..start] + zeros(stop - start)
+      return
+    }
+  }
+
+  spec (model_before, coder_before) = (self, coder)
+  for point in start..stop {
+    invariant @is_for(sphere)
+    invariant if C.is_encoder {
+      corrections == old corrections
+    } else {
+      is_zero_from(corrections, point)
+    }
+
+    invariant every stream: List<u8> {
+      if coder.leads_to(stream) {
+        coder_before.leads_to(stream)
+          and read_points(self, coder.reading(stream), corrections[..point], sphere, stop)
+            == read_points(
+              model_before,
+              coder_before.reading(stream),
+              (old corrections)[..start],
+              sphere,
+              stop,
+            )
+      }
+    }
+
+    spec done = corrections[..point]
+    corrections[point] =
+      @code_correction(edit coder, point, ends_of(sphere, point), corrections[point])
+    prove corrections[..point + 1] == done + [corrections[point]]
+  }
+}
+
+// Returns 0, 1 or 2, for how many corrections there have been around a block.
+inline fn Model.block_context(self, sphere: Sphere, start: Size, stop: Size) -> Size {
+  proved require @is_for(sphere), start <= stop <= sphere.size()
+  claim result == context_of(self, sphere, start, stop)
+
+  var nearby = 0
+  for point in start..stop { nearby += @activity_at(ends_of(sphere, point)) }
+  Int(nearby > 0) + Int(nearby > block_size)
 }
 
 inline fn has_any(corrections: [Correction]) -> Bool {

@@ -9,6 +9,141 @@ spec fn Model.is_for(self, sphere: Sphere) -> Bool {
 
 spec fn Model.has(self, point: Int) -> Bool { point < @activity.size and point < @lean.size }
 
+spec fn is_zero_from(corrections: [Correction], start: Int) -> Bool {
+  every i in max(start, 0)..corrections.size { corrections[i] == 0 }
+}
+
+spec fn zeros(count: Int) -> List<Correction> {
+  claim result.size == max(count, 0) and every correction in result { correction == 0 }
+
+  if count <= 0 { [] } else { zeros(count - 1) + [0] }
+}
+
+spec fn points_below(level: Int) -> Int {
+  require 0 <= level <= sphere.max_level + 1
+
+  if level == 0 { 0 } else { point_count(level - 1) }
+}
+
+spec data Levels { model: Model, coarse: Reading, detail: Reading, corrections: List<Correction> }
+
+// Reads the first `count` levels.
+spec fn read_levels(sphere: Sphere, coarse: [u8], detail: [u8], count: Int) -> Levels {
+  require 0 <= count <= sphere.level + 1
+  claim result.model.is_for(sphere)
+
+  if count == 0 {
+    return Levels {
+      model: Model(sphere.size()),
+      coarse: Reading.start(coarse),
+      detail: Reading.start(detail),
+      corrections: [],
+    }
+  }
+
+  level = count - 1
+  before = read_levels(sphere, coarse, detail, level)
+  if level <= last_coarse_level {
+    (model, input, corrections) =
+      read_level(before.model, before.coarse, before.corrections, sphere, level)
+    Levels { model, coarse: input, detail: before.detail, corrections }
+  } else {
+    (model, input, corrections) =
+      read_level(before.model, before.detail, before.corrections, sphere, level)
+    Levels { model, coarse: before.coarse, detail: input, corrections }
+  }
+}
+
+// This and the next three add to `done`, which is the corrections so far.
+spec fn read_level(
+  before: Model,
+  input: Reading,
+  done: [Correction],
+  sphere: Sphere,
+  level: Level,
+) -> (Model, Reading, [Correction]) {
+  opaque
+
+  require before.is_for(sphere), level <= sphere.level
+  claim result.0.is_for(sphere)
+
+  odds = before.level_is_used
+  model = Model { ..before, level_is_used: odds.after(input.bit(odds)) }
+  if input.bit(odds) {
+    read_blocks(model, input.after(odds), done, sphere, level)
+  } else {
+    (model, input.after(odds), done + zeros(point_count(level) - done.size))
+  }
+}
+
+spec fn read_blocks(
+  before: Model,
+  input: Reading,
+  done: [Correction],
+  sphere: Sphere,
+  level: Level,
+) -> (Model, Reading, [Correction]) {
+  require before.is_for(sphere), level <= sphere.level
+  decreases max(point_count(level) - done.size, 0)
+  claim result.0.is_for(sphere)
+
+  if done.size >= point_count(level) { return (before, input, done) }
+  (model, next, more) =
+    read_block(before, input, done, sphere, level, min(done.size + block_size, point_count(level)))
+  read_blocks(model, next, more, sphere, level)
+}
+
+spec fn read_block(
+  before: Model,
+  input: Reading,
+  done: [Correction],
+  sphere: Sphere,
+  level: Level,
+  stop: Int,
+) -> (Model, Reading, [Correction]) {
+  opaque
+
+  require before.is_for(sphere), done.size <= stop <= sphere.size()
+  claim result.0.is_for(sphere) and result.2.size == stop
+
+  if level <= last_coarse_level { return read_points(before, input, done, sphere, stop) }
+  context = context_of(before, sphere, done.size, stop)
+  odds = before.block_is_used[context]
+  var model = before
+  model.block_is_used[context] = odds.after(input.bit(odds))
+  if input.bit(odds) {
+    read_points(model, input.after(odds), done, sphere, stop)
+  } else {
+    (model, input.after(odds), done + zeros(stop - done.size))
+  }
+}
+
+spec fn read_points(
+  before: Model,
+  input: Reading,
+  done: [Correction],
+  sphere: Sphere,
+  stop: Int,
+) -> (Model, Reading, [Correction]) {
+  require before.is_for(sphere), done.size <= stop <= sphere.size()
+  decreases stop - done.size
+  claim result.0.is_for(sphere) and result.2.size == stop
+
+  if done.size == stop { return (before, input, done) }
+  (model, next, correction) = read_correction(before, input, done.size, ends_of(sphere, done.size))
+  read_points(model, next, done + [correction], sphere, stop)
+}
+
+spec fn context_of(model: Model, sphere: Sphere, start: Int, stop: Int) -> Int {
+  opaque
+
+  require model.is_for(sphere), 0 <= start <= stop <= sphere.size()
+  claim 0 <= result <= 2
+
+  nearby = range_list(start, stop).sum(point => model.activity_at(ends_of(sphere, point)))
+  Int(nearby > 0) + Int(nearby > block_size)
+}
+
 spec fn read_correction(
   before: Model,
   start: Reading,
