@@ -1,11 +1,20 @@
 // Extra detail for a pearl near a threshold. A class usually hangs on a few points, so storing
 // those exactly is much cheaper than a tighter tolerance for the whole pearl.
 import ./scans { Radius }
-import ./shapes { Measures, Thresholds, diameter, is_sunken, measure }
+import ./shapes { Measures, Thresholds, classify, diameter, is_sunken, measure }
 import ./sphere { Point, Sphere, corner_count }
 
 // A point whose radius is stored exactly. It doesn't affect any prediction.
 pub data TouchUp { point: Point, radius: Radius }
+
+// Returns the radii with the touch-ups applied, in order.
+pub spec fn applied(radii: [Radius], touch_ups: [TouchUp]) -> [Radius] {
+  claim result.size == radii.size
+
+  last = touch_ups.last() else return radii
+  before = applied(radii, touch_ups[..touch_ups.size - 1])
+  if last.point < before.size { before.with_item_at(last.point, last.radius) } else { before }
+}
 
 // Beyond this many, halving the tolerance costs about as much.
 const max_rounds = 16
@@ -17,12 +26,34 @@ pub fn find(
   take decoded: List<Radius>,
   thresholds: Thresholds,
 ) -> List<TouchUp>? {
+  require scan.size == sphere.size(), decoded.size == sphere.size()
+  claim never panics
+  claim terminates
+  claim if decoded == scan { result is not none }
+  claim if result is some(exact) {
+    radii = applied(decoded, exact)
+    (every touch_up in exact { touch_up.point < scan.size })
+      and (every i in 0..scan.size { radii[i] == decoded[i] or radii[i] == scan[i] })
+      and classify(sphere, radii, thresholds) == classify(sphere, scan, thresholds)
+  }
+
+  spec given = decoded
   wanted = measure(sphere, scan, thresholds.ring_depth)
   var touch_ups = List<TouchUp>()
-  for _ in 0..=max_rounds {
+  for round in 0..max_rounds + 1 {
+    invariant round == 0 or given != scan
+    invariant if round == 0 { decoded == given }
+    invariant decoded == applied(given, touch_ups)
+    invariant every touch_up in touch_ups { touch_up.point < scan.size }
+    invariant every i in 0..scan.size { decoded[i] == given[i] or decoded[i] == scan[i] }
+
     found = measure(sphere, decoded, thresholds.ring_depth)
     if found.class(thresholds) == wanted.class(thresholds) { return touch_ups }
     for point in culprits(sphere, scan, decoded, wanted, found, thresholds) {
+      invariant decoded == applied(given, touch_ups)
+      invariant every touch_up in touch_ups { touch_up.point < scan.size }
+      invariant every i in 0..scan.size { decoded[i] == given[i] or decoded[i] == scan[i] }
+
       if decoded[point] == scan[point] { continue }
       decoded[point] = scan[point]
       touch_ups.push(TouchUp { point, radius: scan[point] })
@@ -41,6 +72,9 @@ fn culprits(
   found: Measures,
   thresholds: Thresholds,
 ) -> List<Point> {
+  proved require scan.size == sphere.size(), decoded.size == sphere.size()
+  claim every point in result { point < sphere.size() }
+
   if wanted.is_circled(thresholds) != found.is_circled(thresholds) {
     if wanted.is_circled(thresholds) {
       probe_sunken_only_in(sphere, scan, decoded, thresholds.ring_depth)
