@@ -9,12 +9,13 @@ import ./entropy
 import ./scans { Radius }
 import ./shapes { Class, Thresholds, classify }
 import ./sphere { Level, Sphere }
-import ./touch_ups { TouchUp }
+import ./touch_ups { TouchUp, applied }
 import ./wavelet { Tolerance, Wavelets, is_within }
 
 pub data Record { class: Class, coarse: List<u8>, detail: List<u8> }
 
-// Every record is decoded from its bytes and compared with the scan before it's returned.
+// Every record is decoded from its bytes and compared with the scan before it's returned. That's
+// proved never to fail, and it's kept because a farm may throw its scans away.
 pub fn pack(
   sphere: Sphere,
   scan: [Radius],
@@ -22,6 +23,8 @@ pub fn pack(
   thresholds: Thresholds,
 ) -> Record {
   require scan.size == sphere.size()
+  claim never panics
+  claim terminates
   claim result.class == classify(sphere, scan, thresholds)
   claim unpack(sphere, result.coarse, result.detail) is some(radii)
     and is_within(radii, scan, tolerance)
@@ -49,10 +52,20 @@ fn worst_error(radii: [Radius], scan: [Radius]) -> u16 {
 // Halves the tolerance until a few touch-ups keep the class. At 0 nothing is lost, so none are
 // needed.
 fn propose(sphere: Sphere, scan: [Radius], loosest: Tolerance, thresholds: Thresholds) -> Record {
+  require scan.size == sphere.size()
+  claim result.class == classify(sphere, scan, thresholds)
+  claim unpack(sphere, result.coarse, result.detail) is some(radii)
+    and is_within(radii, scan, loosest)
+    and classify(sphere, radii, thresholds) == result.class
+
   class = classify(sphere, scan, thresholds)
   var tolerance = loosest
   loop {
+    decreases tolerance
+    invariant tolerance <= loosest
+
     (wavelets, decoded) = wavelet.analyze(sphere, scan, tolerance)
+    prove if tolerance == 0 { decoded == scan }
     if touch_ups.find(sphere, scan, decoded, thresholds) is some(exact) {
       return write(sphere, class, wavelets, exact)
     }
@@ -63,17 +76,31 @@ fn propose(sphere: Sphere, scan: [Radius], loosest: Tolerance, thresholds: Thres
 }
 
 fn write(sphere: Sphere, class: Class, take wavelets: Wavelets, exact: [TouchUp]) -> Record {
+  proved require wavelets.scan_level == sphere.level, wavelets.corrections.size == sphere.size()
+  proved require every touch_up in exact { touch_up.point < sphere.size() }
+  claim result.class == class
+  claim unpack(sphere, result.coarse, result.detail) is some(radii)
+    and radii == applied(wavelet.synthesize(sphere, wavelets), exact)
+
   var coarse = List<u8>(), detail = List<u8>()
   leb128.put(edit coarse, wavelets.tolerance)
   coarse.put_le16(wavelets.base)
-  leb128.put(edit detail, u64(exact.size))
-  for touch_up in exact {
-    leb128.put(edit detail, touch_up.point)
-    detail.put_le16(touch_up.radius)
-  }
-
+  prove coarse == header_bytes(wavelets.tolerance, wavelets.base)
+  put_touch_ups(edit detail, exact)
   streams = entropy.encode(sphere, take wavelets.corrections)
   Record { class, coarse: coarse + streams.coarse, detail: detail + streams.detail }
+}
+
+fn put_touch_ups(edit out: List<u8>, exact: [TouchUp]) {
+  claim out == old out + touch_ups_bytes(exact)
+
+  leb128.put(edit out, u64(exact.size))
+  for i, touch_up in exact {
+    invariant out == old out + leb128.encoding(exact.size) + exact[..i].flat_map(touch_up_bytes)
+
+    leb128.put(edit out, touch_up.point)
+    out.put_le16(touch_up.radius)
+  }
 }
 
 // Returns every radius, or none if the bytes aren't a record for this sphere. They may come from
@@ -82,11 +109,22 @@ pub fn unpack(sphere: Sphere, coarse: [u8], detail: [u8]) -> List<Radius>? {
   claim never panics
   claim terminates
   claim if result is some(radii) { radii.size == sphere.size() }
+  claim every written: List<TouchUp> {
+    if detail.starts_with(touch_ups_bytes(written))
+        and (every touch_up in written { touch_up.point < sphere.size() })
+        and decode(sphere, sphere.level, coarse, detail[touch_ups_bytes(written).size..])
+          is some(smooth) {
+      result is some(radii) and radii == applied(smooth, written)
+    }
+  }
 
   var input = cursor.new(detail)
   exact = try read_touch_ups(edit input)
   var radii = try decode(sphere, sphere.level, coarse, input.rest)
-  for touch_up in exact {
+  spec smooth = radii
+  for i, touch_up in exact {
+    invariant radii == applied(smooth, exact[..i])
+
     if touch_up.point >= radii.size { return none }
     radii[touch_up.point] = touch_up.radius
   }
@@ -105,6 +143,18 @@ pub fn unpack_coarse(sphere: Sphere, scan_level: Level, coarse: [u8]) -> List<Ra
 }
 
 fn decode(sphere: Sphere, scan_level: Level, coarse: [u8], detail_stream: [u8]) -> List<Radius>? {
+  claim if result is some(radii) { radii.size == sphere.size() }
+  claim every tolerance: Tolerance {
+    every base: Radius {
+      header = header_bytes(tolerance, base)
+      if coarse.starts_with(header) {
+        corrections = entropy.decode(sphere, coarse[header.size..], detail_stream)
+        result
+          == some(wavelet.synthesize(sphere, Wavelets { scan_level, tolerance, base, corrections }))
+      }
+    }
+  }
+
   var input = cursor.new(coarse)
   tolerance = try u16.of(input.varint() catch _ { return none })
   base = try read_radius(edit input)
@@ -113,16 +163,57 @@ fn decode(sphere: Sphere, scan_level: Level, coarse: [u8], detail_stream: [u8]) 
 }
 
 fn read_touch_ups(edit input: Cursor) -> List<TouchUp>? {
+  claim every written: List<TouchUp> {
+    if (old input.rest).starts_with(touch_ups_bytes(written)) {
+      result == some(written) and old input.rest == touch_ups_bytes(written) + input.rest
+    }
+  }
+
   count = input.varint_size() catch _ { return none }
   var exact = List<TouchUp>()
-  for _ in 0..count {
-    point = try u32.of(input.varint() catch _ { return none })
-    exact.push(TouchUp { point, radius: try read_radius(edit input) })
+  for i in 0..count {
+    invariant every written: List<TouchUp> {
+      if (old input.rest).starts_with(touch_ups_bytes(written)) {
+        count == written.size
+          and exact == written[..i]
+          and old input.rest
+            == leb128.encoding(count) + written[..i].flat_map(touch_up_bytes) + input.rest
+      }
+    }
+
+    exact.push(try read_touch_up(edit input))
   }
 
   exact
 }
 
+fn read_touch_up(edit input: Cursor) -> TouchUp? {
+  claim every written: TouchUp {
+    if (old input.rest).starts_with(touch_up_bytes(written)) {
+      result == some(written) and old input.rest == touch_up_bytes(written) + input.rest
+    }
+  }
+
+  point = try u32.of(input.varint() catch _ { return none })
+  TouchUp { point, radius: try read_radius(edit input) }
+}
+
 fn read_radius(edit input: Cursor) -> Radius? {
   Radius.of(input.le16() catch _ { return none })
 }
+
+// ## The bytes of a record's parts, for proofs
+
+spec fn header_bytes(tolerance: Tolerance, base: Radius) -> [u8] {
+  leb128.encoding(tolerance) + radius_bytes(base)
+}
+
+spec fn touch_ups_bytes(exact: [TouchUp]) -> [u8] {
+  leb128.encoding(exact.size) + exact.flat_map(touch_up_bytes)
+}
+
+spec fn touch_up_bytes(touch_up: TouchUp) -> [u8] {
+  leb128.encoding(touch_up.point) + radius_bytes(touch_up.radius)
+}
+
+spec fn radius_bytes(radius: Radius) -> [u8] { [u8.wrap(radius), u8.wrap(radius >> 8)] }
