@@ -60,7 +60,7 @@ Sample is cli.Cli
 fn pack(input: Path?, out: Path, tolerance: Tolerance, thresholds: Thresholds) {
   claim never uses files except [files.read, io.save]
   claim io.save.calls.size <= 1
-  claim if succeeds { io.save returned _ }
+  claim succeeds == (io.save returned _)
   claim before record.pack(_, _, loosest, grading) {
     loosest == tolerance and grading == thresholds
   }
@@ -87,10 +87,15 @@ fn pack(input: Path?, out: Path, tolerance: Tolerance, thresholds: Thresholds) {
 
   count = records.size
   file = catalog.encode(Catalog { settings: Settings { level, tolerance, thresholds }, records })
+  index_size = catalog.index_end(file)
   io.save(out, file)
-  Console.print(
-    "{count.with_noun("pearl", "pearls")} in {file.size} bytes, of which the index is the first {catalog.index_end(file)}"
-  )
+
+  // The old catalog is gone now, so this mustn't look like a pack that failed.
+  io.write_stdout(
+    "{count.with_noun("pearl", "pearls")} in {file.size} bytes, of which the index is the first {index_size}\n"
+  ) catch e {
+    io.print_error("pearls: the catalog was saved, but its summary couldn't be printed: {e}")
+  }
 }
 
 fn holds_other_data(path: Path) -> Bool {

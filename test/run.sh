@@ -25,6 +25,12 @@ test "$(wc -c < lot)" -lt 125000
 STET_CORES=1 "$PROGRAM" pack scans -o again
 cmp lot again
 
+echo "A summary that can't be printed"
+rm again
+"$PROGRAM" pack scans -o again > /dev/full 2> warning
+cmp lot again
+grep -q 'the catalog was saved' warning
+
 echo 'A tolerance that would blur the classes'
 round_trip 400 --round 1 --ring-depth 25
 
