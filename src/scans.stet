@@ -39,6 +39,7 @@ pub fn is_ignored(line: [u8]) -> Bool {
 pub fn parse_name(word: [u8]) -> Name? { Name.of(try word.utf8()) }
 
 pub fn parse(line: [u8]) -> Scan {
+  claim never panics
   claim if succeeds { result.radii.size == sphere.point_count(result.level) }
 
   rest = line.trim_start_chars(blanks)
@@ -49,11 +50,39 @@ pub fn parse(line: [u8]) -> Scan {
   Scan { name, level, radii }
 }
 
+// This is never run. A radius that was misread would pass every later check, so the quick version
+// is proved to agree with it.
+fn plain_parse_radii(text: [u8]) -> List<Radius> {
+  var radii = List<Radius>(), at: Size = 0
+  while at < text.size {
+    if blanks.has(text[at]) {
+      at += 1
+    } else {
+      end = at + text[at..].find_in_or_end(blanks)
+      radii.push(parse_radius(text[at..end]) else fail Malformed.bad_radius(radii.size + 1))
+      at = end
+    }
+  }
+
+  radii
+}
+
 fn parse_radii(text: [u8]) -> List<Radius> {
+  claim same as plain_parse_radii
+
   var radii = List<Radius>(), at: Size = 0
   radii.reserve(text.size / 5)
+  spec var passes = 0
   while at < text.size {
+    invariant at == plain_parse_radii.after(passes).at
+    invariant radii == plain_parse_radii.after(passes).radii
+
+    spec passes += 1
     if text.le64(at) is some(word) and four_digit_radius(word) is some(radius) {
+      proof four_digits_are_a_word(text, at, radius)
+      prove plain_parse_radii.after(passes).at == at + 4
+      prove plain_parse_radii.after(passes).radii == radii + [radius]
+      spec passes += 1
       radii.push(radius)
       at += 5
     } else if blanks.has(text[at]) {
@@ -73,10 +102,44 @@ fn parse_radius(digits: [u8]) -> Radius? { Radius.of(try u16.of(try digits.parse
 // Reads four digits and a space at once, from the low bytes of a word. Nearly all radii are like
 // that.
 fn four_digit_radius(word: u64) -> Radius? {
+  claim if result is some(radius) {
+    (a, b, c, d) = (word & 0xff, (word >> 8) & 0xff, (word >> 16) & 0xff, (word >> 24) & 0xff)
+    48 <= a <= 57
+      and 48 <= b <= 57
+      and 48 <= c <= 57
+      and 48 <= d <= 57
+      and ((word >> 32) & 0xff) == 32
+      and radius == 1000 * (a - 48) + 100 * (b - 48) + 10 * (c - 48) + (d - 48)
+  }
+
   digits = (word ^ 0x20_30303030) & 0xff_ffffffff
   if ((digits | (digits + 0x06060606)) & 0xff_f0f0f0f0) != 0 { return none }
+  spec (a, b, c, d) = (word & 0xff, (word >> 8) & 0xff, (word >> 16) & 0xff, (word >> 24) & 0xff)
+  prove 48 <= a <= 57
+    and 48 <= b <= 57
+    and 48 <= c <= 57
+    and 48 <= d <= 57
+    and ((word >> 32) & 0xff) == 32 by bits
+  prove digits == (a - 48) + 0x100 * (b - 48) + 0x1_0000 * (c - 48) + 0x100_0000 * (d - 48) by bits
   pairs = digits * 10 + (digits >> 8)
+  prove (pairs & 0x7f) == 10 * (a - 48) + (b - 48)
+  prove ((pairs >> 16) & 0x7f) == 10 * (c - 48) + (d - 48)
   Radius.of(u16((pairs & 0x7f) * 100 + ((pairs >> 16) & 0x7f)))
+}
+
+proof fn four_digits_are_a_word(text: [u8], at: Size, radius: Radius) {
+  require at + 8 <= text.size, four_digit_radius(text.load_le64(at)) == radius
+  claim not blanks.has(text[at]) and text[at + 4] == ' '
+  claim text[at..].find_in_or_end(blanks) == 4
+  claim parse_radius(text[at..at + 4]) == radius
+
+  word = text.load_le64(at)
+  prove text[at] == (word & 0xff)
+    and text[at + 1] == ((word >> 8) & 0xff)
+    and text[at + 2] == ((word >> 16) & 0xff)
+    and text[at + 3] == ((word >> 24) & 0xff)
+    and text[at + 4] == ((word >> 32) & 0xff)
+  unfold value_of_digits(text[at..at + 4], 10) 5
 }
 
 pub fn format(name: Name, radii: [Radius]) -> List<u8> {
