@@ -66,6 +66,19 @@ test "the coarse bytes alone give the coarse radii" {
   expect helpers.worst_error(radii, scan[..162]) <= 20
 }
 
+// The proofs don't compare a coarse sphere with a fine one, and outlines depend on their agreeing.
+test "at any level, the coarse bytes give the start of what the whole record gives" (seed: u8) {
+  set_time_limit(120s)
+  lenient = Thresholds { round: 100, semi_round: 100, semi_baroque: 100, ring_share: 100 }
+  for level in 0..=5 {
+    (sphere, coarse) = (Sphere(level), Sphere(min(level, 2)))
+    record = round_trip(sphere, samples.random_scan(sphere, seed, 0), seed, lenient)
+    radii = unpack(sphere, record.coarse, record.detail) else panic("it can't be read")
+    expect record.detail[0] == 0  // Every pearl is round here, so there are no touch-ups.
+    expect unpack_coarse(coarse, level, record.coarse) == some(copy radii[..coarse.size()])
+  }
+}
+
 test "impossible bytes are refused" {
   (coarse, detail) = ([u8(20), 0x88, 0x13], [u8(1), 11, 7, 0])
   expect unpack(Sphere(0), coarse, detail)?.last() == 7
