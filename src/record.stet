@@ -40,9 +40,13 @@ pub fn pack(
 fn worst_error(radii: [Radius], scan: [Radius]) -> u16 {
   require radii.size == scan.size
   claim is_within(radii, scan, result)
+  claim result == 0 or any i in 0..scan.size { (Int(radii[i]) - Int(scan[i])).abs() == result }
 
   var worst = u16(0)
   for i, radius in radii {
+    // The worst error is one that occurs, so the check can't refuse a good record.
+    invariant worst == 0 or any k in 0..i { (Int(radii[k]) - Int(scan[k])).abs() == worst }
+
     worst = max(worst, max(radius, scan[i]) - min(radius, scan[i]))
   }
 

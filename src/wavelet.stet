@@ -119,10 +119,10 @@ pub fn analyze(sphere: Sphere, scan: [Radius], tolerance: Tolerance) -> (Wavelet
         )
       }
 
-      prove level_of(point) == level
-
       prediction = predict(sphere, base, decoded, point)
       correction = quantizer.correction(prediction, scan[point])
+      spec so_far = Wavelets { scan_level: sphere.level, tolerance, base, corrections }
+      proof next_follows(sphere, so_far, decoded, level, point, correction)
       corrections[point] = correction
       decoded[point] = quantizer.corrected(prediction, correction)
     }
@@ -155,7 +155,9 @@ pub fn synthesize(sphere: Sphere, wavelets: Wavelets) -> List<Radius> {
       invariant decoded.size == sphere.size()
       invariant every i in 0..point { follows(sphere, wavelets, decoded, i) }
 
-      prove level_of(point) == level
+      proof next_follows(sphere, wavelets, decoded, level, point, wavelets.corrections[point])
+      prove wavelets.corrections.with_item_at(point, wavelets.corrections[point])
+        == wavelets.corrections
       prediction = predict(sphere, wavelets.base, decoded, point)
       decoded[point] = quantizer.corrected(prediction, wavelets.corrections[point])
     }
@@ -187,6 +189,41 @@ spec fn follows(sphere: Sphere, wavelets: Wavelets, radii: [Radius], point: Int)
   )
 }
 
+// Setting the next point leaves those before it as they should be.
+proof fn next_follows(
+  sphere: Sphere,
+  wavelets: Wavelets,
+  radii: [Radius],
+  level: Level,
+  point: Size,
+  correction: Correction,
+) {
+  require radii.size == sphere.size(), wavelets.corrections.size == radii.size
+  require level <= sphere.level, first_point(level) <= point < point_count(level)
+  require every i in 0..point { follows(sphere, wavelets, radii, i) }
+
+  spec quantizer = Quantizer(wavelets.tolerance, wavelets.scan_level - level)
+  spec radius = quantizer.corrected(predict(sphere, wavelets.base, radii, point), correction)
+  spec next = Wavelets {
+    ..wavelets,
+    corrections: wavelets.corrections.with_item_at(point, correction),
+  }
+
+  claim every i in 0..point + 1 { follows(sphere, next, radii.with_item_at(point, radius), i) } by {
+    same_prediction(sphere, wavelets.base, radii, radii.with_item_at(point, radius), i)
+    prove level_of(point) == level
+    unfold follows(sphere, wavelets, radii, i)
+    unfold follows(sphere, next, radii.with_item_at(point, radius), i)
+  }
+}
+
+// A prediction depends only on the points before it.
+proof fn same_prediction(sphere: Sphere, base: Radius, a: [Radius], b: [Radius], point: Size) {
+  require a.size == sphere.size(), b.size == a.size, point < a.size
+  require every i in 0..point { a[i] == b[i] }
+  claim predict(sphere, base, a, point) == predict(sphere, base, b, point)
+}
+
 proof fn only_one_follows(
   sphere: Sphere,
   wavelets: Wavelets,
@@ -202,6 +239,7 @@ proof fn only_one_follows(
 
   if count > 0 {
     only_one_follows(sphere, wavelets, a, b, count - 1)
+    same_prediction(sphere, wavelets.base, a, b, count - 1)
     prove follows(sphere, wavelets, a, count - 1) and follows(sphere, wavelets, b, count - 1)
   }
 }
