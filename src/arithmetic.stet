@@ -114,13 +114,7 @@ pub fn Encoder.finish(take self) -> List<u8> {
 
   // The top bytes of the ends differ, so one more byte and then zeros is inside the interval.
   if @interval.low > 0 { bytes.push(u8(@interval.high >> 24)) }
-  spec whole = bytes
-  while bytes.last() == 0 {
-    invariant bytes.size <= whole.size
-    invariant every i in 0..whole.size + 4 { byte_at(bytes, i) == byte_at(whole, i) }
-
-    _ = bytes.pop()
-  }
+  while bytes.last() == 0 { _ = bytes.pop() }
 
   bytes
 }

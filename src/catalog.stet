@@ -54,24 +54,15 @@ pub proof fn reads_back(catalog: Catalog) { claim is_same(decode(encode(catalog)
 // The index alone gives the same names, classes and coarse levels, however much detail has arrived.
 pub proof fn index_reads_back(catalog: Catalog, size: Size) {
   spec file = encode(catalog)
-  claim if index_end(file) <= size <= file.size {
-    is_index_of(decode_index(file[..size]), catalog)
-  } by {
-    front_has_its_parts(file)
-  }
+  claim if index_end(file) <= size <= file.size { is_index_of(decode_index(file[..size]), catalog) }
 }
 
 // A download that stops anywhere short is refused, as is an index that hasn't all arrived.
 pub proof fn partial_download_is_refused(catalog: Catalog, size: Size) {
   spec file = encode(catalog)
-  claim if size < file.size { decode(file[..size]) fails _ } by {
-    prove if size < file.size { is_cut_from(file[..size], file_bytes(catalog)) }
-  }
+  claim if size < file.size { decode(file[..size]) fails _ }
 
-  claim if size < index_end(file) and size <= file.size { decode_index(file[..size]) fails _ } by {
-    front_has_its_parts(file)
-    prove if size < index_end(file) { is_cut_from(file[..size], front_bytes(catalog)) }
-  }
+  claim if size < index_end(file) and size <= file.size { decode_index(file[..size]) fails _ }
 }
 
 pub fn encode(catalog: Catalog) -> List<u8> {
@@ -155,11 +146,8 @@ pub fn decode_index(file: [u8]) -> Index fails Unreadable {
 
   claim every catalog: Catalog {
     if is_cut_from(file, front_bytes(catalog)) { fails }
-  } by {
-    header_gives_size(file, catalog)
   }
 
-  proof front_has_its_parts(file)
   end = index_end(file)
   if file.size < end { fail :index_cut }
   covered = file[..end - checksum_size]
@@ -277,6 +265,8 @@ pub fn decode(file: [u8]) -> Catalog fails Unreadable {
   index = decode_index(file)
   start = index_end(file)
   rest = file.slice(start, file.size) else fail :index_cut
+
+  // If the file was cut after its index, then the cut is in the detail or in the last checksum.
   prove every catalog: Catalog {
     if is_cut_from(file, file_bytes(catalog)) {
       details = details_from(catalog.records.entry_list(), 0)
@@ -284,10 +274,6 @@ pub fn decode(file: [u8]) -> Catalog fails Unreadable {
         and rest.size < details.size + checksum_size
         and (is_cut_from(rest, details) or rest.starts_with(details))
     }
-  } by {
-    prove not is_cut_from(file, front_bytes(catalog))
-    prove file.starts_with(front_bytes(catalog))
-    prove start == front_bytes(catalog).size
   }
 
   var input = cursor.new(rest)

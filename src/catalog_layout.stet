@@ -127,12 +127,6 @@ spec fn is_cut_from(start: [u8], whole: [u8]) -> Bool {
   start.size < whole.size <= 1 << 48 and whole.starts_with(start)
 }
 
-proof fn header_gives_size(file: [u8], catalog: Catalog) {
-  claim if is_cut_from(file, front_bytes(catalog)) and file.size >= header_size {
-    file.starts_with(header_bytes(front_bytes(catalog).size))
-  }
-}
-
 proof fn cut_string_is_short(start: [u8], bytes: [u8]) {
   require bytes.size <= 1 << 48
 
@@ -140,18 +134,11 @@ proof fn cut_string_is_short(start: [u8], bytes: [u8]) {
   claim if is_cut_from(start, string_bytes(bytes)) {
     end == 0 or end + Int(leb128.first(start)) > start.size
   } by {
-    leb128.reads_back(string_bytes(bytes), u64(bytes.size))
     same_varint_end(start, string_bytes(bytes), 0)
-    same_varint_value(start, string_bytes(bytes), end)
   }
 }
 
 proof fn same_varint_end(start: [u8], whole: [u8], at: Int) {
   require whole.starts_with(start)
   claim leb128.end(start, at) == 0 or leb128.end(start, at) == leb128.end(whole, at)
-}
-
-proof fn same_varint_value(start: [u8], whole: [u8], size: Int) {
-  require whole.starts_with(start), size <= start.size
-  claim leb128.value(start, size) == leb128.value(whole, size)
 }

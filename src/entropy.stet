@@ -131,21 +131,11 @@ fn Model.code_level<C: Coder>(
   }
 
   (first, end) = (first_point(level), point_count(level))
-  if not coder.code(edit @level_is_used, has_any(corrections[first..end])) {
-    prove corrections[..end] == corrections[..first] + zeros(end - first)
-    return
-  }
+  if not coder.code(edit @level_is_used, has_any(corrections[first..end])) { return }
 
   spec (model_before, coder_before) = (self, coder)
   var start = first
   while start < end {
-    invariant @is_for(sphere) and first <= start <= end
-    invariant if C.is_encoder {
-      corrections == old corrections
-    } else {
-      is_zero_from(corrections, start)
-    }
-
     invariant every stream: List<u8> {
       if coder.leads_to(stream) {
         coder_before.leads_to(stream)
@@ -195,21 +185,11 @@ inline fn Model.code_block<C: Coder>(
 
   if level > last_coarse_level {
     context = @block_context(sphere, start, stop)
-    if not coder.code(edit @block_is_used[context], has_any(corrections[start..stop])) {
-      prove corrections[..stop] == corrections[..start] + zeros(stop - start)
-      return
-    }
+    if not coder.code(edit @block_is_used[context], has_any(corrections[start..stop])) { return }
   }
 
   spec (model_before, coder_before) = (self, coder)
   for point in start..stop {
-    invariant @is_for(sphere)
-    invariant if C.is_encoder {
-      corrections == old corrections
-    } else {
-      is_zero_from(corrections, point)
-    }
-
     invariant every stream: List<u8> {
       if coder.leads_to(stream) {
         coder_before.leads_to(stream)
@@ -224,10 +204,8 @@ inline fn Model.code_block<C: Coder>(
       }
     }
 
-    spec done = corrections[..point]
     corrections[point] =
       @code_correction(edit coder, point, ends_of(sphere, point), corrections[point])
-    prove corrections[..point + 1] == done + [corrections[point]]
   }
 }
 
@@ -321,7 +299,6 @@ inline fn code_length<C: Coder>(edit coder: C, edit is_longer: [Odds; 15], size:
 
   var low_bits: BitCount = 0
   while low_bits < 15 {
-    invariant if C.is_encoder and size >= 1 { (size >> low_bits) >= 1 }
     invariant every stream: List<u8> {
       if coder.leads_to(stream) {
         (old coder).leads_to(stream)

@@ -98,7 +98,6 @@ fn pair_sorted(pearls: [Pearl], max_gap: u32) -> List<Pair> {
 
     invariant every link in chain { link < pearls.size }
     invariant every i in 1..chain.size { is_match(pearls, chain[i - 1], chain[i], max_gap) }
-    invariant every pair in pairs { is_match(pearls, pair.first, pair.second, max_gap) }
     invariant every pearl in 0..min(start, pearls.size) { not is_free[pearl] }
 
     // Each pearl is free, in the chain or done.
@@ -190,6 +189,7 @@ fn closest(pearls: [Pearl], is_free: [Bool], from: Size, max_gap: Int) -> Size? 
       limit == max_gap
     }
 
+    // No free pearl on a side that's been searched is within the limit.
     invariant every i in 0..pearls.size {
       if (pass >= 1 and i > from) or (pass >= 2 and i < from) {
         not (is_free[i] and is_match(pearls, from, i, limit))
@@ -199,13 +199,6 @@ fn closest(pearls: [Pearl], is_free: [Bool], from: Size, max_gap: Int) -> Size? 
     var at = from + direction
     while 0 <= at < pearls.size and pearls[at].class == pearl.class {
       invariant if pass == 0 { from < at <= pearls.size } else { -1 <= at < from }
-      invariant if best is some(found) {
-        is_match(pearls, from, found, max_gap)
-          and is_free[found]
-          and limit == gap_of(pearls, from, found) - 1
-      } else {
-        limit == max_gap
-      }
 
       invariant every i in 0..pearls.size {
         if from < i < at or (pass == 1 and at < i and i != from) {

@@ -66,10 +66,8 @@ fn propose(sphere: Sphere, scan: [Radius], loosest: Tolerance, thresholds: Thres
   var tolerance = loosest
   loop {
     decreases tolerance
-    invariant tolerance <= loosest
 
     (wavelets, decoded) = wavelet.analyze(sphere, scan, tolerance)
-    prove if tolerance == 0 { decoded == scan }
     if touch_ups.find(sphere, scan, decoded, thresholds) is some(exact) {
       return write(sphere, class, wavelets, exact)
     }
@@ -89,7 +87,6 @@ fn write(sphere: Sphere, class: Class, take wavelets: Wavelets, exact: [TouchUp]
   var coarse = List<u8>(), detail = List<u8>()
   leb128.put(edit coarse, wavelets.tolerance)
   coarse.put_le16(wavelets.base)
-  prove coarse == header_bytes(wavelets.tolerance, wavelets.base)
   put_touch_ups(edit detail, exact)
   streams = entropy.encode(sphere, take wavelets.corrections)
   Record { class, coarse: coarse + streams.coarse, detail: detail + streams.detail }
@@ -113,6 +110,8 @@ pub fn unpack(sphere: Sphere, coarse: [u8], detail: [u8]) -> List<Radius>? {
   claim never panics
   claim terminates
   claim if result is some(radii) { radii.size == sphere.size() }
+
+  // What `write` wrote comes back as its wavelets' radii, with its touch-ups applied.
   claim every written: List<TouchUp> {
     if detail.starts_with(touch_ups_bytes(written))
         and (every touch_up in written { touch_up.point < sphere.size() })

@@ -122,6 +122,8 @@ fn four_digit_radius(word: u64) -> Radius? {
     and ((word >> 32) & 0xff) == 32 by bits
   prove digits == (a - 48) + 0x100 * (b - 48) + 0x1_0000 * (c - 48) + 0x100_0000 * (d - 48) by bits
   pairs = digits * 10 + (digits >> 8)
+
+  // Each even byte now holds the value of two digits.
   prove (pairs & 0x7f) == 10 * (a - 48) + (b - 48)
   prove ((pairs >> 16) & 0x7f) == 10 * (c - 48) + (d - 48)
   Radius.of(u16((pairs & 0x7f) * 100 + ((pairs >> 16) & 0x7f)))
@@ -132,14 +134,6 @@ proof fn four_digits_are_a_word(text: [u8], at: Size, radius: Radius) {
   claim not blanks.has(text[at]) and text[at + 4] == ' '
   claim text[at..].find_in_or_end(blanks) == 4
   claim parse_radius(text[at..at + 4]) == radius
-
-  word = text.load_le64(at)
-  prove text[at] == (word & 0xff)
-    and text[at + 1] == ((word >> 8) & 0xff)
-    and text[at + 2] == ((word >> 16) & 0xff)
-    and text[at + 3] == ((word >> 24) & 0xff)
-    and text[at + 4] == ((word >> 32) & 0xff)
-  unfold value_of_digits(text[at..at + 4], 10) 5
 }
 
 pub fn format(name: Name, radii: [Radius]) -> List<u8> {

@@ -68,7 +68,6 @@ pub fn measure(sphere: Sphere, radii: [Radius], ring_depth: u16) -> Measures {
 
   var narrowest: Diameter = 2 * scans.max_radius, widest: Diameter = 0
   for i, ends in sphere.diameters {
-    invariant if i == 0 { narrowest == 2 * scans.max_radius and widest == 0 }
     invariant i == 0 or any k in 0..i { span(radii, sphere.diameters[k]) == narrowest }
     invariant i == 0 or any k in 0..i { span(radii, sphere.diameters[k]) == widest }
 

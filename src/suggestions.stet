@@ -95,6 +95,8 @@ pub fn among(take pearls: List<Pearl>, max_gap: u32) -> List<Suggestion> {
   prove every pearl in 0..sorted.size { pairing.uses_of(pairs, pearl) <= 1 }
   prove are_disjoint(pairs) by { once_is_disjoint(pairs, sorted.size) }
   named = pairs.map(pair => Suggestion { first: sorted[pair.first], second: sorted[pair.second] })
+
+  // What's proved of positions carries over to the names at them.
   prove every pair in unsorted { pairs.has(pair) }
   prove every pair in pairs {
     is_paired(named, sorted[pair.first].name, pairing.gap_of(sorted, pair.first, pair.second))
@@ -141,15 +143,8 @@ proof fn once_is_disjoint(pairs: [Pair], count: Int) {
 
   if pairs.last() is some(last) {
     earlier = pairs[..pairs.size - 1]
-    prove every pearl in 0..count {
-      pairing.uses_of(pairs, pearl)
-        == pairing.uses_of(earlier, pearl) + Int(last.first == pearl) + Int(last.second == pearl)
-    }
 
     once_is_disjoint(earlier, count)
     prove pairing.uses_of(earlier, last.first) == 0 and pairing.uses_of(earlier, last.second) == 0
-    prove last.first != last.second
-    prove every pair in earlier { pair.first != last.first and pair.second != last.first }
-    prove every pair in earlier { pair.first != last.second and pair.second != last.second }
   }
 }

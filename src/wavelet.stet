@@ -210,18 +210,8 @@ proof fn next_follows(
   }
 
   claim every i in 0..point + 1 { follows(sphere, next, radii.with_item_at(point, radius), i) } by {
-    same_prediction(sphere, wavelets.base, radii, radii.with_item_at(point, radius), i)
     prove level_of(point) == level
-    unfold follows(sphere, wavelets, radii, i)
-    unfold follows(sphere, next, radii.with_item_at(point, radius), i)
   }
-}
-
-// A prediction depends only on the points before it.
-proof fn same_prediction(sphere: Sphere, base: Radius, a: [Radius], b: [Radius], point: Size) {
-  require a.size == sphere.size(), b.size == a.size, point < a.size
-  require every i in 0..point { a[i] == b[i] }
-  claim predict(sphere, base, a, point) == predict(sphere, base, b, point)
 }
 
 proof fn only_one_follows(
@@ -237,9 +227,5 @@ proof fn only_one_follows(
   require every i in 0..a.size { follows(sphere, wavelets, b, i) }
   claim every i in 0..count { a[i] == b[i] }
 
-  if count > 0 {
-    only_one_follows(sphere, wavelets, a, b, count - 1)
-    same_prediction(sphere, wavelets.base, a, b, count - 1)
-    prove follows(sphere, wavelets, a, count - 1) and follows(sphere, wavelets, b, count - 1)
-  }
+  if count > 0 { only_one_follows(sphere, wavelets, a, b, count - 1) }
 }
