@@ -28,5 +28,6 @@
 - `pack` replaces a catalog or an empty file, and refuses to replace anything else. A catalog is a
   file that begins with `PRLS` and this version's byte, even if the rest is damaged or missing.
 - Once the new catalog is saved, `pack` exits with 0, and only warns if its summary can't be printed.
+  If it's killed, or the disk fails, just as the save ends, the whole new catalog may be in place.
 - Pearls keep the order of their scans, and the same scans and options always give the same catalog.
 - `list` and `pairs` don't notice damage in the detail. `unpack` and `model` need the whole catalog.

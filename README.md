@@ -45,22 +45,43 @@ On four cores, 10,000 sample pearls of level 5 (512 MB of text) pack into 2.4 MB
 Their index is 0.44 MB, and pairing them takes 0.03 s. The format is described in src/catalog.stet.
 
 ## How sure it is
-**Proved**
-- No pearl is in two suggested pairs, or paired with itself. The two pearls of a pair have the same
-  class, and their outlines, as read from the catalog, are within the gap that was asked for.
-- The radii that the wavelet encoder arrives at are all within the tolerance, for any scan.
-- No bytes can crash the code that splits a catalog into its index and records.
+The proofs take it that memory doesn't run out, and that Stet's own libraries keep their claims.
 
-**Checked for every pearl as it's packed.** Its record is decoded from its bytes. Unless every radius
-is within the tolerance and the class is the scan's, `pack` stops and saves nothing. It's proved that
-the function that makes a record can't skip this check.
+**Proved**
+- **Records.** Any scan, at any tolerance and thresholds, makes a record whose bytes decode to radii
+  within the tolerance, and to the scan's class. Making it can't crash or hang. This covers the
+  wavelets, the coder and the touch-ups. It starts from a list of radii and ends at one.
+- **Classes** follow the table above and the ring rule in NOTES.md, given the sphere's lists of which
+  points are opposite and which two each lies between.
+- **The file** gives back every record under its own name, with its own class and in its place, and
+  its index alone gives the same names, classes and coarse bytes. A catalog that's cut short is
+  refused, and so is an index that is.
+- **`pack`** makes its records with the command line's tolerance and thresholds. It saves once, after
+  all the scans are packed, and what it saves is the file of those records. It succeeds exactly when
+  that save does, and nothing else in the program changes a file.
+- **`pairs`** prints no name twice, and prints the closest pair first. The two pearls that a line names
+  have the same class in the index, and their outlines are within the gap that was asked for. That
+  gap is exactly the largest difference between their lengths. If two pearls match, at least one of
+  them gets a partner that's as close. Working out the outlines is only tested.
+- **Bytes from outside.** No bytes can crash the code that splits a catalog into records, or crash or
+  hang the code that turns a record into radii. No line can crash the parser of a scan, and its
+  shortcut for four-digit radii gives the same answers as the plain way.
+
+**Checked as it runs**
+- A sphere has the right number of points and diameters, and each point's neighbors come before it.
+  The proofs above rest on this. There are only nine spheres, and a test makes each.
+- `pack` still decodes each record and compares it with the scan, though that's proved never to fail.
 
 **Only tested**
-- That this check always passes, that it's given the command line's tolerance and thresholds, and
-  that records come out of the catalog file as they went in.
-- The sphere's geometry, the measures behind classes and outlines, and reading and printing text.
-- That no closer pair is passed over.
-- That a damaged or incomplete catalog is refused, and that a forged record can't crash the decoder.
-- That a failed or interrupted `pack` leaves the old catalog or the new one.
+- That `pack` files each record under the name of its own scan, that `unpack` and `model` pick the
+  record that was named, and that `list` and `classify` print each pearl's own class.
+- Reading the command line and the lines of scans, and printing radii, sizes and models.
+- The sphere's geometry, such as that the ends of a diameter are opposite.
+- That the index's coarse bytes give the start of the pearl's radii, before any touch-ups, and the
+  lengths of the outline that's made from those. Also that a forged record can't crash that step.
+- That the checksums catch damage. They don't stop a forger, who can work them out again.
+- That a catalog of version 1 still decodes to the same radii, and that records are small.
+- That `pack` won't replace a file that isn't a catalog, and that a kill or a failing disk leaves the
+  old catalog or the new one.
 
 All the tests use made-up pearls, and none uses a real scanner's data.
