@@ -3,8 +3,9 @@ import codec
 import crc
 import server/scenarios {
   CommandResult, check_all_or_nothing, check_concurrent, read_file, read_file_bytes, run_command,
-  write_file,
+  start_command, write_file,
 }
+import tasks
 import ./helpers { worst_error }
 import ./outline { Outline }
 
@@ -150,6 +151,22 @@ test "scans aren't mistaken for a catalog, whatever the first pearl is named" wi
       == refusal("\"scans\" exists and isn't a catalog, so it's been left alone")
     expect read_file("scans") == scanned
     expect run_command("classify -", input: scan_line("PRLS\u{1}")).exit_code == 1
+  })
+}
+
+// This is `scanner | tee scans | pearls pack - -o scans`.
+test "scans that are written while pack is reading aren't replaced" with scenarios {
+  with_tool(() => {
+    write_file("scans", "")
+    packing = start_command("pack - -o scans")
+    _ = tasks.sleep(1s)
+    write_file("scans", scan_line("a"))
+    packing.type_text(scan_line("a"))
+    packing.close_input()
+    expect packing.wait_for_exit(1m) == 1
+    expect packing.stderr()
+      == "pearls: \"scans\" exists and isn't a catalog, so it's been left alone\n"
+    expect read_file("scans") == scan_line("a")
   })
 }
 
