@@ -1,6 +1,7 @@
 // These tests run the real main on a simulated machine.
 import codec
 import crc
+import sim
 import server/scenarios {
   CommandResult, check_all_or_nothing, check_concurrent, read_file, read_file_bytes, run_command,
   start_command, write_file,
@@ -167,6 +168,43 @@ test "scans that are written while pack is reading aren't replaced" with scenari
     expect packing.stderr()
       == "pearls: \"scans\" exists and isn't a catalog, so it's been left alone\n"
     expect read_file("scans") == scan_line("a")
+  })
+}
+
+// A look and a rename can't be one step, so a write between the two is lost. That's four of the
+// simulated disk's operations, which come after the new catalog has been written out and synced.
+test "whenever other data takes the catalog's place, pack leaves it there" with scenarios {
+  start = each("missing", "empty", "catalog")
+  with_tool(() => {
+    write_file("scans", scan_line("new"))
+    var lost_at = List<Int>(), operation = 0, renamed_at = 0
+    loop {
+      operation += 1
+      out = "lot{operation}"
+      if start == "empty" { write_file(out, "") }
+      if start == "catalog" { _ = output_of("pack - -o {out}", scan_line("old")) }
+      (ran, write) = sim.pause_at_file_operation(
+        operation,
+        1m,
+        () => run_command("pack scans -o {out}"),
+        _ => {
+          was_saved = run_command("unpack {out}").stdout == scan_line("new")
+          write_file(out, "accounts")
+          was_saved
+        },
+      )
+
+      was_saved = write else break
+      if not was_saved { renamed_at = operation }
+      if read_file_bytes(out) != some(copy "accounts".bytes) {
+        lost_at.push(operation)
+      } else if not was_saved {
+        expect ran == refusal("\"{out}\" exists and isn't a catalog, so it's been left alone")
+      }
+    }
+
+    expect renamed_at > 4
+    expect lost_at.filter(lost => not (renamed_at - 4 < lost <= renamed_at)) == []
   })
 }
 
