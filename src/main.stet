@@ -58,28 +58,24 @@ Points is cli.Cli
 Sample is cli.Cli
 
 fn pack(input: Path?, out: Path, tolerance: Tolerance, thresholds: Thresholds) {
-  claim never uses files except [files.read, io.save]
-  claim io.save.calls.size <= 1
-  claim succeeds == (io.save returned _)
+  claim never uses files except [files.read, save_catalog]
+  claim save_catalog.calls.size <= 1
+  claim succeeds == (save_catalog returned _)
   claim before record.pack(_, _, loosest, grading) {
     loosest == tolerance and grading == thresholds
   }
 
   // Nothing is saved until every scan is packed, and what's saved is the file of just those
   // records.
-  claim before io.save(path, bytes, _) {
-    path == out
-      and holds_other_data(out) returned false
-      and any harvest.map<Record>(_, _) returned packed {
-        settings = Settings { level: packed.0, tolerance, thresholds }
-        bytes == catalog.file_bytes(Catalog { settings, records: packed.1 })
-      }
+  claim before save_catalog(path, bytes) {
+    path == out and any harvest.map<Record>(_, _) returned packed {
+      settings = Settings { level: packed.0, tolerance, thresholds }
+      bytes == catalog.file_bytes(Catalog { settings, records: packed.1 })
+    }
   }
 
-  // A catalog can't bring back the scans, so a slip on the command line mustn't replace them.
-  if holds_other_data(out) {
-    fail error.other("{out} exists and isn't a catalog, so it's been left alone")
-  }
+  // The save would refuse this too, but only after all the scans had been read.
+  if holds_other_data(out) { fail not_a_catalog(out) }
 
   (level, records) = harvest.map(io.reader_or_stdin(input), (sphere, scan) => {
     record.pack(sphere, scan.radii, tolerance, thresholds)
@@ -88,7 +84,7 @@ fn pack(input: Path?, out: Path, tolerance: Tolerance, thresholds: Thresholds) {
   count = records.size
   file = catalog.encode(Catalog { settings: Settings { level, tolerance, thresholds }, records })
   index_size = catalog.index_end(file)
-  io.save(out, file)
+  save_catalog(out, file)
 
   // The old catalog is gone now, so this mustn't look like a pack that failed.
   io.write_stdout(
@@ -98,10 +94,37 @@ fn pack(input: Path?, out: Path, tolerance: Tolerance, thresholds: Thresholds) {
   }
 }
 
+// A catalog can't bring back the scans, so a slip on the command line mustn't replace them. This
+// goes by what's there as it saves, since the file may have been filled while `pack` was reading.
+fn save_catalog(out: Path, file: [u8]) {
+  claim never uses files except [io.update]
+  claim io.update.calls.size <= 1
+  claim succeeds == (io.update returned _)
+  claim before io.update(path, _, _, _) { path == out }
+
+  io.update(out, had => {
+    claim if had is some(bytes) and bytes.size > 0 {
+      succeeds == bytes.starts_with("PRLS\u{1}")
+    } else {
+      succeeds
+    }
+
+    claim if succeeds { result == file }
+
+    if not may_replace(had else []) { fail not_a_catalog(out) }
+    copy file
+  })
+}
+
+fn may_replace(start: [u8]) -> Bool { start.is_empty() or catalog.has_signature(start) }
+
+fn not_a_catalog(out: Path) -> error.Error {
+  error.other("{out} exists and isn't a catalog, so it's been left alone")
+}
+
 fn holds_other_data(path: Path) -> Bool {
   stat = io.stat(path) else return false
-  if stat.kind is not :file { return true }
-  stat.size > 0 and not catalog.has_signature(io.reader(path).next() else [])
+  stat.kind is not :file or not may_replace(io.reader(path).next() else [])
 }
 
 fn read_catalog(input: Path?) -> Catalog { catalog.decode(io.reader_or_stdin(input).read_all()) }

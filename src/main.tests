@@ -171,10 +171,10 @@ test "scans that are written while pack is reading aren't replaced" with scenari
   })
 }
 
-// A look and a rename can't be one step, so a write between the two is lost. That's four of the
-// simulated disk's operations, which come after the new catalog has been written out and synced.
+// A look and a rename can't be one step, so a write between the two is lost. That's `window` of
+// the simulated disk's operations, which come after the new catalog has been written and synced.
 test "whenever other data takes the catalog's place, pack leaves it there" with scenarios {
-  start = each("missing", "empty", "catalog")
+  (start, window) = each(("missing", 4), ("empty", 5), ("catalog", 5))
   with_tool(() => {
     write_file("scans", scan_line("new"))
     var lost_at = List<Int>(), operation = 0, renamed_at = 0
@@ -203,8 +203,8 @@ test "whenever other data takes the catalog's place, pack leaves it there" with 
       }
     }
 
-    expect renamed_at > 4
-    expect lost_at.filter(lost => not (renamed_at - 4 < lost <= renamed_at)) == []
+    expect renamed_at > window
+    expect lost_at.filter(lost => not (renamed_at - window < lost <= renamed_at)) == []
   })
 }
 
