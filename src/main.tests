@@ -56,6 +56,14 @@ test "classify uses the farm's thresholds" with scenarios {
   })
 }
 
+// Windows programs often begin a file with a byte-order mark, and `cat` leaves it in the middle.
+test "a pearl from the second of two joined files keeps its name" with scenarios {
+  with_tool(() => {
+    _ = output_of("pack - -o lot", "\u{feff}" + scan_line("a") + "\u{feff}" + scan_line("b"))
+    expect output_of("unpack lot b") == scan_line("b")
+  })
+}
+
 test "a bad scan is reported by its line" with scenarios {
   (input, message) = each(
     ("# nothing\n", "there are no scans in the input"),
