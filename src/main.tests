@@ -64,6 +64,34 @@ test "a pearl from the second of two joined files keeps its name" with scenarios
   })
 }
 
+type ScanLine = scan | indented_scan | comment | blank
+data ScanFile { has_mark: Bool, has_crlf: Bool, lines: List<ScanLine> }
+
+test "joined files give just their own pearls, however each was saved" (files: [ScanFile; 3])
+    with scenarios {
+  var joined = "", expected = ""
+  for f, file in files {
+    if file.has_mark { joined.add("\u{feff}") }
+    for i, kind in file.lines {
+      scan = scan_line("P{f}-{i}", 5000 + i)
+      line = match kind {
+        :scan => scan
+        :indented_scan => " \t{scan}"
+        :comment => "# lot {f}\n"
+        :blank => "\n"
+      }
+
+      joined.add(if file.has_crlf { line.replace("\n", "\r\n") } else { line })
+      if kind is :scan | :indented_scan { expected.add(scan) }
+    }
+  }
+
+  with_tool(() => {
+    _ = output_of("pack - -o lot -t 0", joined + scan_line("last"))
+    expect output_of("unpack lot") == expected + scan_line("last")
+  })
+}
+
 test "a bad scan is reported by its line" with scenarios {
   (input, message) = each(
     ("# nothing\n", "there are no scans in the input"),
