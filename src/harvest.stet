@@ -4,6 +4,8 @@ import io
 import ./scans { Name, Scan }
 import ./sphere { Level, Sphere }
 
+const byte_order_mark = "\u{feff}"
+
 pub type Problem =
   | malformed(scans.Malformed)
   | other_level(Level, first: Level)
@@ -33,8 +35,13 @@ type Lines { reader: io.Reader, count: Int = 0 }
 
 fn Lines.next(edit self) -> Line? {
   loop {
-    bytes = try @reader.read_line()
+    var bytes = try @reader.read_line()
     @count += 1
+
+    // The reader drops the first file's mark, but files may have been joined, and some be empty.
+    var marks_end: Size = 0
+    while bytes[marks_end..].starts_with(byte_order_mark) { marks_end += byte_order_mark.size }
+    bytes.remove_range(0, marks_end)
     if not scans.is_ignored(bytes) { return Line { number: @count, bytes } }
   }
 }
