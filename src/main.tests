@@ -116,6 +116,14 @@ fn refusal(message: Str) -> CommandResult {
   CommandResult { exit_code: 1, stderr: "pearls: {message}\n" }
 }
 
+// One program writes an accented letter as one character, and another as a letter and its accent.
+test "a pearl can't be entered twice by writing its accent another way" with scenarios {
+  with_tool(() => {
+    expect run_command("pack - -o lot", input: scan_line("po\u{113}") + scan_line("poe\u{304}"))
+      == refusal("line 2: there's already a pearl named \"poe\u{304}\"")
+  })
+}
+
 test "a harvest comes back within the tolerance, in its classes and in order" with scenarios {
   tolerance = each(0, 20, 300)
   grading = "--round 1 --semi-round 3 --ring-depth 30"
