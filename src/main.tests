@@ -124,6 +124,46 @@ test "a pearl can't be entered twice by writing its accent another way" with sce
   })
 }
 
+table Letter  | whole: Str | in_parts: Str {
+  e           | "e"        | "e"
+  capital_e   | "E"        | "E"
+  e_macron    | "\u{113}"  | "e\u{304}"
+  e_acute     | "\u{e9}"   | "e\u{301}"
+  two_accents | "\u{1ec7}" | "e\u{302}\u{323}"
+  syllable    | "\u{d55c}" | "\u{1112}\u{1161}\u{11ab}"
+}
+
+table Invisible    | chars: Str {
+  nothing          | ""
+  soft_hyphen      | "\u{ad}"
+  zero_width_space | "\u{200b}"
+  word_joiner      | "\u{2060}"
+  byte_order_mark  | "\u{feff}"
+}
+
+data Spelling { is_in_parts: Bool, extra: Invisible }
+
+fn Spelling.name(self, letter: Letter) -> Text {
+  "po{@extra.chars}{if @is_in_parts { letter.in_parts } else { letter.whole }}"
+}
+
+test "two names are one pearl's just if they read the same" (
+  letters: [Letter; 2],
+  spellings: [Spelling; 3],
+) with scenarios {
+  [first, second, asked] = spellings
+  (a, b) = (scan_line(first.name(letters[0])), scan_line(second.name(letters[1]), 5100))
+  with_tool(() => {
+    ran = run_command("pack - -o lot -t 0", input: a + b)
+    if letters[0] == letters[1] {
+      expect ran.exit_code == 1
+      expect ran.stderr.starts_with("pearls: line 2: there's already a pearl named ")
+    } else {
+      expect output_of("unpack lot {asked.name(letters[1])} {asked.name(letters[0])}") == b + a
+    }
+  })
+}
+
 test "a harvest comes back within the tolerance, in its classes and in order" with scenarios {
   tolerance = each(0, 20, 300)
   grading = "--round 1 --semi-round 3 --ring-depth 30"
