@@ -50,6 +50,16 @@ fn Line.parse(self) -> Scan {
   scans.parse(@bytes) catch e { fail BadScan { line: @number, problem: :malformed(e) } }
 }
 
+type Results<R> { by_name: Map<Name, R> = Map(), appearances: Set<Text> = Set() }
+
+fn Results.add(edit self, line: Int, name: Name, take outcome: R) {
+  if not @appearances.add(scans.appearance(name)) {
+    fail BadScan { line, problem: :repeated_name(name) }
+  }
+
+  @by_name[name] = outcome
+}
+
 // Returns the level of the scans, and the result of `work` for each, by name and in their order.
 // Only a few scans are in memory at a time.
 pub inline fn map<R: Copy + Owned>(
@@ -57,13 +67,16 @@ pub inline fn map<R: Copy + Owned>(
   work: pure fn(Sphere, Scan) -> R,
 ) -> (Level, Map<Name, R>) {
   var lines = Lines { reader }
-  first = (lines.next() else fail NoScans {}).parse()
+  first_line = lines.next() else fail NoScans {}
+  first = first_line.parse()
   sphere = Sphere(first.level)
+  var initial = Results<R> {}
+  initial.add(first_line.number, first.name, work(sphere, first))
   (results, _) = cores.fold_stream(
     lines,
     Lines.next,
     :in_order,
-    Map<Name, R>.of_pairs([(first.name, work(sphere, first))]),
+    initial,
     line => {
       scan = line.parse()
       if scan.level != sphere.level {
@@ -74,10 +87,9 @@ pub inline fn map<R: Copy + Owned>(
     },
     (edit results, take done) => {
       (line, name, outcome) = take done
-      if results.has(name) { fail BadScan { line, problem: :repeated_name(name) } }
-      results[name] = outcome
+      results.add(line, name, outcome)
     },
   )
 
-  (sphere.level, results)
+  (sphere.level, results.by_name)
 }

@@ -134,6 +134,12 @@ fn find_pearl(pearls: Catalog, name: Str) -> (Name, Record) {
     return (known, found)
   }
 
+  // A keyboard may not spell it as the scanner did.
+  wanted = scans.appearance(name)
+  for known, found in pearls.records {
+    if scans.appearance(known) == wanted { return (known, found) }
+  }
+
   fail error.other("the catalog has no pearl named {name}")
 }
 

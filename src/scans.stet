@@ -1,5 +1,6 @@
 // Scans as text. Each is one line: the pearl's name, and then its radius at each point of the
 // sphere, in micrometers. Spaces or tabs separate them.
+import unicode
 import ./sphere { Level, level_with }
 
 pub const max_radius = 65_535
@@ -12,6 +13,17 @@ fn is_name(text: Str) -> Bool {
   not text.is_empty()
     and not text.starts_with("#")
     and text.chars.all(c => not c.is_space() and not c.is_unsafe_to_print())
+}
+
+// Returns the same text for names that read the same, whichever way their accents are written and
+// whatever invisible characters they have.
+pub fn appearance(name: Str) -> Text {
+  var visible = ""
+  for c in name.chars {
+    if not unicode.is_default_ignorable(c) { visible.push_char(c) }
+  }
+
+  unicode.nfc(visible)
 }
 
 pub data Scan { name: Name, level: Level, radii: List<Radius> }
