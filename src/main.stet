@@ -130,6 +130,16 @@ fn holds_other_data(path: Path) -> Bool {
 fn read_catalog(input: Path?) -> Catalog { catalog.decode(io.reader_or_stdin(input).read_all()) }
 
 fn find_pearl(pearls: Catalog, name: Str) -> (Name, Record) {
+  // It's the pearl that was asked for, with its own record, and the exact spelling comes first.
+  claim if succeeds {
+    pearls.records.get(result.0) == result.1
+      and scans.appearance(result.0) == scans.appearance(name)
+  }
+
+  claim every known, _ in pearls.records {
+    if known == name { succeeds and result.0 == known }
+  }
+
   if Name.of(name) is some(known) and pearls.records.get(known) is some(found) {
     return (known, found)
   }
@@ -160,6 +170,17 @@ fn unpack(input: Path?, names: [Text]) {
 }
 
 fn print_model(input: Path?, wanted: Str) {
+  // The model is made from the radii in the record of the pearl that was asked for.
+  claim before model.to_obj(sphere, name, radii) {
+    any read_catalog(_) returned pearls {
+      sphere.level == pearls.settings.level
+        and (any find_pearl(_, asked) returned found { asked == wanted and found.0 == name })
+        and pearls.records.get(name) is some(stored)
+        and record.unpack(sphere, stored.coarse, stored.detail) is some(decoded)
+        and decoded == radii
+    }
+  }
+
   pearls = read_catalog(input)
   (name, stored) = find_pearl(pearls, wanted)
   sphere = Sphere(pearls.settings.level)
@@ -168,6 +189,10 @@ fn print_model(input: Path?, wanted: Str) {
 
 // Stops reading at the end of the index, so it doesn't wait for the rest of a download.
 fn read_index(input: Path?) -> Index {
+  claim if succeeds {
+    last catalog.decode_index returned index and identical(index, result)
+  }
+
   var reader = io.reader_or_stdin(input), start = List<u8>()
   while start.size < catalog.header_size or start.size < catalog.index_end(start) {
     start.extend(reader.next() else break)
