@@ -26,10 +26,14 @@ STET_CORES=1 "$PROGRAM" pack scans -o again
 cmp lot again
 
 echo "A summary that can't be printed"
-rm again
-"$PROGRAM" pack scans -o again > /dev/full 2> warning
-cmp lot again
-grep -q 'the catalog was saved' warning
+expect_saved_with_warning() {
+  rm again
+  "$PROGRAM" pack scans -o again 2> warning
+  cmp lot again
+  grep -q 'the catalog was saved' warning
+}
+expect_saved_with_warning 1< /dev/null
+if [ -c /dev/full ]; then expect_saved_with_warning > /dev/full; fi
 
 echo 'A tolerance that would blur the classes'
 round_trip 400 --round 1 --ring-depth 25
