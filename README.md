@@ -17,7 +17,8 @@ Build it with `stet build -o pearls`. Then:
 
 `list` and `pairs` read only the index at the start of the catalog, so they work on a partial
 download, as in `head -c 10000 lot.prl | ./pearls pairs -`. `pack` prints the index's size. The exit
-code is 1 for input that can't be read or used, and 2 for a wrong command line.
+code is 1 for input that can't be read or used, and 2 for a wrong command line. If output can't be
+written, it's 1 or 101, or 141 for a closed pipe.
 
 **Scans** are text, a pearl to a line: a one-word name, and then its radii in whole micrometers, from
 1 to 65535. `./pearls points --level 5` prints the direction of each radius, in order. The level is
@@ -42,7 +43,9 @@ enough, it's stored with a tighter tolerance.
 difference in mean diameter, in the spread of the diameters or in taper. The closest are paired first.
 
 On four cores, 10,000 sample pearls of level 5 (512 MB of text) pack into 2.4 MB in about a second.
-Their index is 0.44 MB, and pairing them takes 0.03 s. The format is described in src/catalog.stet.
+Their index is 0.44 MB, and pairing them takes 0.03 s. Pairing slows as sizes crowd together: 100,000
+pearls take 1 s if they're all within half a millimeter, and 45 s if they're all of one size. The
+format is described in src/catalog.stet.
 
 ## How sure it is
 The proofs take it that memory doesn't run out, and that Stet's own libraries keep their claims.
@@ -56,10 +59,13 @@ The proofs take it that memory doesn't run out, and that Stet's own libraries ke
 - **The file** gives back every record under its own name, with its own class and in its place, and
   its index alone gives the same names, classes and coarse bytes. A catalog that's cut short is
   refused, and so is an index that is.
-- **`pack`** makes its records with the command line's tolerance and thresholds. It saves once, after
-  all the scans are packed, and what it saves is the file of those records. It succeeds exactly when
-  that save does, and nothing else in the program changes a file.
-- **`pairs`** prints no name twice, and prints the closest pair first. The two pearls that a line names
+- **`pack`** makes its records with the command line's tolerance and thresholds. It saves once, and
+  what it saves is the file of the records that reading the scans returned. It succeeds exactly when
+  that save does, and nothing else in the program changes a file. The save goes ahead only if it finds
+  no file, an empty one or one that begins like a catalog.
+- **`model`** works from the radii in the record of the pearl that was named. The lookup that it shares
+  with `unpack` gives a name its own record. Which spellings count as one name is only tested.
+- **`pairs`** prints no name twice, byte for byte, and prints the closest pair first. The two pearls that a line names
   have the same class in the index, and their outlines are within the gap that was asked for. That
   gap is exactly the largest difference between their lengths. If two pearls match, at least one of
   them gets a partner that's as close. Working out the outlines is only tested.
@@ -73,15 +79,16 @@ The proofs take it that memory doesn't run out, and that Stet's own libraries ke
 - `pack` still decodes each record and compares it with the scan, though that's proved never to fail.
 
 **Only tested**
-- That `pack` files each record under the name of its own scan, that `unpack` and `model` pick the
-  record that was named, and that `list` and `classify` print each pearl's own class.
+- That `pack` leaves out no scan, refuses a repeated name in any spelling, and files each record,
+  unchanged, under the name of its own scan. That `unpack` prints each name with its own radii, and
+  that `list` and `classify` print each pearl's own class.
 - Reading the command line and the lines of scans, and printing radii, sizes and models.
 - The sphere's geometry, such as that the ends of a diameter are opposite.
 - That the index's coarse bytes give the start of the pearl's radii, before any touch-ups, and the
   lengths of the outline that's made from those. Also that a forged record can't crash that step.
 - That the checksums catch damage. They don't stop a forger, who can work them out again.
 - That a catalog of version 1 still decodes to the same radii, and that records are small.
-- That `pack` won't replace a file that isn't a catalog, and that a kill or a failing disk leaves the
-  old catalog or the new one.
+- That `pack` notices a file that another program writes while it runs, and that a kill or a failing
+  disk leaves the old catalog or the new one.
 
 All the tests use made-up pearls, and none uses a real scanner's data.

@@ -65,8 +65,7 @@ fn pack(input: Path?, out: Path, tolerance: Tolerance, thresholds: Thresholds) {
     loosest == tolerance and grading == thresholds
   }
 
-  // Nothing is saved until every scan is packed, and what's saved is the file of just those
-  // records.
+  // What's saved is the file of just the records that `harvest.map` returned.
   claim before save_catalog(path, bytes) {
     path == out and any harvest.map<Record>(_, _) returned packed {
       settings = Settings { level: packed.0, tolerance, thresholds }
