@@ -116,6 +116,25 @@ fn refusal(message: Str) -> CommandResult {
   CommandResult { exit_code: 1, stderr: "pearls: {message}\n" }
 }
 
+fn no_ending(line: Int) -> CommandResult {
+  refusal("line {line}: this line has no line ending, so the file may be cut short")
+}
+
+test "a file that's cut inside its last radius is refused" with scenarios {
+  command = each("pack scans.txt -o lot.prl", "classify scans.txt")
+  with_tool(() => {
+    write_file("scans.txt", scan_line("a") + "b{" 5000".repeat(11)} 50")
+    expect run_command(command) == no_ending(2)
+    expect read_file_bytes("lot.prl") is none
+  })
+}
+
+test "a last line that's a comment needs no ending" with scenarios {
+  with_tool(() => {
+    expect output_of("classify -", "a{" 5000".repeat(12)}\r\n# the end") == "a round\n"
+  })
+}
+
 // One program writes an accented letter as one character, and another as a letter and its accent.
 test "a pearl can't be entered twice by writing its accent another way" with scenarios {
   with_tool(() => {
