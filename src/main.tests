@@ -135,6 +135,30 @@ test "a last line that's a comment needs no ending" with scenarios {
   })
 }
 
+// A scan of level 1 that's cut after 12 radii would pass for one of level 0.
+test "wherever a file is cut, only whole scans are packed or classified" with scenarios {
+  (mark, ending) = each(("", "\n"), ("\u{feff}", "\r\n"))
+  (a, b) = ("a{" 50".repeat(42)}", "b{" 51".repeat(42)}")
+  file = [mark + a, "#7", " ", mark + b, ""].join(ending)
+  with_tool(() => {
+    for size in mark.size + 1..=file.size {
+      (cut, out) = (file.bytes[..size], "lot{size}")
+      results = ["pack - -o {out} -t 0", "classify -"].map(line => run_command(line, input: cut))
+      unended = cut[(cut.find_last('\n') else -1) + 1..]
+      if ["", "#", "#7", "#7\r", " ", mark].any(harmless => unended == harmless.bytes) {
+        has_b = size == file.size
+        expect results[0].exit_code == 0
+        expect output_of("unpack {out}") == if has_b { "{a}\n{b}\n" } else { "{a}\n" }
+        expect results[1].stdout == if has_b { "a round\nb round\n" } else { "a round\n" }
+      } else {
+        refused = no_ending(1 + cut.count(byte => byte == '\n'))
+        expect results == [refused, refused]
+        expect read_file_bytes(out) is none
+      }
+    }
+  })
+}
+
 // One program writes an accented letter as one character, and another as a letter and its accent.
 test "a pearl can't be entered twice by writing its accent another way" with scenarios {
   with_tool(() => {
