@@ -10,9 +10,6 @@
   above it. The alternative is to look for grooves that go around an axis, which needs real scans.
 - **What does the scanner write?** The spec gives no format, so the program defines a plain one, with
   radii in whole micrometers, and an order for the points.
-- **Does the scanner end its last line?** The program doesn't require it, so a file that's cut inside
-  its very last radius is accepted, with 50 in place of 5000, and that pearl becomes baroque.
-  Requiring the line ending would catch that, and would refuse some files that are written by hand.
 - **What makes a match?** The program takes it to be the same class, and nearly the same size and
   outline, whichever way the two pearls lay in the scanner.
 - **Must a pair be as alike as I asked in the scans themselves?** Gaps are measured on the decoded
@@ -31,6 +28,7 @@
    catalog's coarse levels.
 5. A damaged or half-downloaded catalog is refused, and never shown as the wrong pearls.
 6. A pack that fails leaves my scans and my old catalog as they were.
+7. A scan that's cut short is never packed or classified.
 
 ## Other rules
 - A point is sunken if its radius is at least the ring depth below the mean of the two points that it

@@ -23,7 +23,10 @@ written, it's 1 or 101, or 141 for a closed pipe.
 **Scans** are text, a pearl to a line: a one-word name, and then its radii in whole micrometers, from
 1 to 65535. `./pearls points --level 5` prints the direction of each radius, in order. The level is
 how many times the solid was subdivided, from 0 (12 points) to 8 (655,362), and is the same for a
-whole file. Blank lines and those that begin with `#` are skipped.
+whole file. Blank lines and those that begin with `#` are skipped. Every scan's line has to end in a
+line feed, or `pack` and `classify` refuse the whole file, since it may be cut short. A last line
+that's blank or a comment needs no ending. A cut exactly between two lines can't be noticed, and nor
+can one in a comment or among the blanks that begin a line.
 
 **Classes** follow the farm's thresholds, which are options of `pack` and `classify`. The first row
 that fits applies. Variation is the widest diameter less the narrowest, as a share of the narrowest.
@@ -83,6 +86,7 @@ The proofs take it that memory doesn't run out, and that Stet's own libraries ke
   unchanged, under the name of its own scan. That `unpack` prints each name with its own radii, and
   that `list` and `classify` print each pearl's own class.
 - Reading the command line and the lines of scans, and printing radii, sizes and models.
+- That a scan that's cut short is refused. The test cuts a file at every byte.
 - The sphere's geometry, such as that the ends of a diameter are opposite.
 - That the index's coarse bytes give the start of the pearl's radii, before any touch-ups, and the
   lengths of the outline that's made from those. Also that a forged record can't crash that step.

@@ -7,6 +7,7 @@ import ./sphere { Level, Sphere }
 const byte_order_mark = "\u{feff}"
 
 pub type Problem =
+  | no_line_ending
   | malformed(scans.Malformed)
   | other_level(Level, first: Level)
   | repeated_name(Name)
@@ -17,6 +18,7 @@ pub data NoScans {}
 pub BadScan is Shown {
   fn text(self) -> LogLine {
     match @problem {
+      :no_line_ending => "line {@line}: this line has no line ending, so the file may be cut short"
       :malformed(reason) => "line {@line}: {reason}"
       :other_level(level, first) =>
         "line {@line}: this scan has level {level}, and the first has level {first}"
@@ -35,14 +37,21 @@ type Lines { reader: io.Reader, count: Int = 0 }
 
 fn Lines.next(edit self) -> Line? {
   loop {
-    var bytes = try @reader.read_line()
+    start = @reader.position()
+    var bytes = try @reader.read_until('\n')
     @count += 1
+    has_ending = @reader.position() - start > bytes.size
+    if has_ending and bytes.last() == '\r' { _ = bytes.pop() }
 
-    // The reader drops the first file's mark, but files may have been joined, and some be empty.
+    // Each file may begin with a mark, and files may have been joined, and some be empty.
     var marks_end: Size = 0
     while bytes[marks_end..].starts_with(byte_order_mark) { marks_end += byte_order_mark.size }
     bytes.remove_range(0, marks_end)
-    if not scans.is_ignored(bytes) { return Line { number: @count, bytes } }
+    if scans.is_ignored(bytes) { continue }
+
+    // What's left of a line that was cut may still look like a scan.
+    if not has_ending { fail BadScan { line: @count, problem: :no_line_ending } }
+    return Line { number: @count, bytes }
   }
 }
 

@@ -101,7 +101,7 @@ test "a bad scan is reported by its line" with scenarios {
     ),
     (scan_line("a") + scan_line("b") + scan_line("a"), "line 3: there's already a pearl named a"),
     (
-      scan_line("a") + "b" + " 9".repeat(42),
+      scan_line("a") + "b" + " 9".repeat(42) + "\n",
       "line 2: this scan has level 1, and the first has level 0",
     ),
   )
