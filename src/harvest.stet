@@ -1,8 +1,9 @@
 // Reads a file of scans, and works through them on all cores.
 import cores
 import io
+import ./grid { Grid }
 import ./scans { Name, Scan }
-import ./sphere { Level, Sphere }
+import ./sphere { Level }
 
 const byte_order_mark = "\u{feff}"
 
@@ -73,14 +74,14 @@ fn Results.add(edit self, line: Int, name: Name, take outcome: R) {
 // Only a few scans are in memory at a time.
 pub inline fn map<R: Copy + Owned>(
   take reader: io.Reader,
-  work: pure fn(Sphere, Scan) -> R,
+  work: pure fn(Grid, Scan) -> R,
 ) -> (Level, Map<Name, R>) {
   var lines = Lines { reader }
   first_line = lines.next() else fail NoScans {}
   first = first_line.parse()
-  sphere = Sphere(first.level)
+  grid = Grid(first.level)
   var initial = Results<R> {}
-  initial.add(first_line.number, first.name, work(sphere, first))
+  initial.add(first_line.number, first.name, work(grid, first))
   (results, _) = cores.fold_stream(
     lines,
     Lines.next,
@@ -88,11 +89,11 @@ pub inline fn map<R: Copy + Owned>(
     initial,
     line => {
       scan = line.parse()
-      if scan.level != sphere.level {
-        fail BadScan { line: line.number, problem: :other_level(scan.level, sphere.level) }
+      if scan.level != grid.sphere.level {
+        fail BadScan { line: line.number, problem: :other_level(scan.level, grid.sphere.level) }
       }
 
-      (line.number, scan.name, work(sphere, scan))
+      (line.number, scan.name, work(grid, scan))
     },
     (edit results, take done) => {
       (line, name, outcome) = take done
@@ -100,5 +101,5 @@ pub inline fn map<R: Copy + Owned>(
     },
   )
 
-  (sphere.level, results.by_name)
+  (grid.sphere.level, results.by_name)
 }

@@ -76,8 +76,8 @@ fn pack(input: Path?, out: Path, tolerance: Tolerance, thresholds: Thresholds) {
   // The save would refuse this too, but only after all the scans had been read.
   if holds_other_data(out) { fail not_a_catalog(out) }
 
-  (level, records) = harvest.map(io.reader_or_stdin(input), (sphere, scan) => {
-    record.pack(sphere, scan.radii, tolerance, thresholds)
+  (level, records) = harvest.map(io.reader_or_stdin(input), (grid, scan) => {
+    record.pack(grid, scan.radii, tolerance, thresholds)
   })
 
   count = records.size
@@ -241,8 +241,8 @@ fn print_pairs(input: Path?, max_gap: u32) {
 }
 
 fn print_classes(input: Path?, thresholds: Thresholds) {
-  (_, classes) = harvest.map(io.reader_or_stdin(input), (sphere, scan) => {
-    shapes.classify(sphere, scan.radii, thresholds)
+  (_, classes) = harvest.map(io.reader_or_stdin(input), (grid, scan) => {
+    shapes.classify(grid, scan.radii, thresholds)
   })
 
   for name, class in classes { Console.print("{name} {class.label}") }

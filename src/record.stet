@@ -6,6 +6,7 @@
 import cursor { Cursor }
 import leb128
 import ./entropy
+import ./grid { Grid }
 import ./scans { Radius }
 import ./shapes { Class, Thresholds, classify }
 import ./sphere { Level, Sphere }
@@ -16,24 +17,19 @@ pub data Record { class: Class, coarse: List<u8>, detail: List<u8> }
 
 // Every record is decoded from its bytes and compared with the scan before it's returned. That's
 // proved never to fail, and it's kept because a farm may throw its scans away.
-pub fn pack(
-  sphere: Sphere,
-  scan: [Radius],
-  tolerance: Tolerance,
-  thresholds: Thresholds,
-) -> Record {
-  require scan.size == sphere.size()
+pub fn pack(grid: Grid, scan: [Radius], tolerance: Tolerance, thresholds: Thresholds) -> Record {
+  require scan.size == grid.sphere.size()
   claim never panics
   claim terminates
-  claim result.class == classify(sphere, scan, thresholds)
-  claim unpack(sphere, result.coarse, result.detail) is some(radii)
+  claim result.class == classify(grid, scan, thresholds)
+  claim unpack(grid.sphere, result.coarse, result.detail) is some(radii)
     and is_within(radii, scan, tolerance)
-    and classify(sphere, radii, thresholds) == result.class
+    and classify(grid, radii, thresholds) == result.class
 
-  record = propose(sphere, scan, tolerance, thresholds)
-  radii = unpack(sphere, record.coarse, record.detail) else panic("a new record can be read")
+  record = propose(grid, scan, tolerance, thresholds)
+  radii = unpack(grid.sphere, record.coarse, record.detail) else panic("a new record can be read")
   if worst_error(radii, scan) > tolerance { panic("a new record is within the tolerance") }
-  if classify(sphere, radii, thresholds) != record.class { panic("a new record keeps its class") }
+  if classify(grid, radii, thresholds) != record.class { panic("a new record keeps its class") }
   record
 }
 
@@ -55,21 +51,21 @@ fn worst_error(radii: [Radius], scan: [Radius]) -> u16 {
 
 // Halves the tolerance until a few touch-ups keep the class. At 0 nothing is lost, so none are
 // needed.
-fn propose(sphere: Sphere, scan: [Radius], loosest: Tolerance, thresholds: Thresholds) -> Record {
-  require scan.size == sphere.size()
-  claim result.class == classify(sphere, scan, thresholds)
-  claim unpack(sphere, result.coarse, result.detail) is some(radii)
+fn propose(grid: Grid, scan: [Radius], loosest: Tolerance, thresholds: Thresholds) -> Record {
+  require scan.size == grid.sphere.size()
+  claim result.class == classify(grid, scan, thresholds)
+  claim unpack(grid.sphere, result.coarse, result.detail) is some(radii)
     and is_within(radii, scan, loosest)
-    and classify(sphere, radii, thresholds) == result.class
+    and classify(grid, radii, thresholds) == result.class
 
-  class = classify(sphere, scan, thresholds)
+  class = classify(grid, scan, thresholds)
   var tolerance = loosest
   loop {
     decreases tolerance
 
-    (wavelets, decoded) = wavelet.analyze(sphere, scan, tolerance)
-    if touch_ups.find(sphere, scan, decoded, thresholds) is some(exact) {
-      return write(sphere, class, wavelets, exact)
+    (wavelets, decoded) = wavelet.analyze(grid.sphere, scan, tolerance)
+    if touch_ups.find(grid, scan, decoded, thresholds) is some(exact) {
+      return write(grid.sphere, class, wavelets, exact)
     }
 
     if tolerance == 0 { panic("an exact copy has the scan's class") }

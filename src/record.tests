@@ -5,15 +5,15 @@ fn Record.size(self) -> Int { @coarse.size + @detail.size }
 
 // Packs a scan, and expects both of the spec's promises of what comes back.
 fn round_trip(
-  sphere: Sphere,
+  grid: Grid,
   scan: [Radius],
   tolerance: Tolerance,
   thresholds: Thresholds = Thresholds {},
 ) -> Record {
-  record = pack(sphere, scan, tolerance, thresholds)
-  radii = unpack(sphere, record.coarse, record.detail) else panic("it can't be read")
+  record = pack(grid, scan, tolerance, thresholds)
+  radii = unpack(grid.sphere, record.coarse, record.detail) else panic("it can't be read")
   expect helpers.worst_error(radii, scan) <= tolerance
-  expect classify(sphere, radii, thresholds) == classify(sphere, scan, thresholds)
+  expect classify(grid, radii, thresholds) == classify(grid, scan, thresholds)
   record
 }
 
@@ -22,20 +22,22 @@ test "any radii keep their tolerance and class" (
   tolerance: Tolerance,
   thresholds: Thresholds,
 ) {
-  _ = round_trip(Sphere(1), scan, tolerance, thresholds)
+  _ = round_trip(Grid(1), scan, tolerance, thresholds)
 }
 
 test "sample pearls keep their tolerance and class" (seed: u8, tolerance: u8, ring_depth: u8) {
-  sphere = Sphere(3)
-  _ = round_trip(sphere, samples.random_scan(sphere, seed, 0), tolerance, Thresholds { ring_depth })
+  grid = Grid(3)
+  _ = round_trip(grid, samples.random_scan(grid.sphere, seed, 0), tolerance, Thresholds {
+    ring_depth,
+  })
 }
 
 test "a pearl keeps its class as a threshold sweeps past it" {
-  sphere = Sphere(3)
-  scan = scan_of(Form { radius: 5000.0, stretch: 0.02, noise: 5.0 }, sphere)
+  grid = Grid(3)
+  scan = scan_of(Form { radius: 5000.0, stretch: 0.02, noise: 5.0 }, grid.sphere)
   tolerance: Tolerance = each(20, 200)
   records = List.filled_by(30, i => {
-    round_trip(sphere, scan, tolerance, Thresholds { round: shapes.Hundredths.units(150 + 5 * i) })
+    round_trip(grid, scan, tolerance, Thresholds { round: shapes.Hundredths.units(150 + 5 * i) })
   })
 
   expect records[0].class == :semi_round and records[29].class == :round
@@ -43,26 +45,26 @@ test "a pearl keeps its class as a threshold sweeps past it" {
 }
 
 test "rings that are shallower than the tolerance are stored, if they decide the class" {
-  sphere = Sphere(4)
-  scan = scan_of(Form { radius: 5000.0, rings: [Ring { height: 0.3, depth: 150.0 }] }, sphere)
-  record = round_trip(sphere, scan, 2000, Thresholds { ring_share: 2 })
+  grid = Grid(4)
+  scan = scan_of(Form { radius: 5000.0, rings: [Ring { height: 0.3, depth: 150.0 }] }, grid.sphere)
+  record = round_trip(grid, scan, 2000, Thresholds { ring_share: 2 })
   expect record.class == :circled
   expect record.size()
-    > round_trip(sphere, scan, 2000, Thresholds { ring_share: 100, round: 5 }).size()
+    > round_trip(grid, scan, 2000, Thresholds { ring_share: 100, round: 5 }).size()
 }
 
 test "round pearls cost little, and ringed ones cost more" {
-  sphere = Sphere(4)
+  grid = Grid(4)
   round = Form { radius: 5000.0, noise: 3.0 }
   ringed = Form { ..round, rings: [Ring { height: 0.3, depth: 150.0 }] }
-  expect round_trip(sphere, scan_of(round, sphere), 20).size() <= 8
-  expect 50 < round_trip(sphere, scan_of(ringed, sphere), 20).size() < 250
+  expect round_trip(grid, scan_of(round, grid.sphere), 20).size() <= 8
+  expect 50 < round_trip(grid, scan_of(ringed, grid.sphere), 20).size() < 250
 }
 
 test "the coarse bytes alone give the coarse radii" {
-  sphere = Sphere(4)
-  scan = samples.random_scan(sphere, 1, each(0..4))
-  radii = unpack_coarse(Sphere(2), 4, round_trip(sphere, scan, 20).coarse) else panic("unreadable")
+  grid = Grid(4)
+  scan = samples.random_scan(grid.sphere, 1, each(0..4))
+  radii = unpack_coarse(Sphere(2), 4, round_trip(grid, scan, 20).coarse) else panic("unreadable")
   expect helpers.worst_error(radii, scan[..162]) <= 20
 }
 
@@ -71,9 +73,9 @@ test "at any level, the coarse bytes give the start of what the whole record giv
   set_time_limit(120s)
   lenient = Thresholds { round: 100, semi_round: 100, semi_baroque: 100, ring_share: 100 }
   for level in 0..=5 {
-    (sphere, coarse) = (Sphere(level), Sphere(min(level, 2)))
-    record = round_trip(sphere, samples.random_scan(sphere, seed, 0), seed, lenient)
-    radii = unpack(sphere, record.coarse, record.detail) else panic("it can't be read")
+    (grid, coarse) = (Grid(level), Sphere(min(level, 2)))
+    record = round_trip(grid, samples.random_scan(grid.sphere, seed, 0), seed, lenient)
+    radii = unpack(grid.sphere, record.coarse, record.detail) else panic("it can't be read")
     expect record.detail[0] == 0  // Every pearl is round here, so there are no touch-ups.
     expect unpack_coarse(coarse, level, record.coarse) == some(copy radii[..coarse.size()])
   }

@@ -1,5 +1,6 @@
 // Shape classes. They're worked out in whole numbers, so every machine gives the same class.
 import cli
+import ./grid { Grid }
 import ./scans { Radius }
 import ./sphere { Level, Point, Sphere, corner_count, first_point, point_count }
 
@@ -56,29 +57,35 @@ pub inline fn is_sunken(sphere: Sphere, radii: [Radius], point: Size, depth: u16
   Int(radii[from]) + Int(radii[to]) - 2 * Int(radii[point]) >= 2 * Int(depth)
 }
 
-pub fn measure(sphere: Sphere, radii: [Radius], ring_depth: u16) -> Measures {
-  require radii.size == sphere.size()
-  claim every ends in sphere.diameters { result.narrowest <= span(radii, ends) <= result.widest }
-  claim any ends in sphere.diameters { span(radii, ends) == result.narrowest }
-  claim any ends in sphere.diameters { span(radii, ends) == result.widest }
-  spec probed = probe_range(sphere.level)
+pub fn measure(grid: Grid, radii: [Radius], ring_depth: u16) -> Measures {
+  require radii.size == grid.sphere.size()
+  claim every ends in grid.sphere.diameters {
+    result.narrowest <= span(radii, ends) <= result.widest
+  }
+
+  claim any ends in grid.sphere.diameters { span(radii, ends) == result.narrowest }
+  claim any ends in grid.sphere.diameters { span(radii, ends) == result.widest }
+  spec probed = probe_range(grid.sphere.level)
   claim result.probes == probed.1 - probed.0
   claim result.sunken
-    == range_list(probed.0, probed.1).count(point => dips_by(sphere, radii, point, ring_depth))
+    == range_list(probed.0, probed.1).count(point => dips_by(grid.sphere, radii, point, ring_depth))
 
   var narrowest: Diameter = 2 * scans.max_radius, widest: Diameter = 0
-  for i, ends in sphere.diameters {
-    invariant i == 0 or any k in 0..i { span(radii, sphere.diameters[k]) == narrowest }
-    invariant i == 0 or any k in 0..i { span(radii, sphere.diameters[k]) == widest }
+  for i, ends in grid.sphere.diameters {
+    invariant i == 0 or any k in 0..i { span(radii, grid.sphere.diameters[k]) == narrowest }
+    invariant i == 0 or any k in 0..i { span(radii, grid.sphere.diameters[k]) == widest }
 
     length = diameter(radii, ends)
     narrowest = min(narrowest, length)
     widest = max(widest, length)
   }
 
-  (first, end) = probe_range(sphere.level)
+  (first, end) = probe_range(grid.sphere.level)
   var sunken = 0
-  for point in first..end { sunken += Int(is_sunken(sphere, radii, point, ring_depth)) }
+  for point in first..end {
+    sunken += Int(is_sunken(grid.sphere, radii, point, ring_depth))
+  }
+
   Measures { narrowest, widest, sunken: u32(sunken), probes: u32(end - first) }
 }
 
@@ -98,34 +105,34 @@ pub fn Measures.class(self, thresholds: Thresholds) -> Class {
   if @varies_less_than(thresholds.semi_baroque) { :semi_baroque } else { :baroque }
 }
 
-pub fn classify(sphere: Sphere, radii: [Radius], thresholds: Thresholds) -> Class {
-  require radii.size == sphere.size()
+pub fn classify(grid: Grid, radii: [Radius], thresholds: Thresholds) -> Class {
+  require radii.size == grid.sphere.size()
   claim never panics
-  claim result == class_by_the_rules(sphere, radii, thresholds)
+  claim result == class_by_the_rules(grid, radii, thresholds)
 
-  measure(sphere, radii, thresholds.ring_depth).class(thresholds)
+  measure(grid, radii, thresholds.ring_depth).class(thresholds)
 }
 
 // ## The rules, as README.md and NOTES.md give them
 // These call none of the code above, so that a slip in it can't change them too.
 
-spec fn class_by_the_rules(sphere: Sphere, radii: [Radius], thresholds: Thresholds) -> Class {
-  require radii.size == sphere.size()
+spec fn class_by_the_rules(grid: Grid, radii: [Radius], thresholds: Thresholds) -> Class {
+  require radii.size == grid.sphere.size()
 
-  if has_rings(sphere, radii, thresholds) { return :circled }
-  if varies_under(sphere, radii, thresholds.round) { return :round }
-  if varies_under(sphere, radii, thresholds.semi_round) { return :semi_round }
-  if varies_under(sphere, radii, thresholds.semi_baroque) { :semi_baroque } else { :baroque }
+  if has_rings(grid, radii, thresholds) { return :circled }
+  if varies_under(grid.sphere, radii, thresholds.round) { return :round }
+  if varies_under(grid.sphere, radii, thresholds.semi_round) { return :semi_round }
+  if varies_under(grid.sphere, radii, thresholds.semi_baroque) { :semi_baroque } else { :baroque }
 }
 
 // Level 3 adds the points from 162 to 641, and level 4 those from 642 to 2561.
-spec fn has_rings(sphere: Sphere, radii: [Radius], thresholds: Thresholds) -> Bool {
-  require radii.size == sphere.size()
+spec fn has_rings(grid: Grid, radii: [Radius], thresholds: Thresholds) -> Bool {
+  require radii.size == grid.sphere.size()
 
-  if sphere.level < 3 { return false }
-  (first, end) = if sphere.level == 3 { (162, 642) } else { (642, 2562) }
+  if grid.sphere.level < 3 { return false }
+  (first, end) = if grid.sphere.level == 3 { (162, 642) } else { (642, 2562) }
   sunken =
-    range_list(first, end).count(point => dips_by(sphere, radii, point, thresholds.ring_depth))
+    range_list(first, end).count(point => dips_by(grid.sphere, radii, point, thresholds.ring_depth))
   100 * 100 * sunken > thresholds.ring_share.units * (end - first)
 }
 

@@ -1,5 +1,6 @@
 // Extra detail for a pearl near a threshold. A class usually hangs on a few points, so storing
 // those exactly is much cheaper than a tighter tolerance for the whole pearl.
+import ./grid { Grid }
 import ./scans { Radius }
 import ./shapes { Measures, Thresholds, classify, diameter, is_sunken, measure }
 import ./sphere { Point, Sphere, corner_count }
@@ -21,12 +22,12 @@ const max_rounds = 16
 
 // Returns the touch-ups that give `decoded` the scan's class, or none if a few won't do it.
 pub fn find(
-  sphere: Sphere,
+  grid: Grid,
   scan: [Radius],
   take decoded: List<Radius>,
   thresholds: Thresholds,
 ) -> List<TouchUp>? {
-  require scan.size == sphere.size(), decoded.size == sphere.size()
+  require scan.size == grid.sphere.size(), decoded.size == grid.sphere.size()
   claim never panics
   claim terminates
   claim if decoded == scan { result is not none }
@@ -34,11 +35,11 @@ pub fn find(
     radii = applied(decoded, exact)
     (every touch_up in exact { touch_up.point < scan.size })
       and (every i in 0..scan.size { radii[i] == decoded[i] or radii[i] == scan[i] })
-      and classify(sphere, radii, thresholds) == classify(sphere, scan, thresholds)
+      and classify(grid, radii, thresholds) == classify(grid, scan, thresholds)
   }
 
   spec given = decoded
-  wanted = measure(sphere, scan, thresholds.ring_depth)
+  wanted = measure(grid, scan, thresholds.ring_depth)
   var touch_ups = List<TouchUp>()
   for round in 0..max_rounds + 1 {
     invariant round == 0 or given != scan
@@ -47,9 +48,9 @@ pub fn find(
     invariant every touch_up in touch_ups { touch_up.point < scan.size }
     invariant every i in 0..scan.size { decoded[i] == given[i] or decoded[i] == scan[i] }
 
-    found = measure(sphere, decoded, thresholds.ring_depth)
+    found = measure(grid, decoded, thresholds.ring_depth)
     if found.class(thresholds) == wanted.class(thresholds) { return touch_ups }
-    for point in culprits(sphere, scan, decoded, wanted, found, thresholds) {
+    for point in culprits(grid, scan, decoded, wanted, found, thresholds) {
       invariant decoded == applied(given, touch_ups)
       invariant every touch_up in touch_ups { touch_up.point < scan.size }
       invariant every i in 0..scan.size { decoded[i] == given[i] or decoded[i] == scan[i] }
@@ -65,26 +66,26 @@ pub fn find(
 
 // Returns some points that are to blame for a wrong class.
 fn culprits(
-  sphere: Sphere,
+  grid: Grid,
   scan: [Radius],
   decoded: [Radius],
   wanted: Measures,
   found: Measures,
   thresholds: Thresholds,
 ) -> List<Point> {
-  proved require scan.size == sphere.size(), decoded.size == sphere.size()
-  claim every point in result { point < sphere.size() }
+  proved require scan.size == grid.sphere.size(), decoded.size == grid.sphere.size()
+  claim every point in result { point < grid.sphere.size() }
 
   if wanted.is_circled(thresholds) != found.is_circled(thresholds) {
     if wanted.is_circled(thresholds) {
-      probe_sunken_only_in(sphere, scan, decoded, thresholds.ring_depth)
+      probe_sunken_only_in(grid.sphere, scan, decoded, thresholds.ring_depth)
     } else {
-      probe_sunken_only_in(sphere, decoded, scan, thresholds.ring_depth)
+      probe_sunken_only_in(grid.sphere, decoded, scan, thresholds.ring_depth)
     }
   } else if Int(found.class(thresholds)) < Int(wanted.class(thresholds)) {
-    extremes(sphere, scan)  // The decoded pearl is too round.
+    extremes(grid.sphere, scan)  // The decoded pearl is too round.
   } else {
-    extremes(sphere, decoded)
+    extremes(grid.sphere, decoded)
   }
 }
 
