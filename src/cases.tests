@@ -1,0 +1,95 @@
+// The scans with which the owner showed what circled means. Each but the oval is a 10 mm ball.
+import codec
+import ./scans { Radius }
+import ./sphere { Level, Sphere, Vector, point_count }
+
+fn radius_of(length: F64) -> Radius {
+  Radius(u16(length.round().to_int(1, scans.max_radius) else panic("it's the size of a pearl")))
+}
+
+// Each of the points is lower by the depth.
+pub fn dipped_ball(level: Level, points: [Int], depth: u16 = 40) -> List<Radius> {
+  var radii = List<Radius>.filled(point_count(level), 5000)
+  for point in points { radii[point] = 5000 - depth }
+  radii
+}
+
+// The ring is 150 µm deep, and its width is in micrometers too.
+pub fn ringed_ball(sphere: Sphere, axis: Vector, width: F64) -> List<Radius> {
+  sphere.directions.map(direction => {
+    off_center = 5000.0 * (direction.dot(axis.unit()).asin() - F64(0.2).asin()) / (width / 2.0)
+    radius_of(5000.0 - 150.0 * max(1.0 - off_center.powi(2), 0.0).powi(2))
+  })
+}
+
+// It's 12 by 18 mm.
+pub fn oval(sphere: Sphere, axis: Vector) -> List<Radius> {
+  sphere.directions.map(direction => {
+    along = direction.dot(axis.unit()).powi(2)
+    radius_of(1.0 / (along / 81e6 + (1.0 - along) / 36e6).sqrt())
+  })
+}
+
+// This has level 4, and 15 pits.
+pub fn pitted_ball() -> List<Radius> {
+  points = "72 115 137 196 272 275 276 313 333 421 424 436 452 453 475 548 560 567 603 625 626 633 "
+    + "764 765 768 769 858 1057 1068 1070 1073 1074 1075 1077 1215 1220 1221 1222 1223 1297 "
+    + "1298 1301 1302 1321 1323 1637 1638 1640 1687 1750 1753 1755 1796 1833 1834 1847 1980 "
+    + "1989 2113 2114 2118 2119 2129 2131 2178 2179 2208 2210 2211 2377 2385 2391 2420 2430 "
+    + "2431 2483 2486 2488 2489 2497 2513 2544 2546"
+  depths = "33 9 109 129 8 30 26 89 144 90 5 9 34 4 85 140 15 46 43 4 115 27 40 93 57 22 1 111 87 "
+    + "94 98 1 127 58 3 21 8 101 106 22 69 58 11 15 10 20 110 63 79 103 100 97 5 100 94 2 10 "
+    + "37 10 23 14 9 48 49 95 124 40 91 115 93 29 114 56 117 4 37 17 71 108 24 60 140 5"
+  var radii = dipped_ball(4, [])
+  for i, point in numbers(points) { radii[point] -= u16(numbers(depths)[i]) }
+  radii
+}
+
+fn numbers(text: Str) -> List<Int> {
+  text.words().map(word => word.to_int() else panic("a number"))
+}
+
+// This has level 4, and 15 µm of noise. Each byte is a radius less 4,900.
+pub fn noisy_ball() -> List<Radius> {
+  encoded =
+    "ZV+CcFhsYlBdcUV7b3FHbFdNWGhki3V6b2dlil9Ta2NlUFhiXml6aWteT2lkWlhvbWJwTWN4X2hgaVVOcWtyVmhh"
+      + "RE9rfVx9VG1fU3Faa3FaWmJif21aZmFicmxfb3NsW3p6V3FvbG9hYJOPT4VvZXJ4Zmt5Vk5re15rXWRihEtbUGmD"
+      + "RTltYmNlZF9eZVxebm5zdWmAbGdEdWtiTF9VYmhiYmKDVW1XX3VVY1N6aW9jdFFsQ3dbXXhjbVxec1pcbV9NYX1Z"
+      + "TXFdW4RmU21ejWpfXWJZb4JHZGxkc3NmW3NaWmFnXGBndVlXUGBnbV5RUXNucHJlXVRlYFNbUGxmeGVgb2lEY09Q"
+      + "VHV+XmxwaYFiXFBXY0Z0Sk9bXV5ffl1uVXthZ1JXZE9qZzZnclZpfWNifGl5VmJsbHJxX19fb3BZa19bZXJfV4CI"
+      + "V15jZWBhaU5Zel90X1xSamg5W3pybVdpV2NvdUt0f1dlcmNxZW+PdmJZalVQW2ZeZ1V0Z2JWYl5gT25lfXNQWWtp"
+      + "ZmJtdlFkU09Wcnl7aGBja11jV11lZWt3b21ZcoRfREh1cGVheV1uYHB3b3VgbG6BaGpcakxgeFtgb1lpVV52UUhM"
+      + "bl15S2lDhm9fXGNFRVFcUnlDbVNgWWdrUndWTWFxaV96U1d9dl1lXGhjVFFiWVxeYn1pW2pRVmdXVXt9clNKV1FX"
+      + "XWmFVWBMenJpWGJoQmRsVXZcbHFuUmltXFNlbnl5akljXnlvUU9mVElLeGpTYVtXdHd0XndOSFlccFNlaGlcXlZi"
+      + "WGtoYmZmcHVId2lxdF5Xcn9cS3FyYlN/X2dbeml3cW5hX1pfT210ZTtYRl96UFxjY2pza19NZVpmZ1hkY0tfbkZj"
+      + "d1RfTntoZ2RlcWZNbIx2Z2ddXFthY2NQXGhub1puZHVceWJmZWVWbV52YlNIU3Bkc3BtUmZVeVxpXWp7aXs9V1Jn"
+      + "U35maolYYGxba09qUmtUdVprVGxFM1hzcHtnU2RsW2puWH1WXmJiVnlkXFVrZ1tpgWRPbHxiWWxgcmpnXnBnXGpc"
+      + "eGZjb1tecHtuR2NzWGdgdXFwQn9iZlFadVZncWB8VV9sTF1panFfbXdpUmmHW1ptYVhneGh2ZFh0ZHZyamdgP2Ff"
+      + "X3BfV29UcWlxe3ltZINnZ2Bcd3l1T29OTXpogn1OS35WYGx2b1FlZXpcd3ZkYHh+U0ljbV9NWW5UdGhiRUZka297"
+      + "ZWJremB6dTRtf2V3ZWthZk9TVnV0aXBUXW1VSkV7Y2VpelBWXoRPUGRbdmdje0hOdU5dXoBpanRWdGpAVFJua3lv"
+      + "S0lVZEhQZlJkZkpuc2FoZmtKY1ZbTl5Re1lUb3Zea2NgZm9nZF53d1ZmcWJlf2hTXVhhZ2hfUFduZGNhfWJrXW9V"
+      + "a21fYG2FemN7U2d3YGxzYHJBY2lZVWFmZGU1XmxqcXODYp5uZFJkdn9sWG9UT31be1hoU3J6ZV9UT3hcVXBhaVNq"
+      + "SmZjblRln3RJTnZeYmlkb1RuelRXWX9NX1BobnVVV3lnZ0VeO2NpbGNzdmJve4NOcHlyVGlkZ2RRYmlwdmZpW2Rl"
+      + "UHRXf3pka2ZoRmJSbmNWbHZjTW52bIdZVGtUaWRwbWVZWW5oY2Nbc1xyfGZhalNOeWljeGpPY11zWmNxWmB0amxh"
+      + "UmZ3UGNtaGVvelpdcldahnZTZnB4cVdbc2VZbGpWW2hwZ1pGWFFjVGlPaHhhVWiBXlJ3ZE9adVBYd11QY3VKdWhr"
+      + "bmJHY26EXFNxUl9ZWl5iTFhtY1VbcGpBc3FebGuIXzdmZjthbmhgW15udGRZYlNicmFwSYdqWGJSZFd5cGtdV1h4"
+      + "UGdeZGxwcGdZVlxqcWhxZVdXeGpnYGtoXGRcWmZUb19yVVeAemh7bGtpfHNSZktfYW9xX2V2ZVxhemZnZGxjdnlp"
+      + "TXZoZURuajdti3xqYVt9b1tRbl+Cc2dtalZsdVxea2F3cXRpY3lsbHlZTWBqdGFeW2NeeItjZmBpWmNbY1twVHpn"
+      + "UlBZTWSEYm5nYYBrUWVSYWd4aFpnalpidopsWXJaWmJLm2llb1M8bG9jWWlbdmNvSlhZalZaUV9LU2xufXZ5bVlX"
+      + "cHNWc2ZrVkVQX3Bgd1J9aVxdclVSZG5hYHVkZH59VlVTbW1gYlloc09bcGhgYjxSX2BYYGNSZGRkaW+CQYNmb2Bp"
+      + "XmODa1V2YVRQcGRuTVBhbV13YlVsbmtoT2tfTWRjWm1aVXhpdHVpeUdhgVFJXVxaYFtoYm5hXmhUYGtdcWBjaGZk"
+      + "SGSISVtcalZfXk5kd2ZjYVxNZG5ISGd9eWlUgGRYVHdjclRrWXNMc1dfUnpjZFleY2JgaHRuZ2VXcFFbeEdfZWly"
+      + "aJJZWldqeGtibm95S2d1aFJvXWiGXl5tWWtWa0WCdGeAaWRYZ1xZO2lrblJkSnBdV1dYb1ZSdUxfZF9wXWdhfmt4"
+      + "bFliaF9MZV1pX2tUU2FuWlpVPm5cS2pmgm5zan9ob2hbT3ZufVg+b0BfVFhHWE1kWGdJhnxqbXlVZYBAbWpfbmpd"
+      + "bGBza1qCX2pgdllZbE1ib31OTVpscVx3Wmtgf3l2XExeXFlZXmx3dHxFbol0cXJjYF1dYVp8bnN+aXNaam9ScGVd"
+      + "emdkclxPcnVcaWVpdWdwcmBrX2N4WXBjXWdcTXVwXlJWf1Zbg0ZTVlxFZ1FQalZrWH5TaVN6SGBnX2JdXGmCbGxb"
+      + "V2ZafmR9YXdOgFJoYmNxV2xNTnF5Vm1gfWuAX4Jcf3BOdWhzV19RfmRBcWiOYW1fNXRdcGZCY3N0dF1Sa1V5YnFq"
+      + "cmxsaFlMS3daa0dfh4RvaXCGUmZdOGd1XFR6XGFeYWhzbIZUaWKJTGR0WWZnbGhTckBWWGJom31kantuYkdEbXZk"
+      + "jWpSbVR4X19kfE55fnNldF1Zd05rXV9lXXlZVFBmZ2RnVGpyTmFkYFhbVH5RVU1oVW5ma3BlXmZ0V2B/anlvSl5R"
+      + "aGNwaV93UEtzbG9Xb29lZWJsT3pWVXhkTGhca1JkXn5VdXNrYG1YdUp7Xlxpf2OFY2tPZWNcT1xqcIBFgHNkeWlM"
+      + "b09wUUp0XVuAZX1hY0V4XnRaR2l1QVJ4fV9obmtTdX9nZ1ttb1xKTm1nXkNNflVVdHhcZ2tsXWVtfGtJVVZwfGxS"
+      + "X2NyZ3BdglFidXFSWl9xckxgZ3RueF1aZ2mJZWJUaF1uYldWWmM5WGJPbl9uaF54cVFgT1piXGBsdW1zWl5zW2tm"
+      + "bXZmXFiAclBOP2RaPWdkgWVOZWVTT1pjdFhpflVTWmxVdFpaanFdYnF/XHF0bmZoU2FXXGeCaF52VXJYaYJiWWFt"
+      + "QoNTa21YYHVdbmNjZmlgdGVmQUtwbmh2SGFvcXRwYnlZXn5feVhkc0tiQlhiZHNVfV5UaW5x"
+  (codec.from_base64(encoded) else panic("it's base64")).map(byte => Radius(4900 + u16(byte)))
+}
