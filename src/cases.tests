@@ -1,5 +1,6 @@
-// The scans with which the owner showed what circled means. Each but the oval is a 10 mm ball.
+// Scans for trying the ring rule, most of which are the owner's. Each but the oval is a 10 mm ball.
 import codec
+import random
 import ./scans { Radius }
 import ./sphere { Level, Sphere, Vector, point_count }
 
@@ -20,6 +21,32 @@ pub fn ringed_ball(sphere: Sphere, axis: Vector, width: F64) -> List<Radius> {
     off_center = 5000.0 * (direction.dot(axis.unit()).asin() - F64(0.2).asin()) / (width / 2.0)
     radius_of(5000.0 - 150.0 * max(1.0 - off_center.powi(2), 0.0).powi(2))
   })
+}
+
+pub fn any_direction(edit rng: random.Rng) -> Vector {
+  Vector { x: rng.normal(), y: rng.normal(), z: rng.normal() }.unit()
+}
+
+// It has a few scratches, whole or dotted, that are about as long and as deep as a groove has to be.
+pub fn scratched_ball(sphere: Sphere, edit rng: random.Rng) -> List<Radius> {
+  noise = rng.below(3) * rng.below(6)
+  var radii = List.filled_by(sphere.size(), _ => Radius(u16(5000 + rng.below(noise + 1))))
+  spacing = 1.2 / F64(1 << min(sphere.level, 5))
+  for _ in 0..1 + rng.below(4) {
+    (axis, toward) = (any_direction(edit rng), any_direction(edit rng))
+    middle = toward.plus(axis.times(-toward.dot(axis))).unit()
+    (half_length, half_width) = (0.45 + 0.4 * rng.float(), spacing * (0.4 + 0.6 * rng.float()))
+    (depth, density) = (rng.between(38, 80), 0.6 + 0.6 * rng.float())
+    for point, direction in sphere.directions {
+      if direction.dot(axis).abs() < half_width
+          and direction.dot(middle) > half_length.cos()
+          and rng.float() < density {
+        radii[point] -= u16(depth)
+      }
+    }
+  }
+
+  radii
 }
 
 // It's 12 by 18 mm.

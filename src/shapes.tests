@@ -1,3 +1,5 @@
+import random
+import ./cases { any_direction }
 import ./helpers { scan_of }
 import ./samples { Dimple, Form, Ring }
 import ./sphere { Vector }
@@ -82,4 +84,106 @@ test "a sphere that's off the scanner's center is still round" {
   radii =
     grid.sphere.directions.map(at => Radius(u16((5000.0 + 200.0 * at.x).to_int_clamped(1, 9999))))
   expect classify(grid, radii, Thresholds {}) == :round
+}
+
+// ## Circled has to mean a groove
+
+// This goes by what the farm would see, and not by the rule.
+test "however it lies, a ringed pearl is circled, and a noisy, pitted or long one isn't" {
+  set_time_limit(120s)
+  grid = Grid(each(4, 5))
+  var rng = random.new(1)
+  for _ in 0..20 {
+    axis = any_direction(edit rng)
+    ringed = cases.ringed_ball(grid.sphere, axis, 600.0 + 1400.0 * rng.float())
+    expect classify(grid, ringed, Thresholds {}) == :circled
+
+    noisy = Form { radius: 5000.0, noise: 15.0 }.scan(grid.sphere, edit rng)
+    expect classify(grid, noisy, Thresholds {}) == :round
+    dimples = List.filled_by(15, _ => Dimple { center: any_direction(edit rng), depth: 150.0 })
+    pitted = Form { radius: 5000.0, dimples }.scan(grid.sphere, edit rng)
+    expect classify(grid, pitted, Thresholds {}) != :circled
+    expect classify(grid, cases.oval(grid.sphere, axis), Thresholds {}) == :baroque
+  }
+}
+
+// The ring rule in the owner's words, which shares only the sphere with the code.
+type RingModel { sphere: Sphere, steps: List<Map<Int, Int>> }
+
+fn RingModel.new(level: Level) -> RingModel {
+  sphere = Sphere(min(level, 5))
+  var touching = List.filled(sphere.size(), Set<Point>())
+  for triangle in sphere.triangles {
+    for point in triangle { touching[point].extend(triangle) }
+  }
+
+  steps = List.filled_by(sphere.size(), from => {
+    var shortest = Map.of_pairs([(from, 0)])
+    for step in 1..=4 {
+      for point in shortest.keys() {
+        for next in touching[point] { _ = shortest.get_or_insert(Int(next), step) }
+      }
+    }
+
+    shortest
+  })
+
+  RingModel { sphere, steps }
+}
+
+fn RingModel.points_in_grooves(self, radii: [Radius], depth: u16) -> Int {
+  away = [1, 2, 4][@sphere.level - 3]
+  sunken = List.filled_by(@sphere.size(), point => point).filter(point => {
+    others =
+      @steps[point].filter_map((other, steps) => if steps == away { radii[other] } else { none })
+    F64(radii[point]) + F64(depth) <= F64(others.sum(radius => Int(radius))) / F64(others.size)
+  })
+
+  // Each point takes the lowest number of any that it's chained to.
+  var hollow_of = Map.of(sunken, point => (point, point)), is_settled = false
+  while not is_settled {
+    is_settled = true
+    for point in sunken {
+      for other, steps in @steps[point] {
+        if steps <= 2 and hollow_of.has(other) and hollow_of[other] < hollow_of[point] {
+          hollow_of[point] = hollow_of[other]
+          is_settled = false
+        }
+      }
+    }
+  }
+
+  var count = 0
+  for _, hollow in sunken.group_by(point => hollow_of[point]) {
+    if hollow.any(a => hollow.any(b => @degrees_apart(a, b) >= 70.0)) { count += hollow.size }
+  }
+
+  count
+}
+
+fn RingModel.degrees_apart(self, a: Int, b: Int) -> F64 {
+  @sphere.directions[a].dot(@sphere.directions[b]).clamp(-1.0, 1.0).acos().to_degrees()
+}
+
+test "a pearl is circled just when the rule says so" {
+  set_time_limit(120s)
+  (level, count) = each((3, 300), (4, 100), (5, 30), (6, 10))
+  (grid, model) = (Grid(level), RingModel(level))
+  var rng = random.new(level), with_grooves = 0
+  for _ in 0..count {
+    scan = cases.scratched_ball(grid.sphere, edit rng)
+    ring_depth = u16(rng.choice([0, 20, 40, 40, 40, 40]) else panic("there are choices"))
+    in_grooves = model.points_in_grooves(scan, ring_depth)
+    with_grooves += Int(in_grooves > 0)
+
+    // The shares on either side of the pearl's own pin down its count.
+    own = 10_000 * in_grooves / model.sphere.size()
+    for share in max(own - 1, 0)..=min(own + 1, 10_000) {
+      thresholds = Thresholds { ring_depth, ring_share: Hundredths.units(share) }
+      expect (classify(grid, scan, thresholds) == :circled)
+        == (10_000 * in_grooves > share * model.sphere.size())
+    }
+  }
+
+  expect count / 5 <= with_grooves <= count * 9 / 10
 }
