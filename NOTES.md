@@ -1,13 +1,6 @@
 # Notes
 
 ## Open questions
-- **How does the farm measure a shape class?** The spec gives neither the classes nor their measures.
-  The program uses the trade's five: round, semi-round, semi-baroque, baroque and circled. The first
-  four go by how much the diameter varies, and not by whether the pearl has an axis of symmetry.
-  Circled goes by how much of the surface is sunken, so a heavily pitted pearl counts as circled.
-  With the default thresholds, so does a smooth ball whose scan has 15 µm of noise, and a smooth
-  12 by 18 mm oval at level 3. A broad groove, 150 µm deep and 2 mm wide, counts at level 3 and not
-  above it. The alternative is to look for grooves that go around an axis, which needs real scans.
 - **What does the scanner write?** The spec gives no format, so the program defines a plain one, with
   radii in whole micrometers, and an order for the points.
 - **What makes a match?** The program takes it to be the same class, and nearly the same size and
@@ -22,18 +15,17 @@
 
 ## Rules that must always hold
 1. Every radius that I get back is within my tolerance of the scan.
-2. A pearl that I get back has the class that its scan had, under my thresholds.
+2. A pearl that I get back has the class that its scan had, under my thresholds, however loose the
+   tolerance. An old catalog's classes are those of the ring rule that it was packed under.
 3. No pearl is suggested in two pairs, or paired with itself.
 4. The pearls of a suggested pair have the same class, and are as alike as I asked, going by the
    catalog's coarse levels.
 5. A damaged or half-downloaded catalog is refused, and never shown as the wrong pearls.
 6. A pack that fails leaves my scans and my old catalog as they were.
 7. A scan that's cut short is never packed or classified.
+8. A pearl is circled just when README.md's rule for grooves says so.
 
 ## Other rules
-- A point is sunken if its radius is at least the ring depth below the mean of the two points that it
-  lies between. The share is of the points that level 4 adds, or level 3 in a scan of that level. A
-  coarser scan is never circled.
 - The coarse levels are 0 to 2. Outlines, gaps and listed diameters come from their decoded radii, so
   a loose tolerance makes them less exact.
 - `pack` and `classify` refuse the whole input if it has no scans, a bad line or a repeated name.

@@ -33,11 +33,26 @@ that fits applies. Variation is the widest diameter less the narrowest, as a sha
 
 | Class | Rule | Options and defaults |
 |-|-|-|
-| circled | over a share of the surface is sunken by a depth | `--ring-share 1` (%), `--ring-depth 40` (µm) |
+| circled | over a share of the points are in grooves of a depth | `--ring-share 1` (%), `--ring-depth 40` (µm) |
 | round | variation is under | `--round 2` (%) |
 | semi-round | variation is under | `--semi-round 5` |
 | semi-baroque | variation is under | `--semi-baroque 12` |
 | baroque | any other | |
+
+**Grooves** are looked for among all the points of a scan of level 3, 4 or 5. A finer scan is judged by
+its first 10,242 points, as level 5, and a coarser one is never circled. A step is one edge of the
+triangles of the level that's judged, and steps are counted along the shortest way.
+1. A point is sunken if its radius is at least `--ring-depth` below the unrounded mean of the radii
+   exactly 4 steps away. At level 4 that's 2 steps, and at level 3 it's 1.
+2. Sunken points at most 2 steps apart belong to one hollow, as does all that's chained to them so.
+3. A hollow is a groove if the directions of some two of its points are at least 70° apart.
+4. A pearl is circled if the points in its grooves are over `--ring-share` percent of those judged.
+
+A ring that's broad and shallow, or thin for the scan's level, may be missed. Level 3 is unreliable,
+so level 5 is best.
+
+A catalog keeps the radii, classes and pairs that it was packed with. If it was packed before circled
+meant a groove, only packing the scans again gives it this rule.
 
 If the tolerance would change a pearl's class, a few of its radii are stored exactly. If that isn't
 enough, it's stored with a tighter tolerance.

@@ -15,6 +15,14 @@ pub fn dipped_ball(level: Level, points: [Int], depth: u16 = 40) -> List<Radius>
   radii
 }
 
+// Returns the points at which z is 0, in order from the x axis. At level 3 there are 32, and each
+// level has twice as many. Each is 1 or 2 steps from the next.
+pub fn equator(sphere: Sphere) -> List<Int> {
+  points = List.filled_by(sphere.size(), point => point)
+  in_plane = points.filter(point => sphere.directions[point].z == 0.0)
+  in_plane.sorted_by(point => -sphere.directions[point].y.atan2(sphere.directions[point].x))
+}
+
 // The ring is 150 µm deep, and its width is in micrometers too.
 pub fn ringed_ball(sphere: Sphere, axis: Vector, width: F64) -> List<Radius> {
   sphere.directions.map(direction => {
@@ -27,7 +35,8 @@ pub fn any_direction(edit rng: random.Rng) -> Vector {
   Vector { x: rng.normal(), y: rng.normal(), z: rng.normal() }.unit()
 }
 
-// It has a few scratches, whole or dotted, that are about as long and as deep as a groove has to be.
+// It has a few scratches, whole or dotted, that are about as long and as deep as a groove has to
+// be.
 pub fn scratched_ball(sphere: Sphere, edit rng: random.Rng) -> List<Radius> {
   noise = rng.below(3) * rng.below(6)
   var radii = List.filled_by(sphere.size(), _ => Radius(u16(5000 + rng.below(noise + 1))))

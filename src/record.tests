@@ -1,3 +1,5 @@
+import random
+import ./cases
 import ./helpers { scan_of }
 import ./samples { Form, Ring }
 
@@ -30,6 +32,20 @@ test "sample pearls keep their tolerance and class" (seed: u8, tolerance: u8, ri
   _ = round_trip(grid, samples.random_scan(grid.sphere, seed, 0), tolerance, Thresholds {
     ring_depth,
   })
+}
+
+test "a pearl that's barely circled, or nearly, keeps its class at any tolerance" {
+  set_time_limit(120s)
+  grid = Grid(each(3..=5))
+  var rng = random.new(grid.sphere.level), classes = Set<Class>()
+  for _ in 0..20 {
+    scan = cases.scratched_ball(grid.sphere, edit rng)
+    for tolerance in [u16(1), 5, 20, 100, 65535] {
+      _ = classes.add(round_trip(grid, scan, tolerance, Thresholds { ring_share: 0.5 }).class)
+    }
+  }
+
+  expect classes.has(:circled) and classes.has(:round)
 }
 
 test "a pearl keeps its class as a threshold sweeps past it" {

@@ -1,8 +1,9 @@
-// Shape classes. They're worked out in whole numbers, so every machine gives the same class.
+// Shape classes. None depends on rounding, so every machine gives the same class.
 import cli
 import ./grid { Grid }
+import ./grooves
 import ./scans { Radius }
-import ./sphere { Level, Point, Sphere, corner_count, first_point, point_count }
+import ./sphere { Point, Sphere }
 
 // A catalog stores a class as its position in this table.
 pub table Class | label: Str {
@@ -21,7 +22,7 @@ pub data Thresholds {
   semi_round: Percent = 5,     // the same for semi-round
   semi_baroque: Percent = 12,  // the same for semi-baroque
   ring_depth: u16 = 40,        // a point is sunken if it dips by this many micrometers
-  ring_share: Percent = 1,     // a circled pearl has over this percentage sunken
+  ring_share: Percent = 1,     // a circled pearl has over this percentage in grooves
 }
   where round <= semi_round <= semi_baroque,
     "--round, --semi-round and --semi-baroque have to be in rising order"
@@ -35,26 +36,11 @@ pub fn Thresholds.as_options(self) -> Text {
 
 pub type Diameter = Int where 0 <= it <= 2 * scans.max_radius
 
-// All that a class depends on.
-pub data Measures { narrowest: Diameter, widest: Diameter, sunken: u32, probes: u32 }
+// All that a class depends on. `in_groove` has an item for each point that's judged.
+pub data Measures { narrowest: Diameter, widest: Diameter, in_groove: List<Bool> }
 
 pub inline fn diameter(radii: [Radius], ends: [Point; 2]) -> Diameter {
   Int(radii[ends[0]]) + Int(radii[ends[1]])
-}
-
-// Returns the range of the points at which rings are looked for. Those of level 4 are about a
-// ring's width from their neighbors. Level 3 will do for a coarser scan, and the levels below can't
-// show one.
-pub fn probe_range(level: Level) -> (Size, Size) {
-  if level < 3 { return (0, 0) }
-  probed = min(level, 4)
-  (first_point(probed), point_count(probed))
-}
-
-// Whether a point's radius is at least `depth` less than the mean of the two that it lies between.
-pub inline fn is_sunken(sphere: Sphere, radii: [Radius], point: Size, depth: u16) -> Bool {
-  [from, to] = sphere.butterflies[point - corner_count].ends
-  Int(radii[from]) + Int(radii[to]) - 2 * Int(radii[point]) >= 2 * Int(depth)
 }
 
 pub fn measure(grid: Grid, radii: [Radius], ring_depth: u16) -> Measures {
@@ -65,10 +51,10 @@ pub fn measure(grid: Grid, radii: [Radius], ring_depth: u16) -> Measures {
 
   claim any ends in grid.sphere.diameters { span(radii, ends) == result.narrowest }
   claim any ends in grid.sphere.diameters { span(radii, ends) == result.widest }
-  spec probed = probe_range(grid.sphere.level)
-  claim result.probes == probed.1 - probed.0
-  claim result.sunken
-    == range_list(probed.0, probed.1).count(point => dips_by(grid.sphere, radii, point, ring_depth))
+  claim result.in_groove.size == grid.neighborhoods.size
+  claim every point, is_in in result.in_groove {
+    is_in == grooves.lies_in_groove(grid, radii, ring_depth, point)
+  }
 
   var narrowest: Diameter = 2 * scans.max_radius, widest: Diameter = 0
   for i, ends in grid.sphere.diameters {
@@ -80,18 +66,15 @@ pub fn measure(grid: Grid, radii: [Radius], ring_depth: u16) -> Measures {
     widest = max(widest, length)
   }
 
-  (first, end) = probe_range(grid.sphere.level)
-  var sunken = 0
-  for point in first..end {
-    sunken += Int(is_sunken(grid.sphere, radii, point, ring_depth))
-  }
-
-  Measures { narrowest, widest, sunken: u32(sunken), probes: u32(end - first) }
+  Measures { narrowest, widest, in_groove: grooves.find(grid, radii, ring_depth) }
 }
 
-pub fn Measures.is_circled(self, thresholds: Thresholds) -> Bool {
-  Int(@sunken) * 10_000 > thresholds.ring_share.units * Int(@probes)
+// Returns how many more points are in grooves than the share allows. It's below 0 if there's room.
+pub fn Measures.groove_surplus(self, thresholds: Thresholds) -> Int {
+  @in_groove.count(is_in => is_in) - thresholds.ring_share.units * @in_groove.size / 10_000
 }
+
+pub fn Measures.is_circled(self, thresholds: Thresholds) -> Bool { @groove_surplus(thresholds) > 0 }
 
 // The variation is a share of the narrowest diameter, as in the trade.
 fn Measures.varies_less_than(self, limit: Percent) -> Bool {
@@ -113,7 +96,7 @@ pub fn classify(grid: Grid, radii: [Radius], thresholds: Thresholds) -> Class {
   measure(grid, radii, thresholds.ring_depth).class(thresholds)
 }
 
-// ## The rules, as README.md and NOTES.md give them
+// ## The rules, as README.md gives them
 // These call none of the code above, so that a slip in it can't change them too.
 
 spec fn class_by_the_rules(grid: Grid, radii: [Radius], thresholds: Thresholds) -> Class {
@@ -125,22 +108,16 @@ spec fn class_by_the_rules(grid: Grid, radii: [Radius], thresholds: Thresholds) 
   if varies_under(grid.sphere, radii, thresholds.semi_baroque) { :semi_baroque } else { :baroque }
 }
 
-// Level 3 adds the points from 162 to 641, and level 4 those from 642 to 2561.
 spec fn has_rings(grid: Grid, radii: [Radius], thresholds: Thresholds) -> Bool {
   require radii.size == grid.sphere.size()
 
   if grid.sphere.level < 3 { return false }
-  (first, end) = if grid.sphere.level == 3 { (162, 642) } else { (642, 2562) }
-  sunken =
-    range_list(first, end).count(point => dips_by(grid.sphere, radii, point, thresholds.ring_depth))
-  100 * 100 * sunken > thresholds.ring_share.units * (end - first)
-}
+  judged = min(radii.size, 10_242)
+  in_grooves = range_list(0, judged).count(point => {
+    grooves.lies_in_groove(grid, radii, thresholds.ring_depth, point)
+  })
 
-spec fn dips_by(sphere: Sphere, radii: [Radius], point: Int, depth: Int) -> Bool {
-  require radii.size == sphere.size(), corner_count <= point < radii.size
-
-  [from, to] = sphere.butterflies[point - corner_count].ends
-  2 * (Int(radii[point]) + depth) <= Int(radii[from]) + Int(radii[to])
+  100 * 100 * in_grooves > thresholds.ring_share.units * judged
 }
 
 // Whether no diameter is longer than another by that percentage or more.

@@ -1,8 +1,8 @@
 import random
-import ./cases { any_direction }
+import ./cases { any_direction, dipped_ball, equator }
 import ./helpers { scan_of }
 import ./samples { Dimple, Form, Ring }
-import ./sphere { Vector }
+import ./sphere { Level, Vector }
 
 fn class_of(form: Form, level: Level = 4) -> Class {
   grid = Grid(level)
@@ -25,30 +25,27 @@ test "a variation that's exactly at a threshold falls in the next class" {
   expect classify(Grid(1), radii, Thresholds {}) == class
 }
 
-test "a pearl is circled once more than the share is sunken by the depth" {
-  grid = Grid(each(4, 5, 6))
-  var radii = List<Radius>.filled(grid.sphere.size(), 5000)
-  radii[642..661].fill(4960)  // 19 of the 1,920 probes are just under 1%.
-  radii[2561] = 4961
+test "a pearl is circled once more than the share is in grooves of the depth" {
+  (level, allowed) = each((3, 6), (4, 25), (5, 102), (6, 102))  // These are just under 1%.
+  (grid, ring) = (Grid(level), equator(Sphere(min(level, 5))))
+  var radii = dipped_ball(level, ring[..allowed], 80)
   expect classify(grid, radii, Thresholds {}) == :round
-  radii[2561] = 4960
+  radii[ring[allowed]] = 4920
   expect classify(grid, radii, Thresholds {}) == :circled
-  expect classify(grid, radii, Thresholds { ring_depth: 41 }) == :round
+  expect classify(grid, radii, Thresholds { ring_depth: 81 }) == :round
 }
 
-test "at level 3, exactly the share isn't enough" {
-  grid = Grid(3)
-  var radii = List<Radius>.filled(642, 5000)
-  radii[162..186].fill(4960)  // 24 of the 480 probes are 5%.
-  expect classify(grid, radii, Thresholds { ring_share: 5 }) == :round
-  radii[641] = 4960
-  expect classify(grid, radii, Thresholds { ring_share: 5 }) == :circled
+// At a depth of 0, every point of a ball is sunken, and they make one groove.
+test "exactly the share isn't enough" {
+  (grid, ball) = (Grid(3), dipped_ball(3, []))
+  expect classify(grid, ball, Thresholds { ring_depth: 0, ring_share: 100 }) == :round
+  expect classify(grid, ball, Thresholds { ring_depth: 0, ring_share: 99.99 }) == :circled
 }
 
-test "the points that are finer than level 4 don't make a pearl circled" {
-  grid = Grid(each(5, 6))
+test "the points that are finer than level 5 don't make a pearl circled" {
+  grid = Grid(each(6, 7))
   var radii = List<Radius>.filled(grid.sphere.size(), 5000)
-  radii[2562..].fill(4960)
+  radii[10_242..].fill(4960)
   expect classify(grid, radii, Thresholds { ring_share: 0 }) == :round
 }
 

@@ -1,9 +1,10 @@
 // Extra detail for a pearl near a threshold. A class usually hangs on a few points, so storing
 // those exactly is much cheaper than a tighter tolerance for the whole pearl.
 import ./grid { Grid }
+import ./grooves { is_sunken }
 import ./scans { Radius }
-import ./shapes { Measures, Thresholds, classify, diameter, is_sunken, measure }
-import ./sphere { Point, Sphere, corner_count }
+import ./shapes { Measures, Thresholds, classify, diameter, measure }
+import ./sphere { Point, Sphere }
 
 // A point whose radius is stored exactly. It doesn't affect any prediction.
 pub data TouchUp { point: Point, radius: Radius }
@@ -17,8 +18,9 @@ pub spec fn applied(radii: [Radius], touch_ups: [TouchUp]) -> [Radius] {
   if last.point < before.size { before.with_item_at(last.point, last.radius) } else { before }
 }
 
-// Beyond this many, halving the tolerance costs about as much.
+// Beyond these, halving the tolerance costs about as much.
 const max_rounds = 16
+const max_touch_ups = 64
 
 // Returns the touch-ups that give `decoded` the scan's class, or none if a few won't do it.
 pub fn find(
@@ -59,6 +61,8 @@ pub fn find(
       decoded[point] = scan[point]
       touch_ups.push(TouchUp { point, radius: scan[point] })
     }
+
+    if touch_ups.size > max_touch_ups { break }
   }
 
   none
@@ -76,12 +80,11 @@ fn culprits(
   proved require scan.size == grid.sphere.size(), decoded.size == grid.sphere.size()
   claim every point in result { point < grid.sphere.size() }
 
-  if wanted.is_circled(thresholds) != found.is_circled(thresholds) {
-    if wanted.is_circled(thresholds) {
-      probe_sunken_only_in(grid.sphere, scan, decoded, thresholds.ring_depth)
-    } else {
-      probe_sunken_only_in(grid.sphere, decoded, scan, thresholds.ring_depth)
-    }
+  surplus = found.groove_surplus(thresholds)
+  if wanted.is_circled(thresholds) and not found.is_circled(thresholds) {
+    disputed_dips(grid, wanted.in_groove, scan, decoded, thresholds.ring_depth, 1 - surplus)
+  } else if found.is_circled(thresholds) and not wanted.is_circled(thresholds) {
+    disputed_dips(grid, found.in_groove, decoded, scan, thresholds.ring_depth, surplus)
   } else if Int(found.class(thresholds)) < Int(wanted.class(thresholds)) {
     extremes(grid.sphere, scan)  // The decoded pearl is too round.
   } else {
@@ -89,23 +92,30 @@ fn culprits(
   }
 }
 
-// Returns a probe that's sunken in `radii` and not in `other`, with the two points that it lies
-// between.
-fn probe_sunken_only_in(
-  sphere: Sphere,
+// Finds up to `count` points that are in the grooves of `radii` and aren't sunken in `other`. For
+// each, it returns the point itself if that's higher in `other`, or else the one on its rim that
+// has dropped the most.
+fn disputed_dips(
+  grid: Grid,
+  in_groove: [Bool],
   radii: [Radius],
   other: [Radius],
   depth: u16,
+  count: Int,
 ) -> List<Point> {
-  (first, end) = shapes.probe_range(sphere.level)
-  for point in first..end {
-    if is_sunken(sphere, radii, point, depth) and not is_sunken(sphere, other, point, depth) {
-      [from, to] = sphere.butterflies[point - corner_count].ends
-      return [u32(point), from, to]
+  var blamed = List<Point>()
+  for point, is_in in in_groove {
+    if blamed.size >= count { break }
+    if not is_in or is_sunken(grid, other, point, depth) { continue }
+    if other[point] > radii[point] {
+      blamed.push(u32(point))
+    } else if grid.neighborhoods[point].rim.max_by(at => Int(radii[at]) - Int(other[at]))
+        is some(at) {
+      blamed.push(at)
     }
   }
 
-  panic("`radii` has more sunken probes than `other`")
+  blamed
 }
 
 // Returns the ends of the narrowest diameter and of the widest.

@@ -1,3 +1,5 @@
+import ./cases { dipped_ball, equator }
+
 fn ball(grid: Grid) -> List<Radius> { List.filled(grid.sphere.size(), 5000) }
 
 test "a pearl that has its class needs none" {
@@ -16,18 +18,35 @@ test "the diameter that decides the class is restored, whichever way it was wron
   expect find(grid, scan, decoded, Thresholds {}) == some([TouchUp { point: 7, radius: scanned }])
 }
 
-test "just enough probes are restored to cross the share" {
-  grid = Grid(3)
-  var few = ball(grid), many = ball(grid)
-  few[200..203].fill(4960)  // Of the 480 probes, 5 make a pearl circled.
-  many[200..210].fill(4960)
+test "just enough of a groove is restored to cross the share" {
+  grid = Grid(4)
+  line = equator(grid.sphere)[..24]  // Of the 2,562 points, 26 make a pearl circled.
+  beside = grid.neighborhoods[line[0]].near.map(point => Int(point)).filter(at => not line.has(at))
+  (few, many) = (dipped_ball(4, line, 99), dipped_ball(4, line + beside[..7], 99))
   expect find(grid, many, few, Thresholds {})?.size == 2
   expect find(grid, few, many, Thresholds {})?.size == 6
 }
 
-test "it gives up if a few won't do" {
+test "the points that join two hollows into a groove are restored, whichever way they were wrong" {
   grid = Grid(3)
-  var decoded = ball(grid)
-  decoded[200..300].fill(4960)
-  expect find(grid, ball(grid), decoded, Thresholds {}) is none
+  ring = equator(grid.sphere)
+  (apart, joined) = (dipped_ball(3, ring[..4] + ring[7..11], 80), dipped_ball(3, ring[..11], 80))
+  expect find(grid, joined, apart, Thresholds {})?.size == 3
+  expect find(grid, apart, joined, Thresholds {})?.size == 3
+}
+
+test "a rim is restored if that's what was wrong" {
+  grid = Grid(3)
+  scan = dipped_ball(3, [0, 1, 16, 52, 55, 161, 634])
+  point = grid.neighborhoods[0].rim[2]
+  var decoded = copy scan
+  decoded[point] = 4999
+  expect find(grid, scan, decoded, Thresholds {}) == some([TouchUp { point, radius: 5000 }])
+}
+
+test "it gives up if a few won't do" {
+  grid = Grid(5)
+  ringed = dipped_ball(5, equator(grid.sphere), 80)
+  expect find(grid, ringed, ball(grid), Thresholds {}) is none
+  expect find(grid, ball(grid), ringed, Thresholds { ring_share: 0 }) is none
 }
