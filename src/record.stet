@@ -58,14 +58,14 @@ fn propose(grid: Grid, scan: [Radius], loosest: Tolerance, thresholds: Threshold
     and is_within(radii, scan, loosest)
     and classify(grid, radii, thresholds) == result.class
 
-  class = classify(grid, scan, thresholds)
+  wanted = shapes.measure(grid, scan, thresholds.ring_depth)
   var tolerance = loosest
   loop {
     decreases tolerance
 
     (wavelets, decoded) = wavelet.analyze(grid.sphere, scan, tolerance)
-    if touch_ups.find(grid, scan, decoded, thresholds) is some(exact) {
-      return write(grid.sphere, class, wavelets, exact)
+    if touch_ups.find(grid, scan, wanted, decoded, thresholds) is some(exact) {
+      return write(grid.sphere, wanted.class(thresholds), wavelets, exact)
     }
 
     if tolerance == 0 { panic("an exact copy has the scan's class") }

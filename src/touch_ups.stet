@@ -22,14 +22,17 @@ pub spec fn applied(radii: [Radius], touch_ups: [TouchUp]) -> [Radius] {
 const max_rounds = 16
 const max_touch_ups = 64
 
-// Returns the touch-ups that give `decoded` the scan's class, or none if a few won't do it.
+// Returns the touch-ups that give `decoded` the class of the scan, whose measures are `wanted`, or
+// none if a few won't do it.
 pub fn find(
   grid: Grid,
   scan: [Radius],
+  wanted: Measures,
   take decoded: List<Radius>,
   thresholds: Thresholds,
 ) -> List<TouchUp>? {
   require scan.size == grid.sphere.size(), decoded.size == grid.sphere.size()
+  proved require wanted == measure(grid, scan, thresholds.ring_depth)
   claim never panics
   claim terminates
   claim if decoded == scan { result is not none }
@@ -41,7 +44,6 @@ pub fn find(
   }
 
   spec given = decoded
-  wanted = measure(grid, scan, thresholds.ring_depth)
   var touch_ups = List<TouchUp>()
   for round in 0..max_rounds + 1 {
     invariant round == 0 or given != scan

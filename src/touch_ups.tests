@@ -2,11 +2,20 @@ import ./cases { dipped_ball, equator }
 
 fn ball(grid: Grid) -> List<Radius> { List.filled(grid.sphere.size(), 5000) }
 
+fn touch_ups_for(
+  grid: Grid,
+  scan: [Radius],
+  decoded: List<Radius>,
+  thresholds: Thresholds = Thresholds {},
+) -> List<TouchUp>? {
+  find(grid, scan, measure(grid, scan, thresholds.ring_depth), decoded, thresholds)
+}
+
 test "a pearl that has its class needs none" {
   grid = Grid(1)
   var scan = ball(grid)
   scan[7] = 5199
-  expect find(grid, scan, ball(grid), Thresholds {}) == some([])
+  expect touch_ups_for(grid, scan, ball(grid)) == some([])
 }
 
 test "the diameter that decides the class is restored, whichever way it was wrong" {
@@ -15,7 +24,7 @@ test "the diameter that decides the class is restored, whichever way it was wron
   var scan = ball(grid), decoded = ball(grid)
   scan[7] = scanned
   decoded[7] = decoded_as
-  expect find(grid, scan, decoded, Thresholds {}) == some([TouchUp { point: 7, radius: scanned }])
+  expect touch_ups_for(grid, scan, decoded) == some([TouchUp { point: 7, radius: scanned }])
 }
 
 test "just enough of a groove is restored to cross the share" {
@@ -23,16 +32,16 @@ test "just enough of a groove is restored to cross the share" {
   line = equator(grid.sphere)[..24]  // Of the 2,562 points, 26 make a pearl circled.
   beside = grid.neighborhoods[line[0]].near.map(point => Int(point)).filter(at => not line.has(at))
   (few, many) = (dipped_ball(4, line, 99), dipped_ball(4, line + beside[..7], 99))
-  expect find(grid, many, few, Thresholds {})?.size == 2
-  expect find(grid, few, many, Thresholds {})?.size == 6
+  expect touch_ups_for(grid, many, few)?.size == 2
+  expect touch_ups_for(grid, few, many)?.size == 6
 }
 
 test "the points that join two hollows into a groove are restored, whichever way they were wrong" {
   grid = Grid(3)
   ring = equator(grid.sphere)
   (apart, joined) = (dipped_ball(3, ring[..4] + ring[7..11], 80), dipped_ball(3, ring[..11], 80))
-  expect find(grid, joined, apart, Thresholds {})?.size == 3
-  expect find(grid, apart, joined, Thresholds {})?.size == 3
+  expect touch_ups_for(grid, joined, apart)?.size == 3
+  expect touch_ups_for(grid, apart, joined)?.size == 3
 }
 
 test "a rim is restored if that's what was wrong" {
@@ -41,12 +50,12 @@ test "a rim is restored if that's what was wrong" {
   point = grid.neighborhoods[0].rim[2]
   var decoded = copy scan
   decoded[point] = 4999
-  expect find(grid, scan, decoded, Thresholds {}) == some([TouchUp { point, radius: 5000 }])
+  expect touch_ups_for(grid, scan, decoded) == some([TouchUp { point, radius: 5000 }])
 }
 
 test "it gives up if a few won't do" {
   grid = Grid(5)
   ringed = dipped_ball(5, equator(grid.sphere), 80)
-  expect find(grid, ringed, ball(grid), Thresholds {}) is none
-  expect find(grid, ball(grid), ringed, Thresholds { ring_share: 0 }) is none
+  expect touch_ups_for(grid, ringed, ball(grid)) is none
+  expect touch_ups_for(grid, ball(grid), ringed, Thresholds { ring_share: 0 }) is none
 }
