@@ -1,5 +1,6 @@
 // A sphere, with the points around each of those among which grooves are looked for. Those take
 // longer to work out than the sphere does, and only classifying needs them.
+import ./scans { Radius }
 import ./sphere { Level, Point, Sphere, point_count }
 
 const coarsest_judged = 3
@@ -10,10 +11,30 @@ pub fn judged_count(level: Level) -> Size {
   if level < coarsest_judged { 0 } else { point_count(min(level, finest_judged)) }
 }
 
-// A step is an edge of the triangles of the level that's judged.
+const max_rim_size = 24
+
+// The points that are exactly 4 steps from one at level 5, 2 at level 4 or 1 at level 3. A step is
+// an edge of the triangles of the level that's judged. Most of a pack's time goes on adding up
+// rims, so they're kept small and side by side.
+pub data Rim { slots: [u16; max_rim_size], size: u8 } where size <= max_rim_size
+
+pub inline fn Rim.points(self) -> [u16] { @slots[..@size] }
+
+pub inline fn Rim.total(self, radii: [Radius]) -> Int {
+  proved require every point in @points() { point < radii.size }
+  claim result == @points().sum(point => Int(radii[point]))
+
+  // Nearly every rim of level 5 is full, and a loop of a fixed length is unrolled.
+  if @size == max_rim_size {
+    @slots.sum(point => Int(radii[point]))
+  } else {
+    @points().sum(point => Int(radii[point]))
+  }
+}
+
 pub data Neighborhood {
+  rim: Rim,
   near: List<Point>,  // These are 1 or 2 steps away.
-  rim: List<Point>,   // These are exactly 4 steps away at level 5, 2 at level 4 and 1 at level 3.
 }
 
 // As with a sphere, the proofs know a grid only by these conditions, which are checked as it's
@@ -23,7 +44,7 @@ pub type Grid {
   pub readonly neighborhoods: List<Neighborhood>,  // There's one for each point that's judged.
 }
   where neighborhoods.size == judged_count(sphere.level),
-    every around in neighborhoods { around.rim.all(point => point < neighborhoods.size) },
+    every around in neighborhoods { around.rim.points().all(point => point < neighborhoods.size) },
     every point, around in neighborhoods {
       every other in around.near {
         other < neighborhoods.size and neighborhoods[other].near.has(u32(point))
@@ -73,9 +94,9 @@ fn neighborhoods_of(sphere: Sphere) -> List<Neighborhood> {
       starts.push(reached.size)
     }
 
-    Neighborhood {
-      near: copy reached[1..starts[3]],
-      rim: copy reached[starts[rim_steps]..starts[rim_steps + 1]],
-    }
+    outermost = reached[starts[rim_steps]..starts[rim_steps + 1]]
+    var rim = Rim { slots: [0; max_rim_size], size: u8(outermost.size) }
+    for i, point in outermost { rim.slots[i] = u16(point) }
+    Neighborhood { rim, near: copy reached[1..starts[3]] }
   })
 }

@@ -15,7 +15,7 @@ test "a neighborhood has just the points that are the right number of steps away
     }
 
     expect around.near.sorted() == within[2].difference(within[0]).keys().sorted()
-    expect around.rim.sorted()
+    expect around.rim.points().map(point => u32(point)).sorted()
       == within[rim_steps].difference(within[rim_steps - 1]).keys().sorted()
   }
 }

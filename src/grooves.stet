@@ -26,8 +26,10 @@ pub fn find(grid: Grid, radii: [Radius], depth: u16) -> List<Bool> {
 
 // Whether a point's radius is at least `depth` below the mean of those on its rim.
 pub inline fn is_sunken(grid: Grid, radii: [Radius], point: Size, depth: u16) -> Bool {
+  require radii.size == grid.sphere.size(), point < grid.neighborhoods.size
+
   rim = grid.neighborhoods[point].rim
-  rim.sum(other => Int(radii[other])) >= rim.size * (Int(radii[point]) + Int(depth))
+  rim.total(radii) >= Int(rim.size) * (Int(radii[point]) + Int(depth))
 }
 
 // Returns the waiting points that are chained to `start`, which then wait no longer.
@@ -65,7 +67,7 @@ pub spec fn lies_in_groove(grid: Grid, radii: [Radius], depth: u16, point: Int) 
 spec fn dips_by(grid: Grid, radii: [Radius], point: Int, depth: Int) -> Bool {
   require radii.size == grid.sphere.size(), 0 <= point < grid.neighborhoods.size
 
-  rim = grid.neighborhoods[point].rim
+  rim = grid.neighborhoods[point].rim.points()
   rim.size * Int(radii[point]) <= rim.sum(other => Int(radii[other])) - rim.size * depth
 }
 

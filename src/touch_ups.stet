@@ -111,7 +111,7 @@ fn disputed_dips(
     if not is_in or is_sunken(grid, other, point, depth) { continue }
     if other[point] > radii[point] {
       blamed.push(u32(point))
-    } else if grid.neighborhoods[point].rim.max_by(at => Int(radii[at]) - Int(other[at]))
+    } else if grid.neighborhoods[point].rim.points().max_by(at => Int(radii[at]) - Int(other[at]))
         is some(at) {
       blamed.push(at)
     }

@@ -47,7 +47,7 @@ test "the points that join two hollows into a groove are restored, whichever way
 test "a rim is restored if that's what was wrong" {
   grid = Grid(3)
   scan = dipped_ball(3, [0, 1, 16, 52, 55, 161, 634])
-  point = grid.neighborhoods[0].rim[2]
+  point = grid.neighborhoods[0].rim.points()[2]
   var decoded = copy scan
   decoded[point] = 4999
   expect touch_ups_for(grid, scan, decoded) == some([TouchUp { point, radius: 5000 }])
