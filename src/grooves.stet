@@ -1,4 +1,6 @@
 // Finds a pearl's grooves: hollows that run a good way around it, as pits and noise don't.
+part grooves_chains
+
 import ./grid { Grid }
 import ./scans { Radius }
 import ./sphere { Point }
@@ -9,36 +11,119 @@ const cosine_of_70_degrees = 0.342_020_143_325_668_7
 // Returns whether each point that's judged is in a groove.
 pub fn find(grid: Grid, radii: [Radius], depth: u16) -> List<Bool> {
   require radii.size == grid.sphere.size()
+  claim never panics
+  claim terminates
+  claim result.size == grid.neighborhoods.size
+  claim every point, is_in in result { is_in == lies_in_groove(grid, radii, depth, point) }
 
-  var waiting =
-    List.filled_by(grid.neighborhoods.size, point => is_sunken(grid, radii, point, depth))
-  var in_groove = List.filled(waiting.size, false)
-  for start in 0..waiting.size {
+  sunken = List.filled_by(grid.neighborhoods.size, point => is_sunken(grid, radii, point, depth))
+  prove sunken == sunken_points(grid, radii, depth)
+  in_long_hollows(grid, sunken)
+}
+
+// Whether a point's radius is at least `depth` below the mean of those on its rim.
+pub inline fn is_sunken(grid: Grid, radii: [Radius], point: Size, depth: u16) -> Bool {
+  require radii.size == grid.sphere.size(), point < grid.neighborhoods.size
+  claim result == dips_by(grid, radii, point, depth)
+
+  rim = grid.neighborhoods[point].rim
+  rim.total(radii) >= Int(rim.size) * (Int(radii[point]) + Int(depth))
+}
+
+fn in_long_hollows(grid: Grid, sunken: [Bool]) -> List<Bool> {
+  proved require sunken.size == grid.neighborhoods.size
+  claim result.size == sunken.size
+  claim every point, is_in in result { is_in == has_long_hollow(grid, sunken, point) }
+
+  var waiting = copy sunken, in_groove = List.filled(sunken.size, false)
+  for start in 0..sunken.size {
+    invariant waiting.size == sunken.size and in_groove.size == sunken.size
+    invariant every point in 0..start { not waiting[point] }
+    invariant has_whole_hollows(grid, sunken, waiting)
+    invariant every point in 0..sunken.size {
+      in_groove[point] == (not waiting[point] and has_long_hollow(grid, sunken, point))
+    }
+
     if not waiting[start] { continue }
-    hollow = take_hollow(grid, edit waiting, u32(start))
+    hollow = take_hollow(grid, proof_only(sunken), edit waiting, u32(start))
+    proof long_just_if_spread(grid, sunken, start, hollow)
     if is_groove(grid, hollow) {
-      for point in hollow { in_groove[point] = true }
+      spec before = in_groove
+      for i, point in hollow {
+        invariant in_groove.size == sunken.size
+        invariant every other in 0..sunken.size {
+          in_groove[other] == (before[other] or hollow[..i].has(u32(other)))
+        }
+
+        in_groove[point] = true
+      }
     }
   }
 
   in_groove
 }
 
-// Whether a point's radius is at least `depth` below the mean of those on its rim.
-pub inline fn is_sunken(grid: Grid, radii: [Radius], point: Size, depth: u16) -> Bool {
-  require radii.size == grid.sphere.size(), point < grid.neighborhoods.size
+// Returns the hollow that `start` is in, whose points then wait no longer.
+fn take_hollow(
+  grid: Grid,
+  sunken: ProofOnly<List<Bool>>,
+  edit waiting: List<Bool>,
+  start: Point,
+) -> List<Point> {
+  proved require sunken.size == grid.neighborhoods.size, waiting.size == sunken.size
+  proved require has_whole_hollows(grid, sunken, waiting), start < waiting.size, waiting[start]
+  claim waiting.size == sunken.size
+  claim is_hollow_of(grid, sunken, start, result)
+  claim every point in 0..waiting.size {
+    waiting[point] == ((old waiting)[point] and not result.has(u32(point)))
+  }
 
-  rim = grid.neighborhoods[point].rim
-  rim.total(radii) >= Int(rim.size) * (Int(radii[point]) + Int(depth))
-}
+  claim has_whole_hollows(grid, sunken, waiting)
 
-// Returns the waiting points that are chained to `start`, which then wait no longer.
-fn take_hollow(grid: Grid, edit waiting: [Bool], start: Point) -> List<Point> {
   var hollow: List<Point> = [start], done: Size = 0
   waiting[start] = false
+  proof starts_its_hollow(grid, sunken, start)
   while done < hollow.size {
-    for point in grid.neighborhoods[hollow[done]].near {
+    invariant waiting.size == sunken.size and done <= hollow.size and hollow.has(start)
+    invariant hollow.size + waiting.count(is_waiting => is_waiting) <= sunken.size
+    invariant every point in hollow {
+      point < sunken.size and (old waiting)[point] and share_hollow(grid, sunken, start, point)
+    }
+
+    invariant every point in 0..waiting.size {
+      waiting[point] == ((old waiting)[point] and not hollow.has(u32(point)))
+    }
+
+    invariant every k in 0..done {
+      every point in grid.neighborhoods[hollow[k]].near { not waiting[point] }
+    }
+
+    decreases waiting.size - done
+
+    from = hollow[done]
+    near = grid.neighborhoods[from].near
+    for i, point in near {
+      invariant waiting.size == sunken.size
+        and done < hollow.size
+        and hollow[done] == from
+        and hollow.has(start)
+      invariant hollow.size + waiting.count(is_waiting => is_waiting) <= sunken.size
+      invariant every other in hollow {
+        other < sunken.size and (old waiting)[other] and share_hollow(grid, sunken, start, other)
+      }
+
+      invariant every other in 0..waiting.size {
+        waiting[other] == ((old waiting)[other] and not hollow.has(u32(other)))
+      }
+
+      invariant every k in 0..done {
+        every other in grid.neighborhoods[hollow[k]].near { not waiting[other] }
+      }
+
+      invariant every k in 0..i { not waiting[near[k]] }
+
       if not waiting[point] { continue }
+      proof near_point_joins(grid, sunken, start, from, point)
       waiting[point] = false
       hollow.push(point)
     }
@@ -46,10 +131,14 @@ fn take_hollow(grid: Grid, edit waiting: [Bool], start: Point) -> List<Point> {
     done += 1
   }
 
+  proof closed_list_is_whole(grid, sunken, start, hollow)
   hollow
 }
 
 fn is_groove(grid: Grid, hollow: [Point]) -> Bool {
+  proved require every point in hollow { point < grid.sphere.size() }
+  claim result == is_spread(grid, hollow)
+
   directions = grid.sphere.directions
   hollow.any(a => hollow.any(b => directions[a].dot(directions[b]) <= cosine_of_70_degrees))
 }
@@ -60,8 +149,13 @@ fn is_groove(grid: Grid, hollow: [Point]) -> Bool {
 pub spec fn lies_in_groove(grid: Grid, radii: [Radius], depth: u16, point: Int) -> Bool {
   require radii.size == grid.sphere.size()
 
-  sunken = range_list(0, grid.neighborhoods.size).map(other => dips_by(grid, radii, other, depth))
-  has_long_hollow(grid, sunken, point)
+  has_long_hollow(grid, sunken_points(grid, radii, depth), point)
+}
+
+spec fn sunken_points(grid: Grid, radii: [Radius], depth: Int) -> [Bool] {
+  require radii.size == grid.sphere.size()
+
+  range_list(0, grid.neighborhoods.size).map(point => dips_by(grid, radii, point, depth))
 }
 
 spec fn dips_by(grid: Grid, radii: [Radius], point: Int, depth: Int) -> Bool {
@@ -79,14 +173,23 @@ spec fn has_long_hollow(grid: Grid, sunken: [Bool], point: Int) -> Bool {
     any b in 0..sunken.size {
       share_hollow(grid, sunken, point, a)
         and share_hollow(grid, sunken, point, b)
-        and grid.sphere.directions[a].dot(grid.sphere.directions[b]) <= 0.342_020_143_325_668_7
+        and are_far_apart(grid, a, b)
     }
   }
+}
+
+// The number is the cosine of 70°.
+spec fn are_far_apart(grid: Grid, a: Int, b: Int) -> Bool {
+  require 0 <= a < grid.sphere.size(), 0 <= b < grid.sphere.size()
+
+  grid.sphere.directions[a].dot(grid.sphere.directions[b]) <= 0.342_020_143_325_668_7
 }
 
 spec data Links { count: Int }
 
 spec fn share_hollow(grid: Grid, sunken: [Bool], from: Int, to: Int) -> Bool {
+  opaque
+
   require sunken.size == grid.neighborhoods.size
 
   any links: Links { is_chain(grid, sunken, from, to, links.count) }

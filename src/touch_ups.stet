@@ -80,6 +80,8 @@ fn culprits(
   thresholds: Thresholds,
 ) -> List<Point> {
   proved require scan.size == grid.sphere.size(), decoded.size == grid.sphere.size()
+  proved require wanted.in_groove.size == grid.neighborhoods.size,
+    found.in_groove.size == grid.neighborhoods.size
   claim every point in result { point < grid.sphere.size() }
 
   surplus = found.groove_surplus(thresholds)
@@ -105,15 +107,20 @@ fn disputed_dips(
   depth: u16,
   count: Int,
 ) -> List<Point> {
+  proved require radii.size == grid.sphere.size(), other.size == radii.size
+  proved require in_groove.size == grid.neighborhoods.size
+  claim never panics
+  claim every point in result { point < radii.size }
+
   var blamed = List<Point>()
   for point, is_in in in_groove {
     if blamed.size >= count { break }
     if not is_in or is_sunken(grid, other, point, depth) { continue }
+    rim = grid.neighborhoods[point].rim.points()
     if other[point] > radii[point] {
       blamed.push(u32(point))
-    } else if grid.neighborhoods[point].rim.points().max_by(at => Int(radii[at]) - Int(other[at]))
-        is some(at) {
-      blamed.push(at)
+    } else if rim.max_by(at => Int(radii[at]) - Int(other[at])) is some(lowered) {
+      blamed.push(lowered)
     }
   }
 
