@@ -16,7 +16,7 @@ const max_rim_size = 24
 // The points that are exactly 4 steps from one at level 5, 2 at level 4 or 1 at level 3. A step is
 // an edge of the triangles of the level that's judged. Most of a pack's time goes on adding up
 // rims, so they're kept small and side by side.
-pub data Rim { slots: [u16; max_rim_size], size: u8 } where size <= max_rim_size
+pub data Rim { slots: [u16; max_rim_size], size: u8 } where 1 <= size <= max_rim_size
 
 pub inline fn Rim.points(self) -> [u16] { @slots[..@size] }
 

@@ -143,6 +143,18 @@ fn is_groove(grid: Grid, hollow: [Point]) -> Bool {
   hollow.any(a => hollow.any(b => directions[a].dot(directions[b]) <= cosine_of_70_degrees))
 }
 
+pub proof fn even_ball_has_none(grid: Grid, radii: [Radius], depth: u16, lowest: Int) {
+  require radii.size == grid.sphere.size()
+  require every radius in radii { lowest <= radius < lowest + depth }
+  claim every point in 0..grid.neighborhoods.size {
+    not lies_in_groove(grid, radii, depth, point)
+  } by {
+    rim = grid.neighborhoods[point].rim.points()
+    prove rim.sum(other => Int(radii[other])) <= rim.size * (lowest + depth - 1)
+    prove not dips_by(grid, radii, point, depth)
+  }
+}
+
 // ## The rule, as README.md gives it
 // These call none of the code above, so that a slip in it can't change them too.
 

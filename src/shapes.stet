@@ -96,6 +96,20 @@ pub fn classify(grid: Grid, radii: [Radius], thresholds: Thresholds) -> Class {
   measure(grid, radii, thresholds.ring_depth).class(thresholds)
 }
 
+// No farm is marked down for a ball whose whole surface is more even than the ring depth.
+pub proof fn even_ball_is_not_circled(
+  grid: Grid,
+  radii: [Radius],
+  thresholds: Thresholds,
+  lowest: Int,
+) {
+  require radii.size == grid.sphere.size()
+  require every radius in radii { lowest <= radius < lowest + thresholds.ring_depth }
+  claim classify(grid, radii, thresholds) != :circled
+
+  grooves.even_ball_has_none(grid, radii, thresholds.ring_depth, lowest)
+}
+
 // ## The rules, as README.md gives them
 // These call none of the code above, so that a slip in it can't change them too.
 
