@@ -37,8 +37,9 @@ fn in_long_hollows(grid: Grid, sunken: [Bool]) -> List<Bool> {
 
   var waiting = copy sunken, in_groove = List.filled(sunken.size, false)
   for start in 0..sunken.size {
-    invariant waiting.size == sunken.size and in_groove.size == sunken.size
     invariant every point in 0..start { not waiting[point] }
+
+    // A hollow is settled all at once, the first time that one of its points comes up.
     invariant has_whole_hollows(grid, sunken, waiting)
     invariant every point in 0..sunken.size {
       in_groove[point] == (not waiting[point] and has_long_hollow(grid, sunken, point))
@@ -50,7 +51,6 @@ fn in_long_hollows(grid: Grid, sunken: [Bool]) -> List<Bool> {
     if is_groove(grid, hollow) {
       spec before = in_groove
       for i, point in hollow {
-        invariant in_groove.size == sunken.size
         invariant every other in 0..sunken.size {
           in_groove[other] == (before[other] or hollow[..i].has(u32(other)))
         }
@@ -82,10 +82,10 @@ fn take_hollow(
 
   var hollow: List<Point> = [start], done: Size = 0
   waiting[start] = false
-  proof starts_its_hollow(grid, sunken, start)
   while done < hollow.size {
-    invariant waiting.size == sunken.size and done <= hollow.size and hollow.has(start)
     invariant hollow.size + waiting.count(is_waiting => is_waiting) <= sunken.size
+
+    // Only points of this hollow have been taken.
     invariant every point in hollow {
       point < sunken.size and (old waiting)[point] and share_hollow(grid, sunken, start, point)
     }
@@ -94,6 +94,7 @@ fn take_hollow(
       waiting[point] == ((old waiting)[point] and not hollow.has(u32(point)))
     }
 
+    // None has been missed beside the points that are done.
     invariant every k in 0..done {
       every point in grid.neighborhoods[hollow[k]].near { not waiting[point] }
     }
@@ -103,10 +104,6 @@ fn take_hollow(
     from = hollow[done]
     near = grid.neighborhoods[from].near
     for i, point in near {
-      invariant waiting.size == sunken.size
-        and done < hollow.size
-        and hollow[done] == from
-        and hollow.has(start)
       invariant hollow.size + waiting.count(is_waiting => is_waiting) <= sunken.size
       invariant every other in hollow {
         other < sunken.size and (old waiting)[other] and share_hollow(grid, sunken, start, other)

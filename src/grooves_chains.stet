@@ -47,8 +47,6 @@ proof fn chain_shares(grid: Grid, sunken: [Bool], from: Int, to: Int, links: Lin
 proof fn starts_its_hollow(grid: Grid, sunken: [Bool], start: Int) {
   require sunken.size == grid.neighborhoods.size, 0 <= start < sunken.size, sunken[start]
   claim share_hollow(grid, sunken, start, start)
-
-  chain_shares(grid, sunken, start, start, Links { count: 0 })
 }
 
 proof fn chain_ends_are_sunken(grid: Grid, sunken: [Bool], from: Int, to: Int, links: Int) {
@@ -112,11 +110,11 @@ proof fn chain_stays_in_hollow(
         before => is_chain(grid, sunken, from, before, links - 1)
       ) is some(before) {
     chain_stays_in_hollow(grid, sunken, start, from, before, links - 1)
-    prove grid.neighborhoods[before].near.has(u32(to))
     if share_hollow(grid, sunken, start, before) {
       near_point_joins(grid, sunken, start, before, u32(to))
     }
 
+    // Nearness goes both ways.
     if share_hollow(grid, sunken, start, to) { near_point_joins(grid, sunken, start, to, before) }
   }
 }
@@ -152,7 +150,6 @@ proof fn chain_stays_in_list(
         before => is_chain(grid, sunken, start, before, links - 1)
       ) is some(before) {
     chain_stays_in_list(grid, sunken, start, points, before, links - 1)
-    prove grid.neighborhoods[before].near.has(u32(to))
   }
 }
 
@@ -180,14 +177,6 @@ proof fn long_just_if_spread(grid: Grid, sunken: [Bool], start: Int, hollow: [Po
     sharing_is_transitive(grid, sunken, point, start, point)
     prove every other in 0..sunken.size {
       share_hollow(grid, sunken, point, other) == hollow.has(u32(other))
-    } by {
-      if share_hollow(grid, sunken, point, other) {
-        sharing_is_transitive(grid, sunken, start, point, other)
-      }
-
-      if share_hollow(grid, sunken, start, other) {
-        sharing_is_transitive(grid, sunken, point, start, other)
-      }
     }
   }
 }
