@@ -522,6 +522,28 @@ test "a catalog of version 1 still decodes to the same radii" with scenarios {
   })
 }
 
+// This was packed before circled meant a groove.
+test "an old catalog keeps its radii, classes and pairs, until it's packed again" with scenarios {
+  encoded =
+    "UFJMUwGPAAAAAAAAAAMAAMgA9AGwBGQAKAAEAAZwaXRzLWEEBgCHEwaMNwUBYgQGAJETBow3AAZncm9vdmUAPwCI"
+      + "EwACIMllxw32jC2DMLwWfuz+fNWzPfBGMcxJKFuu8zxAqlDOsfPb0hBf/UOVqetCyxDIO1k5VI+LF/BXHgAEYmFs"
+      + "bAAEAJwT/4FWT2YcACTbjflTYHHvsy4RRPS3YicbT0SPQdu56ap7WBwAJNuN+VNgce+zLhFE9LdiJxtPRI9B27np"
+      + "qntYRwA6JbHGKUlySATsuox9N3CxP7BxFYKE1SUuPb9lHYXDt+kxrV8TjDdtWaza6ALBrFVRVMX+O4WZE1U2EZ20"
+      + "hjMsYAFQFeb8AgD/Nk0QDw=="
+  with_tool(() => {
+    write_file("lot", codec.from_base64(encoded) else panic("it's base64"))
+    expect output_of("list lot").lines()[1..]
+      == ["pits-a circled 10.00", "pits-b circled 10.02", "groove round 10.00", "ball round 10.04"]
+    expect output_of("pairs lot") == "pits-a pits-b circled 10.01 20\ngroove ball round 10.02 55\n"
+    expect output_of("unpack lot groove").bytes
+      == scans.format("groove", dipped_ball(3, [0, 1, 16, 52, 55, 161, 634]))
+
+    _ = output_of("pack - -o lot -t 0", output_of("unpack lot"))
+    expect output_of("list lot").lines()[1..]
+      == ["pits-a round 10.00", "pits-b round 10.02", "groove circled 10.00", "ball round 10.04"]
+  })
+}
+
 // Returns a catalog whose checksums are right, whatever its records hold.
 fn forged_catalog(level: Level, records: [Record]) -> List<u8> {
   var named = Map<Name, Record>()

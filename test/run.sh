@@ -38,6 +38,23 @@ if [ -c /dev/full ]; then expect_saved_with_warning > /dev/full; fi
 echo 'A tolerance that would blur the classes'
 round_trip 400 --round 1 --ring-depth 25
 
+echo 'The loosest tolerance'
+round_trip 65535
+
+echo "A file that's cut inside its last radius"
+head -c "$(($(wc -c < scans) - 3))" scans > cut
+cp lot before
+status=0
+"$PROGRAM" pack cut -o lot > printed 2> refusal || status=$?
+test "$status" -eq 1
+test ! -s printed
+grep -q 'line 500: .*no line ending' refusal
+cmp lot before
+
+echo 'The size of 10,000 pearls, which may be 2% over what it was under the old ring rule'
+"$PROGRAM" sample --count 10000 | "$PROGRAM" pack - -o lot
+test "$(wc -c < lot)" -le "$((2397970 * 102 / 100))"
+
 echo 'The finest level'
 "$PROGRAM" sample --count 2 --level 8 > scans
 round_trip 20
