@@ -1,17 +1,13 @@
 # Notes
 
 ## Open questions
-- **What does the scanner write?** The spec gives no format, so the program defines a plain one, with
-  radii in whole micrometers, and an order for the points.
-- **What makes a match?** The program takes it to be the same class, and nearly the same size and
-  outline, whichever way the two pearls lay in the scanner.
-- **Must a pair be as alike as I asked in the scans themselves?** Gaps are measured on the decoded
-  coarse levels. Of about 830 sample pairs within 100 µm, the scans of 3 were over that at the default
-  tolerance (102 at worst), 34 at a tolerance of 100 (142), and 146 at 400 (242). The alternative is
-  to store each scan's outline in the index, which takes a new format and a larger index.
-- **What should `pack` say if the disk fails just after the new catalog takes the old one's place?**
-  It exits with 1, since the catalog may not survive a power cut, though the old one is gone, against
-  rule 6. The alternative is a warning and 0, after which a farm might throw its scans away.
+- **Should the ring rule let off a smooth pearl that's very flat or very long?** Its sharp curve can
+  pass for a groove. Turned 30 ways, with the default thresholds, a smooth 18 by 12 mm button was
+  circled 30 times at level 3, 7 at level 4 and never at level 5. A smooth 8 by 24 mm oval was circled
+  7 times even at level 5, and a ball with 40 µm of noise 17 times. The program follows the rule.
+
+The owner has settled that the scan format, the five classes and the meaning of a match stand, that
+gaps stay measured on the decoded coarse levels, and the exception in rule 6.
 
 ## Rules that must always hold
 1. Every radius that I get back is within my tolerance of the scan.
@@ -21,7 +17,8 @@
 4. The pearls of a suggested pair have the same class, and are as alike as I asked, going by the
    catalog's coarse levels.
 5. A damaged or half-downloaded catalog is refused, and never shown as the wrong pearls.
-6. A pack that fails leaves my scans and my old catalog as they were.
+6. A pack that fails leaves my scans and my old catalog as they were. But if the disk fails just after
+   the new catalog is in place, `pack` still exits with 1, and the whole new catalog may be there.
 7. A scan that's cut short is never packed or classified.
 8. A pearl is circled just when README.md's rule for grooves says so.
 
@@ -31,11 +28,13 @@
 - `pack` and `classify` refuse the whole input if it has no scans, a bad line or a repeated name.
 - Two names are the same if they differ only in how an accent is written, or in invisible characters.
   Capitals count. A name is stored as it was spelled, and can be asked for by any such spelling.
+- A line with no ending is refused for that, whatever else is wrong with it. A carriage return alone
+  is neither an ending nor a blank.
 - A byte-order mark at the start of a line of scans is dropped, so files of scans can be joined.
 - `pack` replaces a catalog or an empty file, and refuses to replace anything else. A catalog is a
   file that begins with `PRLS` and this version's byte, even if the rest is damaged or missing. It
   goes by what's there as it saves. Only another program's write in the instant before is lost.
 - Once the new catalog is saved, `pack` exits with 0, and only warns if its summary can't be printed.
-  If it's killed, or the disk fails, just as the save ends, the whole new catalog may be in place.
+  If it's killed just as the save ends, the whole new catalog may be in place.
 - Pearls keep the order of their scans, and the same scans and options always give the same catalog.
 - `list` and `pairs` don't notice damage in the detail. `unpack` and `model` need the whole catalog.

@@ -48,8 +48,8 @@ triangles of the level that's judged, and steps are counted along the shortest w
 3. A hollow is a groove if the directions of some two of its points are at least 70° apart.
 4. A pearl is circled if the points in its grooves are over `--ring-share` percent of those judged.
 
-A ring that's broad and shallow, or thin for the scan's level, may be missed. Level 3 is unreliable,
-so level 5 is best.
+A ring that's broad and shallow, or thin for the scan's level, may be missed, and a pearl that's very
+flat, long or noisy may be circled without one. Level 3 is unreliable, so level 5 is best.
 
 A catalog keeps the radii, classes and pairs that it was packed with. If it was packed before circled
 meant a groove, only packing the scans again gives it this rule.
@@ -60,7 +60,7 @@ enough, it's stored with a tighter tolerance.
 **Pairs** have the same class, and a gap of at most `--within` micrometers. The gap is the largest
 difference in mean diameter, in the spread of the diameters or in taper. The closest are paired first.
 
-On four cores, 10,000 sample pearls of level 5 (512 MB of text) pack into 2.4 MB in about a second.
+On four cores, 10,000 sample pearls of level 5 (512 MB of text) pack into 2.4 MB in about 2 seconds.
 Their index is 0.44 MB, and pairing them takes 0.03 s. Pairing slows as sizes crowd together: 100,000
 pearls take 1 s if they're all within half a millimeter, and 45 s if they're all of one size. The
 format is described in src/catalog.stet.
@@ -72,8 +72,9 @@ The proofs take it that memory doesn't run out, and that Stet's own libraries ke
 - **Records.** Any scan, at any tolerance and thresholds, makes a record whose bytes decode to radii
   within the tolerance, and to the scan's class. Making it can't crash or hang. This covers the
   wavelets, the coder and the touch-ups. It starts from a list of radii and ends at one.
-- **Classes** follow the table above and the ring rule in NOTES.md, given the sphere's lists of which
-  points are opposite and which two each lies between.
+- **Classes** follow the table and the rule for grooves above, given the points' directions and the
+  lists of which are opposite and which are so many steps apart. Making those is only tested. A pearl
+  whose radii all differ by less than the ring depth is never circled.
 - **The file** gives back every record under its own name, with its own class and in its place, and
   its index alone gives the same names, classes and coarse bytes. A catalog that's cut short is
   refused, and so is an index that is.
@@ -93,7 +94,8 @@ The proofs take it that memory doesn't run out, and that Stet's own libraries ke
 
 **Checked as it runs**
 - A sphere has the right number of points and diameters, and each point's neighbors come before it.
-  The proofs above rest on this. There are only nine spheres, and a test makes each.
+  Each point that's judged has points to be compared with, and being within 2 steps goes both ways.
+  The proofs above rest on this. There are only nine levels, and tests make each.
 - `pack` still decodes each record and compares it with the scan, though that's proved never to fail.
 
 **Only tested**
@@ -102,11 +104,13 @@ The proofs take it that memory doesn't run out, and that Stet's own libraries ke
   that `list` and `classify` print each pearl's own class.
 - Reading the command line and the lines of scans, and printing radii, sizes and models.
 - That a scan that's cut short is refused. The test cuts a file at every byte.
-- The sphere's geometry, such as that the ends of a diameter are opposite.
+- The sphere's geometry, such as that the ends of a diameter are opposite, which points are so many
+  steps apart, and that rounding can't move two points across 70°. The tests try every point.
+- That the rule for grooves tells rings from pits, noise and a 12 by 18 mm oval.
 - That the index's coarse bytes give the start of the pearl's radii, before any touch-ups, and the
   lengths of the outline that's made from those. Also that a forged record can't crash that step.
 - That the checksums catch damage. They don't stop a forger, who can work them out again.
-- That a catalog of version 1 still decodes to the same radii, and that records are small.
+- That a catalog of version 1 still gives the same radii, classes and pairs, and that records are small.
 - That `pack` notices a file that another program writes while it runs, and that a kill or a failing
   disk leaves the old catalog or the new one.
 
