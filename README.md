@@ -110,7 +110,8 @@ The proofs take it that memory doesn't run out, and that Stet's own libraries ke
 - That the index's coarse bytes give the start of the pearl's radii, before any touch-ups, and the
   lengths of the outline that's made from those. Also that a forged record can't crash that step.
 - That the checksums catch damage. They don't stop a forger, who can work them out again.
-- That a catalog of version 1 still gives the same radii, classes and pairs, and that records are small.
+- That a catalog of version 1 still gives the same radii, classes and pairs, and that records are
+  small.
 - That `pack` notices a file that another program writes while it runs, and that a kill or a failing
   disk leaves the old catalog or the new one.
 

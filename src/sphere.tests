@@ -17,7 +17,8 @@ test "a sphere of every level is as the proofs take it to be" {
   sphere = Sphere(level)
   expect sphere.size() == point_count(level)
 
-  // The class rules also take it that each point is on one diameter, and that its direction is right.
+  // The class rules also take it that each point is on one diameter, and that its direction is
+  // right.
   var uses = List.filled(sphere.size(), 0)
   for [a, b] in sphere.diameters {
     expect (sphere.distance(a, b) - 2.0).abs() < 1e-12
