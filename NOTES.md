@@ -1,13 +1,11 @@
 # Notes
 
 ## Open questions
-- **Should the ring rule let off a smooth pearl that's very flat or very long?** Its sharp curve can
-  pass for a groove. Turned 30 ways, with the default thresholds, a smooth 18 by 12 mm button was
-  circled 30 times at level 3, 7 at level 4 and never at level 5. A smooth 8 by 24 mm oval was circled
-  7 times even at level 5, and a ball with 40 µm of noise 17 times. The program follows the rule.
+There are none.
 
 The owner has settled that the scan format, the five classes and the meaning of a match stand, that
-gaps stay measured on the decoded coarse levels, and the exception in rule 6.
+gaps stay measured on the decoded coarse levels, the exception in rule 6, and that the ring rule stays
+as it is for very flat or long pearls.
 
 ## Rules that must always hold
 1. Every radius that I get back is within my tolerance of the scan.
@@ -21,6 +19,11 @@ gaps stay measured on the decoded coarse levels, and the exception in rule 6.
    the new catalog is in place, `pack` still exits with 1, and the whole new catalog may be there.
 7. A scan that's cut short is never packed or classified.
 8. A pearl is circled just when README.md's rule for grooves says so.
+9. A pearl that I get back has as many rings and dimples as its scan, however loose the tolerance. An
+   old catalog, packed before there were sheets, doesn't promise this.
+10. A pearl's line on the sheet is what `classify --sheet` prints for its scan, under the same
+    thresholds.
+11. The sheet shows every pearl that passes my filters, and no line or pair names one that doesn't.
 
 ## Other rules
 - The coarse levels are 0 to 2. Outlines, gaps and listed diameters come from their decoded radii, so
@@ -32,9 +35,17 @@ gaps stay measured on the decoded coarse levels, and the exception in rule 6.
   is neither an ending nor a blank.
 - A byte-order mark at the start of a line of scans is dropped, so files of scans can be joined.
 - `pack` replaces a catalog or an empty file, and refuses to replace anything else. A catalog is a
-  file that begins with `PRLS` and this version's byte, even if the rest is damaged or missing. It
+  file that begins with `PRLS` and a byte of 1 or 2, even if the rest is damaged or missing. It
   goes by what's there as it saves. Only another program's write in the instant before is lost.
 - Once the new catalog is saved, `pack` exits with 0, and only warns if its summary can't be printed.
   If it's killed just as the save ends, the whole new catalog may be in place.
 - Pearls keep the order of their scans, and the same scans and options always give the same catalog.
-- `list` and `pairs` don't notice damage in the detail. `unpack` and `model` need the whole catalog.
+- `list`, `sheet` and `pairs` don't notice damage in the detail. `unpack` and `model` need the whole
+  catalog.
+- The size and length on a sheet are the scan's, so those of an unpacked pearl may differ. So may the
+  places of its rings and dimples, since only their numbers are kept.
+- Above level 5, a pearl's class still goes by all its diameters, though its size and length don't.
+- Only a sunken point can make a dimple, so a `--dimple-depth` below `--ring-depth` acts as that does.
+- Decimals are counted as they're written, so `--from 10.500` is refused. `--under 0` passes nothing.
+- If no pearl passes, `sheet` still prints its first line.
+- An old catalog is refused for a filter that every pearl would pass, such as `--from 0`, too.
