@@ -2,7 +2,7 @@
 // and pair them while the detail is still downloading.
 //
 //   header   "PRLS", the version (1 byte), and the offset where the detail begins (8 bytes)
-//   index    the level (1 byte), the tolerance and the five thresholds (2 bytes each), the number of
+//   index    the level (1 byte), the tolerance and the six thresholds (2 bytes each), the number of
 //            pearls (varint), an entry for each, and a checksum
 //   detail   each pearl's detail (a string), and a checksum
 //
@@ -10,6 +10,8 @@
 // string), the class (1 byte) and the coarse levels (a string). A string is a varint and that many
 // bytes. A checksum is the CRC-32 of the whole file before it, less any earlier checksum. Numbers
 // are little-endian, and percentages are in hundredths.
+//
+// Version 1 lacks the last threshold, which is the dimple depth.
 part catalog_layout
 
 import crc
@@ -22,11 +24,19 @@ import ./sphere { Level }
 import ./wavelet { Tolerance }
 
 const magic = "PRLS"
-const version = 1
+pub const latest_version = 2
 pub const header_size = 13
 const checksum_size = 4
 
-pub data Settings { level: Level, tolerance: Tolerance, thresholds: Thresholds }
+pub type Version = u8 where 1 <= it <= latest_version
+
+pub data Settings {
+  version: Version = latest_version,
+  level: Level,
+  tolerance: Tolerance,
+  thresholds: Thresholds,
+} where version > 1 or thresholds.dimple_depth == shapes.default_dimple_depth
+
 pub data Entry { class: Class, coarse: List<u8> }
 pub data Index { settings: Settings, entries: Map<Name, Entry> }
 pub data Catalog { settings: Settings, records: Map<Name, Record> }
@@ -84,7 +94,7 @@ pub fn encode(catalog: Catalog) -> List<u8> {
     spec done += 1
   }
 
-  var file = concat([magic, [version]])
+  var file = concat([magic, [catalog.settings.version]])
   file.put_le64(u64(header_size + index.size + checksum_size))
   file.extend(index)
   index_checksum = crc.crc32(0, file)
@@ -97,11 +107,13 @@ pub fn encode(catalog: Catalog) -> List<u8> {
 fn put_settings(edit out: List<u8>, settings: Settings) {
   claim out == old out + settings_bytes(settings)
 
-  Thresholds { round, semi_round, semi_baroque, ring_depth, ring_share } = settings.thresholds
+  Thresholds { round, semi_round, semi_baroque, ring_depth, ring_share, dimple_depth } =
+    settings.thresholds
   out.push(u8(settings.level))
   out.put_le16(settings.tolerance)
   for percent in [round, semi_round, semi_baroque, ring_share] { out.put_le16(u16(percent.units)) }
   out.put_le16(ring_depth)
+  if settings.version > 1 { out.put_le16(dimple_depth) }
 }
 
 fn put_entry(edit out: List<u8>, previous: [u8], name: Name, record: Record) {
@@ -114,8 +126,12 @@ fn put_entry(edit out: List<u8>, previous: [u8], name: Name, record: Record) {
   cursor.put_length_prefixed(edit out, record.coarse)
 }
 
-// A pearl's name may begin with the magic too, but no name has the version's byte in it.
-pub fn has_signature(file: [u8]) -> Bool { file.starts_with(magic) and file.get(4) == version }
+// A pearl's name may begin with the magic too, but no name has a version's byte in it.
+pub fn has_signature(file: [u8]) -> Bool {
+  file.starts_with(magic) and version_of(file) is not none
+}
+
+fn version_of(file: [u8]) -> Version? { Version.of(try file.get(magic.size)) }
 
 // Returns how much of the file `decode_index` needs, given at least its header.
 pub fn index_end(file: [u8]) -> Size fails Unreadable {
@@ -123,15 +139,17 @@ pub fn index_end(file: [u8]) -> Size fails Unreadable {
     file.size >= header_size and result >= header_size + checksum_size
   }
 
-  claim every end: Size {
-    if end >= header_size + checksum_size and file.starts_with(header_bytes(end)) {
-      succeeds and result == end
+  claim every version: Version {
+    every end: Size {
+      if end >= header_size + checksum_size and file.starts_with(header_bytes(version, end)) {
+        succeeds and result == end
+      }
     }
   }
 
   if not file.starts_with(magic) { fail :not_a_catalog }
   if file.size < header_size { fail :index_cut }
-  if file[4] != version { fail :other_version }
+  if version_of(file) is none { fail :other_version }
   end = Size.of(file.load_le64(5)) else fail :damaged
   if end < header_size + checksum_size { fail :damaged }
   end
@@ -152,21 +170,24 @@ pub fn decode_index(file: [u8]) -> Index fails Unreadable {
   if file.size < end { fail :index_cut }
   covered = file[..end - checksum_size]
   if crc.crc32(0, covered) != file.load_le32(covered.size) { fail :damaged }
-  read_index(covered[header_size..]) catch _ { fail :damaged }
+  version = version_of(file) else fail :other_version
+  read_index(version, covered[header_size..]) catch _ { fail :damaged }
 }
 
-fn read_index(bytes: [u8]) -> Index {
+fn read_index(version: Version, bytes: [u8]) -> Index {
   claim every catalog: Catalog {
-    if bytes == index_bytes(catalog) { succeeds and is_index_of(result, catalog) }
+    if version == catalog.settings.version and bytes == index_bytes(catalog) {
+      succeeds and is_index_of(result, catalog)
+    }
   }
 
   var input = cursor.new(bytes), entries = Map<Name, Entry>(), spelling = List<u8>()
-  settings = read_settings(edit input)
+  settings = read_settings(edit input, version)
   count = input.varint_size()
   for i in 0..count {
     invariant every catalog: Catalog {
       pearls = catalog.records.entry_list()
-      if bytes == index_bytes(catalog) {
+      if version == catalog.settings.version and bytes == index_bytes(catalog) {
         settings == catalog.settings
           and count == pearls.size
           and entries.size == i
@@ -224,9 +245,9 @@ fn read_string(edit input: Cursor) -> List<u8> {
   input.length_prefixed()
 }
 
-fn read_settings(edit input: Cursor) -> Settings {
+fn read_settings(edit input: Cursor, version: Version) -> Settings {
   claim every settings: Settings {
-    if (old input.rest).starts_with(settings_bytes(settings)) {
+    if settings.version == version and (old input.rest).starts_with(settings_bytes(settings)) {
       succeeds and result == settings and old input.rest == settings_bytes(settings) + input.rest
     }
   }
@@ -238,11 +259,20 @@ fn read_settings(edit input: Cursor) -> Settings {
   semi_baroque = read_percent(edit input)
   ring_share = read_percent(edit input)
   ring_depth = input.le16()
+  dimple_depth = if version > 1 { input.le16() } else { shapes.default_dimple_depth }
   if not (round <= semi_round <= semi_baroque) { fail Unreadable.damaged }
   Settings {
+    version,
     level,
     tolerance,
-    thresholds: Thresholds { round, semi_round, semi_baroque, ring_depth, ring_share },
+    thresholds: Thresholds {
+      round,
+      semi_round,
+      semi_baroque,
+      ring_depth,
+      ring_share,
+      dimple_depth,
+    },
   }
 }
 

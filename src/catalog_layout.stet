@@ -17,10 +17,11 @@ spec fn front_bytes(catalog: Catalog) -> [u8] {
 }
 
 spec fn covered_bytes(catalog: Catalog) -> [u8] {
-  header_bytes(header_size + index_bytes(catalog).size + checksum_size) + index_bytes(catalog)
+  end = header_size + index_bytes(catalog).size + checksum_size
+  header_bytes(catalog.settings.version, end) + index_bytes(catalog)
 }
 
-spec fn header_bytes(index_end: Int) -> [u8] {
+spec fn header_bytes(version: Version, index_end: Int) -> [u8] {
   claim result.size == header_size
 
   magic.bytes + [version] + le64(u64.wrap(index_end))
@@ -33,7 +34,8 @@ spec fn index_bytes(catalog: Catalog) -> [u8] {
 }
 
 spec fn settings_bytes(settings: Settings) -> [u8] {
-  Thresholds { round, semi_round, semi_baroque, ring_depth, ring_share } = settings.thresholds
+  Thresholds { round, semi_round, semi_baroque, ring_depth, ring_share, dimple_depth } =
+    settings.thresholds
   [u8(settings.level)]
     + le16(settings.tolerance)
     + le16(u16(round.units))
@@ -41,6 +43,7 @@ spec fn settings_bytes(settings: Settings) -> [u8] {
     + le16(u16(semi_baroque.units))
     + le16(u16(ring_share.units))
     + le16(ring_depth)
+    + if settings.version > 1 { le16(dimple_depth) } else { [] }
 }
 
 spec fn entries_from(pearls: [Pearl], at: Int) -> [u8] {
@@ -114,7 +117,7 @@ proof fn front_has_its_parts(file: [u8]) {
     if file.starts_with(front_bytes(catalog)) {
       end = front_bytes(catalog).size
       end == header_size + index_bytes(catalog).size + checksum_size
-        and file.starts_with(header_bytes(end))
+        and file.starts_with(header_bytes(catalog.settings.version, end))
         and file[..end - checksum_size] == covered_bytes(catalog)
         and file[header_size..end - checksum_size] == index_bytes(catalog)
         and file.load_le32(end - checksum_size) == crc.crc32_of(0, covered_bytes(catalog))

@@ -103,7 +103,7 @@ fn save_catalog(out: Path, file: [u8]) {
 
   io.update(out, had => {
     claim if had is some(bytes) and bytes.size > 0 {
-      succeeds == bytes.starts_with("PRLS\u{1}")
+      succeeds == (bytes.starts_with("PRLS\u{1}") or bytes.starts_with("PRLS\u{2}"))
     } else {
       succeeds
     }
@@ -205,7 +205,7 @@ fn millimeters(micrometers: u32) -> Text { (F64(micrometers) / 1000.0).to_fixed(
 fn list(input: Path?) {
   index = read_index(input)
   pearls = suggestions.pearls_of(index)
-  Settings { level, tolerance, thresholds } = index.settings
+  Settings { level, tolerance, thresholds, .. } = index.settings
   Console.print("# level {level}, packed with --tolerance {tolerance} {thresholds.as_options()}")
   for pearl in pearls {
     Console.print("{pearl.name} {pearl.class.label} {millimeters(pearl.outline.size())}")

@@ -334,7 +334,9 @@ test "scans aren't mistaken for a catalog, whatever the first pearl is named" wi
     expect run_command("pack scans -o scans")
       == refusal("\"scans\" exists and isn't a catalog, so it's been left alone")
     expect read_file("scans") == scanned
-    expect run_command("classify -", input: scan_line("PRLS\u{1}")).exit_code == 1
+    for name in ["PRLS\u{1}", "PRLS\u{2}"] {
+      expect run_command("classify -", input: scan_line(name)).exit_code == 1
+    }
   })
 }
 

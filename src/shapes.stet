@@ -17,18 +17,22 @@ pub table Class | label: Str {
 pub type Hundredths = Decimal(2)
 pub type Percent = Hundredths where 0 <= it <= 100
 
+pub const default_dimple_depth = 80
+
 pub data Thresholds {
-  round: Percent = 2,          // a round pearl's diameter varies by under this percentage
-  semi_round: Percent = 5,     // the same for semi-round
+  round: Percent = 2,  // a round pearl's diameter varies by under this percentage
+  semi_round: Percent = 5,  // the same for semi-round
   semi_baroque: Percent = 12,  // the same for semi-baroque
-  ring_depth: u16 = 40,        // a point is sunken if it dips by this many micrometers
-  ring_share: Percent = 1,     // a circled pearl has over this percentage in grooves
+  ring_depth: u16 = 40,  // a point is sunken if it dips by this many micrometers
+  ring_share: Percent = 1,  // a circled pearl has over this percentage in grooves
+  dimple_depth: u16 = default_dimple_depth,  // a dimple dips by this many micrometers
 }
   where round <= semi_round <= semi_baroque,
     "--round, --semi-round and --semi-baroque have to be in rising order"
 
 pub Thresholds is cli.Cli
 
+// These are the thresholds that a class depends on.
 pub fn Thresholds.as_options(self) -> Text {
   "--round {@round} --semi-round {@semi_round} --semi-baroque {@semi_baroque}"
     + " --ring-depth {@ring_depth} --ring-share {@ring_share}"
