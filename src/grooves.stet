@@ -1,4 +1,5 @@
-// Finds a pearl's grooves: hollows that run a good way around it, as pits and noise don't.
+// Finds a pearl's grooves: hollows that run a good way around it, as pits and noise don't. Each
+// is a ring, and each other hollow that's deep enough is a dimple.
 part grooves_chains
 
 import ./grid { Grid }
@@ -8,17 +9,47 @@ import ./sphere { Point }
 // No two points are so nearly 70° apart that rounding could matter, and a test checks that.
 const cosine_of_70_degrees = 0.342_020_143_325_668_7
 
-// Returns whether each point that's judged is in a groove.
-pub fn find(grid: Grid, radii: [Radius], depth: u16) -> List<Bool> {
+pub type Hollow = List<Point>
+
+// `sunken` and `in_groove` have an item for each point that's judged.
+pub data Dips {
+  sunken: List<Bool>,
+  in_groove: List<Bool>,
+  rings: List<Hollow>,
+  dimples: List<Hollow>,
+}
+
+pub fn find(grid: Grid, radii: [Radius], depth: u16, dimple_depth: u16) -> Dips {
   require radii.size == grid.sphere.size()
   claim never panics
   claim terminates
-  claim result.size == grid.neighborhoods.size
-  claim every point, is_in in result { is_in == lies_in_groove(grid, radii, depth, point) }
+  claim result.fit(grid)
+  claim result.sunken == sunken_points(grid, radii, depth)
+  claim every point, is_in in result.in_groove {
+    is_in == lies_in_groove(grid, radii, depth, point)
+  }
+
+  claim result.rings.size == ring_count(grid, radii, depth)
+  claim result.dimples.size == dimple_count(grid, radii, depth, dimple_depth)
 
   sunken = List.filled_by(grid.neighborhoods.size, point => is_sunken(grid, radii, point, depth))
   prove sunken == sunken_points(grid, radii, depth)
-  in_long_hollows(grid, sunken)
+  sort_hollows(grid, radii, sunken, dimple_depth)
+}
+
+pub spec fn Dips.fit(self, grid: Grid) -> Bool {
+  judged = grid.neighborhoods.size
+  @sunken.size == judged
+    and @in_groove.size == judged
+    and @rings.size + @dimples.size <= judged
+    and are_judged(grid, @rings)
+    and are_judged(grid, @dimples)
+}
+
+pub spec fn are_judged(grid: Grid, hollows: [Hollow]) -> Bool {
+  every hollow in hollows {
+    every point in hollow { point < grid.neighborhoods.size }
+  }
 }
 
 // Whether a point's radius is at least `depth` below the mean of those on its rim.
@@ -30,12 +61,15 @@ pub inline fn is_sunken(grid: Grid, radii: [Radius], point: Size, depth: u16) ->
   rim.total(radii) >= Int(rim.size) * (Int(radii[point]) + Int(depth))
 }
 
-fn in_long_hollows(grid: Grid, sunken: [Bool]) -> List<Bool> {
-  proved require sunken.size == grid.neighborhoods.size
-  claim result.size == sunken.size
-  claim every point, is_in in result { is_in == has_long_hollow(grid, sunken, point) }
+fn sort_hollows(grid: Grid, radii: [Radius], take sunken: List<Bool>, dimple_depth: u16) -> Dips {
+  proved require radii.size == grid.sphere.size(), sunken.size == grid.neighborhoods.size
+  claim result.fit(grid) and result.sunken == sunken
+  claim every point, is_in in result.in_groove { is_in == has_long_hollow(grid, sunken, point) }
+  claim result.rings.size == rings_before(grid, sunken, sunken.size)
+  claim result.dimples.size == dimples_before(grid, radii, sunken, dimple_depth, sunken.size)
 
   var waiting = copy sunken, in_groove = List.filled(sunken.size, false)
+  var rings = List<Hollow>(), dimples = List<Hollow>()
   for start in 0..sunken.size {
     invariant every point in 0..start { not waiting[point] }
 
@@ -57,10 +91,14 @@ fn in_long_hollows(grid: Grid, sunken: [Bool]) -> List<Bool> {
 
         in_groove[point] = true
       }
+
+      rings.push(hollow)
+    } else if hollow.any(point => is_sunken(grid, radii, point, dimple_depth)) {
+      dimples.push(hollow)
     }
   }
 
-  in_groove
+  Dips { sunken, in_groove, rings, dimples }
 }
 
 // Returns the hollow that `start` is in, whose points then wait no longer.
@@ -69,7 +107,7 @@ fn take_hollow(
   sunken: ProofOnly<List<Bool>>,
   edit waiting: List<Bool>,
   start: Point,
-) -> List<Point> {
+) -> Hollow {
   proved require sunken.size == grid.neighborhoods.size, waiting.size == sunken.size
   proved require has_whole_hollows(grid, sunken, waiting), start < waiting.size, waiting[start]
   claim waiting.size == sunken.size
@@ -161,7 +199,61 @@ pub spec fn lies_in_groove(grid: Grid, radii: [Radius], depth: u16, point: Int) 
   has_long_hollow(grid, sunken_points(grid, radii, depth), point)
 }
 
-spec fn sunken_points(grid: Grid, radii: [Radius], depth: Int) -> [Bool] {
+pub spec fn ring_count(grid: Grid, radii: [Radius], depth: u16) -> Int {
+  require radii.size == grid.sphere.size()
+
+  rings_before(grid, sunken_points(grid, radii, depth), grid.neighborhoods.size)
+}
+
+pub spec fn dimple_count(grid: Grid, radii: [Radius], depth: u16, dimple_depth: u16) -> Int {
+  require radii.size == grid.sphere.size()
+
+  sunken = sunken_points(grid, radii, depth)
+  dimples_before(grid, radii, sunken, dimple_depth, grid.neighborhoods.size)
+}
+
+// Each hollow is counted once, at its first point.
+spec fn rings_before(grid: Grid, sunken: [Bool], end: Int) -> Int {
+  require sunken.size == grid.neighborhoods.size
+
+  range_list(0, end).count(point => {
+    is_first_of_hollow(grid, sunken, point) and has_long_hollow(grid, sunken, point)
+  })
+}
+
+spec fn dimples_before(grid: Grid, radii: [Radius], sunken: [Bool], depth: u16, end: Int) -> Int {
+  require radii.size == grid.sphere.size(), sunken.size == grid.neighborhoods.size
+
+  range_list(0, end).count(point => {
+    is_first_of_hollow(grid, sunken, point)
+      and not has_long_hollow(grid, sunken, point)
+      and has_deep_hollow(grid, radii, sunken, depth, point)
+  })
+}
+
+spec fn is_first_of_hollow(grid: Grid, sunken: [Bool], point: Int) -> Bool {
+  require sunken.size == grid.neighborhoods.size
+
+  0 <= point < sunken.size
+    and sunken[point]
+    and every earlier in 0..point { not share_hollow(grid, sunken, earlier, point) }
+}
+
+spec fn has_deep_hollow(
+  grid: Grid,
+  radii: [Radius],
+  sunken: [Bool],
+  depth: u16,
+  point: Int,
+) -> Bool {
+  require radii.size == grid.sphere.size(), sunken.size == grid.neighborhoods.size
+
+  any deep in 0..sunken.size {
+    share_hollow(grid, sunken, point, deep) and dips_by(grid, radii, deep, depth)
+  }
+}
+
+pub spec fn sunken_points(grid: Grid, radii: [Radius], depth: Int) -> [Bool] {
   require radii.size == grid.sphere.size()
 
   range_list(0, grid.neighborhoods.size).map(point => dips_by(grid, radii, point, depth))

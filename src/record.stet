@@ -58,7 +58,7 @@ fn propose(grid: Grid, scan: [Radius], loosest: Tolerance, thresholds: Threshold
     and is_within(radii, scan, loosest)
     and classify(grid, radii, thresholds) == result.class
 
-  wanted = shapes.measure(grid, scan, thresholds.ring_depth)
+  wanted = shapes.measure(grid, scan, thresholds)
   var tolerance = loosest
   loop {
     decreases tolerance

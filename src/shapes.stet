@@ -1,7 +1,7 @@
 // Shape classes. None depends on rounding, so every machine gives the same class.
 import cli
 import ./grid { Grid }
-import ./grooves
+import ./grooves { Dips }
 import ./scans { Radius }
 import ./sphere { Point, Sphere }
 
@@ -40,14 +40,14 @@ pub fn Thresholds.as_options(self) -> Text {
 
 pub type Diameter = Int where 0 <= it <= 2 * scans.max_radius
 
-// All that a class depends on. `in_groove` has an item for each point that's judged.
-pub data Measures { narrowest: Diameter, widest: Diameter, in_groove: List<Bool> }
+// All that a class depends on.
+pub data Measures { narrowest: Diameter, widest: Diameter, dips: Dips }
 
 pub inline fn diameter(radii: [Radius], ends: [Point; 2]) -> Diameter {
   Int(radii[ends[0]]) + Int(radii[ends[1]])
 }
 
-pub fn measure(grid: Grid, radii: [Radius], ring_depth: u16) -> Measures {
+pub fn measure(grid: Grid, radii: [Radius], thresholds: Thresholds) -> Measures {
   require radii.size == grid.sphere.size()
   claim every ends in grid.sphere.diameters {
     result.narrowest <= span(radii, ends) <= result.widest
@@ -55,10 +55,7 @@ pub fn measure(grid: Grid, radii: [Radius], ring_depth: u16) -> Measures {
 
   claim any ends in grid.sphere.diameters { span(radii, ends) == result.narrowest }
   claim any ends in grid.sphere.diameters { span(radii, ends) == result.widest }
-  claim result.in_groove.size == grid.neighborhoods.size
-  claim every point, is_in in result.in_groove {
-    is_in == grooves.lies_in_groove(grid, radii, ring_depth, point)
-  }
+  claim result.dips == grooves.find(grid, radii, thresholds.ring_depth, thresholds.dimple_depth)
 
   var narrowest: Diameter = 2 * scans.max_radius, widest: Diameter = 0
   for i, ends in grid.sphere.diameters {
@@ -70,12 +67,14 @@ pub fn measure(grid: Grid, radii: [Radius], ring_depth: u16) -> Measures {
     widest = max(widest, length)
   }
 
-  Measures { narrowest, widest, in_groove: grooves.find(grid, radii, ring_depth) }
+  dips = grooves.find(grid, radii, thresholds.ring_depth, thresholds.dimple_depth)
+  Measures { narrowest, widest, dips }
 }
 
 // Returns how many more points are in grooves than the share allows. It's below 0 if there's room.
 pub fn Measures.groove_surplus(self, thresholds: Thresholds) -> Int {
-  @in_groove.count(is_in => is_in) - thresholds.ring_share.units * @in_groove.size / 10_000
+  in_groove = @dips.in_groove
+  in_groove.count(is_in => is_in) - thresholds.ring_share.units * in_groove.size / 10_000
 }
 
 pub fn Measures.is_circled(self, thresholds: Thresholds) -> Bool { @groove_surplus(thresholds) > 0 }
@@ -97,7 +96,7 @@ pub fn classify(grid: Grid, radii: [Radius], thresholds: Thresholds) -> Class {
   claim never panics
   claim result == class_by_the_rules(grid, radii, thresholds)
 
-  measure(grid, radii, thresholds.ring_depth).class(thresholds)
+  measure(grid, radii, thresholds).class(thresholds)
 }
 
 // No farm is marked down for a ball whose whole surface is more even than the ring depth.

@@ -1,6 +1,7 @@
 import random
 import ./cases { any_direction, dipped_ball, equator }
 import ./helpers { scan_of }
+import ./ring_model { RingModel }
 import ./samples { Dimple, Form, Ring }
 import ./sphere { Level, Vector }
 
@@ -102,64 +103,6 @@ test "however it lies, a ringed pearl is circled, and a noisy, pitted or long on
     expect classify(grid, pitted, Thresholds {}) != :circled
     expect classify(grid, cases.oval(grid.sphere, axis), Thresholds {}) == :baroque
   }
-}
-
-// The ring rule in the owner's words, which shares only the sphere with the code.
-type RingModel { sphere: Sphere, steps: List<Map<Int, Int>> }
-
-fn RingModel.new(level: Level) -> RingModel {
-  sphere = Sphere(min(level, 5))
-  var touching = List.filled(sphere.size(), Set<Point>())
-  for triangle in sphere.triangles {
-    for point in triangle { touching[point].extend(triangle) }
-  }
-
-  steps = List.filled_by(sphere.size(), from => {
-    var shortest = Map.of_pairs([(from, 0)])
-    for step in 1..=4 {
-      for point in shortest.keys() {
-        for next in touching[point] { _ = shortest.get_or_insert(Int(next), step) }
-      }
-    }
-
-    shortest
-  })
-
-  RingModel { sphere, steps }
-}
-
-fn RingModel.points_in_grooves(self, radii: [Radius], depth: u16) -> Int {
-  away = [1, 2, 4][@sphere.level - 3]
-  sunken = List.filled_by(@sphere.size(), point => point).filter(point => {
-    others =
-      @steps[point].filter_map((other, steps) => if steps == away { radii[other] } else { none })
-    F64(radii[point]) + F64(depth) <= F64(others.sum(radius => Int(radius))) / F64(others.size)
-  })
-
-  // Each point takes the lowest number of any that it's chained to.
-  var hollow_of = Map.of(sunken, point => (point, point)), is_settled = false
-  while not is_settled {
-    is_settled = true
-    for point in sunken {
-      for other, steps in @steps[point] {
-        if steps <= 2 and hollow_of.has(other) and hollow_of[other] < hollow_of[point] {
-          hollow_of[point] = hollow_of[other]
-          is_settled = false
-        }
-      }
-    }
-  }
-
-  var count = 0
-  for _, hollow in sunken.group_by(point => hollow_of[point]) {
-    if hollow.any(a => hollow.any(b => @degrees_apart(a, b) >= 70.0)) { count += hollow.size }
-  }
-
-  count
-}
-
-fn RingModel.degrees_apart(self, a: Int, b: Int) -> F64 {
-  @sphere.directions[a].dot(@sphere.directions[b]).clamp(-1.0, 1.0).acos().to_degrees()
 }
 
 test "a pearl is circled just when the rule says so" {

@@ -32,7 +32,7 @@ pub fn find(
   thresholds: Thresholds,
 ) -> List<TouchUp>? {
   require scan.size == grid.sphere.size(), decoded.size == grid.sphere.size()
-  proved require wanted == measure(grid, scan, thresholds.ring_depth)
+  proved require wanted == measure(grid, scan, thresholds)
   claim never panics
   claim terminates
   claim if decoded == scan { result is not none }
@@ -52,7 +52,7 @@ pub fn find(
     invariant every touch_up in touch_ups { touch_up.point < scan.size }
     invariant every i in 0..scan.size { decoded[i] == given[i] or decoded[i] == scan[i] }
 
-    found = measure(grid, decoded, thresholds.ring_depth)
+    found = measure(grid, decoded, thresholds)
     if found.class(thresholds) == wanted.class(thresholds) { return touch_ups }
     for point in culprits(grid, scan, decoded, wanted, found, thresholds) {
       invariant decoded == applied(given, touch_ups)
@@ -80,15 +80,14 @@ fn culprits(
   thresholds: Thresholds,
 ) -> List<Point> {
   proved require scan.size == grid.sphere.size(), decoded.size == grid.sphere.size()
-  proved require wanted.in_groove.size == grid.neighborhoods.size,
-    found.in_groove.size == grid.neighborhoods.size
+  proved require wanted.dips.fit(grid), found.dips.fit(grid)
   claim every point in result { point < grid.sphere.size() }
 
   surplus = found.groove_surplus(thresholds)
   if wanted.is_circled(thresholds) and not found.is_circled(thresholds) {
-    disputed_dips(grid, wanted.in_groove, scan, decoded, thresholds.ring_depth, 1 - surplus)
+    disputed_dips(grid, wanted.dips.in_groove, scan, decoded, thresholds.ring_depth, 1 - surplus)
   } else if found.is_circled(thresholds) and not wanted.is_circled(thresholds) {
-    disputed_dips(grid, found.in_groove, decoded, scan, thresholds.ring_depth, surplus)
+    disputed_dips(grid, found.dips.in_groove, decoded, scan, thresholds.ring_depth, surplus)
   } else if Int(found.class(thresholds)) < Int(wanted.class(thresholds)) {
     extremes(grid.sphere, scan)  // The decoded pearl is too round.
   } else {

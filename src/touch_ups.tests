@@ -8,7 +8,7 @@ fn touch_ups_for(
   decoded: List<Radius>,
   thresholds: Thresholds = Thresholds {},
 ) -> List<TouchUp>? {
-  find(grid, scan, measure(grid, scan, thresholds.ring_depth), decoded, thresholds)
+  find(grid, scan, measure(grid, scan, thresholds), decoded, thresholds)
 }
 
 test "a pearl that has its class needs none" {
