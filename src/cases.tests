@@ -15,6 +15,12 @@ pub fn dipped_ball(level: Level, points: [Int], depth: u16 = 40) -> List<Radius>
   radii
 }
 
+// Returns the points at which z is between two heights.
+pub fn band(sphere: Sphere, low: F64, high: F64) -> List<Int> {
+  points = List.filled_by(sphere.size(), point => point)
+  points.filter(point => low < sphere.directions[point].z < high)
+}
+
 // Returns the points at which z is 0, in order from the x axis. At level 3 there are 32, and each
 // level has twice as many. Each is 1 or 2 steps from the next.
 pub fn equator(sphere: Sphere) -> List<Int> {

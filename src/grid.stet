@@ -4,7 +4,7 @@ import ./scans { Radius }
 import ./sphere { Level, Point, Sphere, point_count }
 
 const coarsest_judged = 3
-const finest_judged = 5
+pub const finest_judged = 5
 
 // A finer scan is judged by its start, and a coarser one isn't judged at all.
 pub fn judged_count(level: Level) -> Size {

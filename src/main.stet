@@ -4,12 +4,14 @@ import error
 import io
 import parallel
 import ./catalog { Catalog, Index, Settings, Unreadable }
+import ./facts
 import ./harvest
 import ./model
 import ./record { Record }
 import ./samples
 import ./scans { Name, Radius }
 import ./shapes { Thresholds }
+import ./sheet
 import ./sphere { Level, Sphere }
 import ./suggestions { Suggestion }
 import ./wavelet { Tolerance }
@@ -28,7 +30,7 @@ type Command =
   | model(catalog: cli.FileOrDash, name: Text)  // print one pearl as a 3D model, in OBJ format
   | list(catalog: cli.FileOrDash)  // print each pearl's class and diameter
   | pairs(catalog: cli.FileOrDash, Pairs)  // suggest matching pairs, closest first
-  | classify(scans: cli.FileOrDash, Thresholds)  // print the shape class of each scan
+  | classify(scans: cli.FileOrDash, Classify, Thresholds)  // print the shape class of each scan
   | points(Points)  // print the direction of each point of a scan, in order
   | sample(Sample)  // print made-up scans, to try the other commands on
 
@@ -39,6 +41,10 @@ data Pack {
 
 data Pairs {
   within: u32 = 100,  // how many micrometers a pair may differ by
+}
+
+data Classify {
+  sheet: Bool,  // print size, length, rings and dimples too
 }
 
 data Points {
@@ -54,6 +60,7 @@ data Sample {
 Pearls is cli.Cli { command as "COMMAND" }
 Pack is cli.Cli { out as "-o --out CATALOG", tolerance as "-t --tolerance N" }
 Pairs is cli.Cli
+Classify is cli.Cli
 Points is cli.Cli
 Sample is cli.Cli
 
@@ -248,6 +255,14 @@ fn print_classes(input: Path?, thresholds: Thresholds) {
   for name, class in classes { Console.print("{name} {class.label}") }
 }
 
+fn print_grades(input: Path?, thresholds: Thresholds) {
+  (_, grades) = harvest.map(io.reader_or_stdin(input), (grid, scan) => {
+    facts.grade(grid, scan.radii, thresholds)
+  })
+
+  for name, (class, found) in grades { Console.print(sheet.line(name, class, found)) }
+}
+
 fn print_points(options: Points) {
   io.with_stdout(add => {
     for at in Sphere(options.level).directions {
@@ -290,7 +305,8 @@ fn run(command: Command) {
     :model(input, name) => print_model(input.path(), name)
     :list(input) => list(input.path())
     :pairs(input, options) => print_pairs(input.path(), options.within)
-    :classify(input, thresholds) => print_classes(input.path(), thresholds)
+    :classify(input, options, thresholds) if options.sheet => print_grades(input.path(), thresholds)
+    :classify(input, _, thresholds) => print_classes(input.path(), thresholds)
     :points(options) => print_points(options)
     :sample(options) => print_samples(options)
   }

@@ -585,3 +585,46 @@ test "a record that can't be read is refused by every command" with scenarios {
     expect run_command(command, input: file) == refusal("the catalog is damaged")
   })
 }
+
+// ## Sheets
+
+fn scans_of(pearls: [(Str, List<Radius>)]) -> List<u8> {
+  pearls.flat_map(((name, radii)) => scans.format(Name(name), radii))
+}
+
+test "classify --sheet counts dimples by their depth, and rings whatever the class" with scenarios {
+  input = scans_of([
+    ("at-depth", dipped_ball(3, [20], 60)),
+    ("too-shallow", dipped_ball(3, [20], 59)),
+    ("touching", dipped_ball(3, [20, 65], 90)),
+    ("apart", dipped_ball(3, [20, 244], 90)),
+    ("ring", dipped_ball(3, cases.band(Sphere(3), 0.34, 0.47), 120)),
+  ])
+
+  with_tool(() => {
+    expect output_of("classify - --sheet --dimple-depth 60 --ring-share 20", input).lines() == [
+      "at-depth round 10.00 10.00 0 1",
+      "too-shallow round 10.00 10.00 0 0",
+      "touching round 10.00 10.00 0 1",
+      "apart round 10.00 10.00 0 2",
+      "ring round 10.00 10.00 1 0",
+    ]
+  })
+}
+
+test "at a ring depth of 0, a whole ball is one ring" with scenarios {
+  input = scans_of([("even", List<Radius>.filled(642, 4567)), ("pit", dipped_ball(3, [20], 90))])
+  with_tool(() => {
+    expect output_of("classify - --sheet --ring-depth 0", input)
+      == "even circled 9.13 9.13 1 0\npit circled 9.91 10.00 1 0\n"
+  })
+}
+
+test "the dimple depth is from 0 to 65535" with scenarios {
+  command = each("classify -", "pack - -o lot")
+  (depth, exit_code) = each((-1, 2), (0, 0), (65535, 0), (65536, 2))
+  with_tool(() => {
+    expect run_command("{command} --dimple-depth {depth}", input: scan_line("a")).exit_code
+      == exit_code
+  })
+}

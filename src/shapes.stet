@@ -148,7 +148,7 @@ spec fn varies_under(sphere: Sphere, radii: [Radius], limit: Percent) -> Bool {
   }
 }
 
-spec fn span(radii: [Radius], ends: [Point; 2]) -> Int {
+pub spec fn span(radii: [Radius], ends: [Point; 2]) -> Int {
   require ends[0] < radii.size, ends[1] < radii.size
 
   Int(radii[ends[0]]) + Int(radii[ends[1]])
