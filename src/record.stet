@@ -8,7 +8,7 @@ import leb128
 import ./entropy
 import ./grid { Grid }
 import ./scans { Radius }
-import ./shapes { Class, Thresholds, classify }
+import ./shapes { Class, Measures, Thresholds, classify, marks_agree, measure }
 import ./sphere { Level, Sphere }
 import ./touch_ups { TouchUp, applied }
 import ./wavelet { Tolerance, Wavelets, is_within }
@@ -25,11 +25,15 @@ pub fn pack(grid: Grid, scan: [Radius], tolerance: Tolerance, thresholds: Thresh
   claim unpack(grid.sphere, result.coarse, result.detail) is some(radii)
     and is_within(radii, scan, tolerance)
     and classify(grid, radii, thresholds) == result.class
+    and marks_agree(grid, radii, scan, thresholds)
 
-  record = propose(grid, scan, tolerance, thresholds)
+  wanted = measure(grid, scan, thresholds)
+  record = propose(grid, scan, wanted, tolerance, thresholds)
   radii = unpack(grid.sphere, record.coarse, record.detail) else panic("a new record can be read")
   if worst_error(radii, scan) > tolerance { panic("a new record is within the tolerance") }
-  if classify(grid, radii, thresholds) != record.class { panic("a new record keeps its class") }
+  found = measure(grid, radii, thresholds)
+  if found.class(thresholds) != record.class { panic("a new record keeps its class") }
+  if not found.has_as_many_marks(wanted) { panic("a new record keeps its rings and dimples") }
   record
 }
 
@@ -49,16 +53,23 @@ fn worst_error(radii: [Radius], scan: [Radius]) -> u16 {
   worst
 }
 
-// Halves the tolerance until a few touch-ups keep the class. At 0 nothing is lost, so none are
-// needed.
-fn propose(grid: Grid, scan: [Radius], loosest: Tolerance, thresholds: Thresholds) -> Record {
+// Halves the tolerance until a few touch-ups keep the class and the numbers of rings and dimples.
+// At 0 nothing is lost, so none are needed.
+fn propose(
+  grid: Grid,
+  scan: [Radius],
+  wanted: Measures,
+  loosest: Tolerance,
+  thresholds: Thresholds,
+) -> Record {
   require scan.size == grid.sphere.size()
+  proved require wanted == measure(grid, scan, thresholds)
   claim result.class == classify(grid, scan, thresholds)
   claim unpack(grid.sphere, result.coarse, result.detail) is some(radii)
     and is_within(radii, scan, loosest)
     and classify(grid, radii, thresholds) == result.class
+    and marks_agree(grid, radii, scan, thresholds)
 
-  wanted = shapes.measure(grid, scan, thresholds)
   var tolerance = loosest
   loop {
     decreases tolerance
@@ -68,7 +79,7 @@ fn propose(grid: Grid, scan: [Radius], loosest: Tolerance, thresholds: Threshold
       return write(grid.sphere, wanted.class(thresholds), wavelets, exact)
     }
 
-    if tolerance == 0 { panic("an exact copy has the scan's class") }
+    if tolerance == 0 { panic("an exact copy has the scan's measures") }
     tolerance /= 2
   }
 }

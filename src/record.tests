@@ -1,11 +1,12 @@
 import random
 import ./cases
+import ./facts
 import ./helpers { scan_of }
 import ./samples { Form, Ring }
 
 fn Record.size(self) -> Int { @coarse.size + @detail.size }
 
-// Packs a scan, and expects both of the spec's promises of what comes back.
+// Packs a scan, and expects all that's promised of what comes back.
 fn round_trip(
   grid: Grid,
   scan: [Radius],
@@ -16,6 +17,8 @@ fn round_trip(
   radii = unpack(grid.sphere, record.coarse, record.detail) else panic("it can't be read")
   expect helpers.worst_error(radii, scan) <= tolerance
   expect classify(grid, radii, thresholds) == classify(grid, scan, thresholds)
+  (back, own) = (facts.grade(grid, radii, thresholds).1, facts.grade(grid, scan, thresholds).1)
+  expect (back.rings, back.dimples) == (own.rings, own.dimples)
   record
 }
 
@@ -48,6 +51,17 @@ test "a pearl that's barely circled, or nearly, keeps its class at any tolerance
   expect classes.has(:circled) and classes.has(:round)
 }
 
+test "sample pearls keep their rings and dimples at any tolerance" {
+  set_time_limit(120s)
+  grid = Grid(each(3..=5))
+  for i in 0..24 {
+    scan = samples.random_scan(grid.sphere, 2, i)
+    for tolerance in [u16(20), 100, 65535] {
+      _ = round_trip(grid, scan, tolerance, Thresholds { dimple_depth: u16(5 * i) })
+    }
+  }
+}
+
 test "a pearl keeps its class as a threshold sweeps past it" {
   grid = Grid(3)
   scan = scan_of(Form { radius: 5000.0, stretch: 0.02, noise: 5.0 }, grid.sphere)
@@ -60,13 +74,14 @@ test "a pearl keeps its class as a threshold sweeps past it" {
   expect records.any(record => record.detail[0] > 0)  // Some had touch-ups.
 }
 
-test "rings that are shallower than the tolerance are stored, if they decide the class" {
+test "rings that are shallower than the tolerance are stored, whatever the class" {
   grid = Grid(4)
   scan = scan_of(Form { radius: 5000.0, rings: [Ring { height: 0.3, depth: 150.0 }] }, grid.sphere)
-  record = round_trip(grid, scan, 2000, Thresholds { ring_share: 2 })
-  expect record.class == :circled
+  (ring_share, class) = each((shapes.Percent(2), Class.circled), (shapes.Percent(100), Class.round))
+  record = round_trip(grid, scan, 2000, Thresholds { ring_share, round: 5 })
+  expect record.class == class
   expect record.size()
-    > round_trip(grid, scan, 2000, Thresholds { ring_share: 100, round: 5 }).size()
+    > round_trip(grid, scan, 2000, Thresholds { ring_depth: 200, round: 5 }).size()
 }
 
 test "round pearls cost little, and ringed ones cost more" {

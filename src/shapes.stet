@@ -40,7 +40,7 @@ pub fn Thresholds.as_options(self) -> Text {
 
 pub type Diameter = Int where 0 <= it <= 2 * scans.max_radius
 
-// All that a class depends on.
+// All that a class depends on, and the rings and dimples.
 pub data Measures { narrowest: Diameter, widest: Diameter, dips: Dips }
 
 pub inline fn diameter(radii: [Radius], ends: [Point; 2]) -> Diameter {
@@ -91,6 +91,10 @@ pub fn Measures.class(self, thresholds: Thresholds) -> Class {
   if @varies_less_than(thresholds.semi_baroque) { :semi_baroque } else { :baroque }
 }
 
+pub fn Measures.has_as_many_marks(self, other: Measures) -> Bool {
+  @dips.rings.size == other.dips.rings.size and @dips.dimples.size == other.dips.dimples.size
+}
+
 pub fn classify(grid: Grid, radii: [Radius], thresholds: Thresholds) -> Class {
   require radii.size == grid.sphere.size()
   claim never panics
@@ -123,6 +127,16 @@ spec fn class_by_the_rules(grid: Grid, radii: [Radius], thresholds: Thresholds) 
   if varies_under(grid.sphere, radii, thresholds.round) { return :round }
   if varies_under(grid.sphere, radii, thresholds.semi_round) { return :semi_round }
   if varies_under(grid.sphere, radii, thresholds.semi_baroque) { :semi_baroque } else { :baroque }
+}
+
+// Whether two pearls have as many rings as each other, and as many dimples.
+pub spec fn marks_agree(grid: Grid, a: [Radius], b: [Radius], thresholds: Thresholds) -> Bool {
+  require a.size == grid.sphere.size(), b.size == grid.sphere.size()
+
+  Thresholds { ring_depth, dimple_depth, .. } = thresholds
+  grooves.ring_count(grid, a, ring_depth) == grooves.ring_count(grid, b, ring_depth)
+    and grooves.dimple_count(grid, a, ring_depth, dimple_depth)
+      == grooves.dimple_count(grid, b, ring_depth, dimple_depth)
 }
 
 spec fn has_rings(grid: Grid, radii: [Radius], thresholds: Thresholds) -> Bool {

@@ -3,7 +3,7 @@
 import ./grid { Grid }
 import ./grooves { is_sunken }
 import ./scans { Radius }
-import ./shapes { Measures, Thresholds, classify, diameter, measure }
+import ./shapes { Measures, Thresholds, classify, diameter, marks_agree, measure }
 import ./sphere { Point, Sphere }
 
 // A point whose radius is stored exactly. It doesn't affect any prediction.
@@ -22,8 +22,8 @@ pub spec fn applied(radii: [Radius], touch_ups: [TouchUp]) -> [Radius] {
 const max_rounds = 16
 const max_touch_ups = 64
 
-// Returns the touch-ups that give `decoded` the class of the scan, whose measures are `wanted`, or
-// none if a few won't do it.
+// Returns the touch-ups that give `decoded` the class of the scan, whose measures are `wanted`, and
+// as many rings and dimples. It returns none if a few won't do it.
 pub fn find(
   grid: Grid,
   scan: [Radius],
@@ -41,6 +41,7 @@ pub fn find(
     (every touch_up in exact { touch_up.point < scan.size })
       and (every i in 0..scan.size { radii[i] == decoded[i] or radii[i] == scan[i] })
       and classify(grid, radii, thresholds) == classify(grid, scan, thresholds)
+      and marks_agree(grid, radii, scan, thresholds)
   }
 
   spec given = decoded
@@ -53,7 +54,10 @@ pub fn find(
     invariant every i in 0..scan.size { decoded[i] == given[i] or decoded[i] == scan[i] }
 
     found = measure(grid, decoded, thresholds)
-    if found.class(thresholds) == wanted.class(thresholds) { return touch_ups }
+    if found.class(thresholds) == wanted.class(thresholds) {
+      return if found.has_as_many_marks(wanted) { touch_ups } else { none }
+    }
+
     for point in culprits(grid, scan, decoded, wanted, found, thresholds) {
       invariant decoded == applied(given, touch_ups)
       invariant every touch_up in touch_ups { touch_up.point < scan.size }
