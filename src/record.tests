@@ -102,12 +102,12 @@ test "the coarse bytes alone give the coarse radii" {
 // The proofs don't compare a coarse sphere with a fine one, and outlines depend on their agreeing.
 test "at any level, the coarse bytes give the start of what the whole record gives" (seed: u8) {
   set_time_limit(120s)
-  lenient = Thresholds { round: 100, semi_round: 100, semi_baroque: 100, ring_share: 100 }
+  lenient = Thresholds { round: 100, semi_round: 100, semi_baroque: 100, ring_depth: 65535 }
   for level in 0..=5 {
     (grid, coarse) = (Grid(level), Sphere(min(level, 2)))
     record = round_trip(grid, samples.random_scan(grid.sphere, seed, 0), seed, lenient)
     radii = unpack(grid.sphere, record.coarse, record.detail) else panic("it can't be read")
-    expect record.detail[0] == 0  // Every pearl is round here, so there are no touch-ups.
+    expect record.detail[0] == 0  // Every pearl is round and unmarked, so has no touch-ups.
     expect unpack_coarse(coarse, level, record.coarse) == some(copy radii[..coarse.size()])
   }
 }

@@ -1,7 +1,7 @@
-// Extra detail for a pearl near a threshold. A class usually hangs on a few points, so storing
-// those exactly is much cheaper than a tighter tolerance for the whole pearl.
+// Extra detail for a pearl near a threshold. A class, a ring or a dimple usually hangs on a few
+// points, so storing those exactly is much cheaper than a tighter tolerance for the whole pearl.
 import ./grid { Grid }
-import ./grooves { is_sunken }
+import ./grooves { Dips, Hollow, are_judged, is_sunken }
 import ./scans { Radius }
 import ./shapes { Measures, Thresholds, classify, diameter, marks_agree, measure }
 import ./sphere { Point, Sphere }
@@ -21,6 +21,9 @@ pub spec fn applied(radii: [Radius], touch_ups: [TouchUp]) -> [Radius] {
 // Beyond these, halving the tolerance costs about as much.
 const max_rounds = 16
 const max_touch_ups = 64
+
+// A mark often comes right before all its points do.
+const mark_points_per_round = 4
 
 // Returns the touch-ups that give `decoded` the class of the scan, whose measures are `wanted`, and
 // as many rings and dimples. It returns none if a few won't do it.
@@ -54,11 +57,16 @@ pub fn find(
     invariant every i in 0..scan.size { decoded[i] == given[i] or decoded[i] == scan[i] }
 
     found = measure(grid, decoded, thresholds)
-    if found.class(thresholds) == wanted.class(thresholds) {
-      return if found.has_as_many_marks(wanted) { touch_ups } else { none }
+    blamed = if found.class(thresholds) != wanted.class(thresholds) {
+      culprits(grid, scan, decoded, wanted, found, thresholds)
+    } else if not found.has_as_many_marks(wanted) {
+      mark_culprits(grid, scan, decoded, wanted.dips, found.dips, thresholds)
+    } else {
+      return touch_ups
     }
 
-    for point in culprits(grid, scan, decoded, wanted, found, thresholds) {
+    if blamed.is_empty() { break }
+    for point in blamed {
       invariant decoded == applied(given, touch_ups)
       invariant every touch_up in touch_ups { touch_up.point < scan.size }
       invariant every i in 0..scan.size { decoded[i] == given[i] or decoded[i] == scan[i] }
@@ -99,26 +107,79 @@ fn culprits(
   }
 }
 
-// Finds up to `count` points that are in the grooves of `radii` and aren't sunken in `other`. For
-// each, it returns the point itself if that's higher in `other`, or else the one on its rim that
-// has dropped the most.
+// Returns some points that are to blame for a wrong number of rings or dimples.
+fn mark_culprits(
+  grid: Grid,
+  scan: [Radius],
+  decoded: [Radius],
+  wanted: Dips,
+  found: Dips,
+  thresholds: Thresholds,
+) -> List<Point> {
+  proved require scan.size == grid.sphere.size(), decoded.size == grid.sphere.size()
+  proved require wanted.fit(grid), found.fit(grid)
+  claim every point in result { point < grid.sphere.size() }
+
+  Thresholds { ring_depth, dimple_depth, .. } = thresholds
+  deep = max(ring_depth, dimple_depth)
+  if wanted.rings.size > found.rings.size {
+    disputed_marks(grid, wanted.rings, found.rings, scan, decoded, ring_depth)
+  } else if found.rings.size > wanted.rings.size {
+    disputed_marks(grid, found.rings, wanted.rings, decoded, scan, ring_depth)
+  } else if wanted.dimples.size > found.dimples.size {
+    disputed_marks(grid, wanted.dimples, found.dimples, scan, decoded, deep)
+  } else {
+    disputed_marks(grid, found.dimples, wanted.dimples, decoded, scan, deep)
+  }
+}
+
+// Blames a few points of the marks that `radii` has and `other` lacks. Marks that have only split
+// or merged are rarer, and are left to a tighter tolerance.
+fn disputed_marks(
+  grid: Grid,
+  marks: [Hollow],
+  other_marks: [Hollow],
+  radii: [Radius],
+  other: [Radius],
+  depth: u16,
+) -> List<Point> {
+  proved require radii.size == grid.sphere.size(), other.size == radii.size
+  proved require are_judged(grid, marks), are_judged(grid, other_marks)
+  claim every point in result { point < radii.size }
+
+  var is_shared = List.filled(grid.neighborhoods.size, false), suspects = copy is_shared
+  for mark in other_marks {
+    for point in mark { is_shared[point] = true }
+  }
+
+  for mark in marks {
+    if mark.any(point => is_shared[point]) { continue }
+    for point in mark { suspects[point] = is_sunken(grid, radii, point, depth) }
+  }
+
+  disputed_dips(grid, suspects, radii, other, depth, mark_points_per_round)
+}
+
+// Finds up to `count` suspects, which dip by the depth in `radii`, that don't in `other`. For each,
+// it returns the point itself if that's higher in `other`, or else the one on its rim that has
+// dropped the most.
 fn disputed_dips(
   grid: Grid,
-  in_groove: [Bool],
+  suspects: [Bool],
   radii: [Radius],
   other: [Radius],
   depth: u16,
   count: Int,
 ) -> List<Point> {
   proved require radii.size == grid.sphere.size(), other.size == radii.size
-  proved require in_groove.size == grid.neighborhoods.size
+  proved require suspects.size == grid.neighborhoods.size
   claim never panics
   claim every point in result { point < radii.size }
 
   var blamed = List<Point>()
-  for point, is_in in in_groove {
+  for point, is_suspect in suspects {
     if blamed.size >= count { break }
-    if not is_in or is_sunken(grid, other, point, depth) { continue }
+    if not is_suspect or is_sunken(grid, other, point, depth) { continue }
     rim = grid.neighborhoods[point].rim.points()
     if other[point] > radii[point] {
       blamed.push(u32(point))

@@ -59,3 +59,28 @@ test "it gives up if a few won't do" {
   expect touch_ups_for(grid, ringed, ball(grid)) is none
   expect touch_ups_for(grid, ball(grid), ringed, Thresholds { ring_share: 0 }) is none
 }
+
+test "a dimple's point is restored, whichever way its depth was wrong, and no other" {
+  grid = Grid(3)
+  (scanned, decoded_as) = each((Radius(4920), Radius(4921)), (Radius(4921), Radius(4920)))
+  var scan = dipped_ball(3, [7], 90), decoded = dipped_ball(3, [7], 85)
+  scan[20] = scanned
+  decoded[20] = decoded_as
+  expect touch_ups_for(grid, scan, decoded) == some([TouchUp { point: 20, radius: scanned }])
+}
+
+test "a ring that doesn't decide the class is restored, whichever way it was wrong" {
+  (grid, thresholds) = (Grid(3), Thresholds { ring_share: 100 })
+  ring = equator(grid.sphere)
+  (short, long) = (dipped_ball(3, ring[..6], 60), dipped_ball(3, ring[..7], 60))
+  expect [short, long].map(radii => measure(grid, radii, thresholds).dips.rings.size) == [0, 1]
+  expect touch_ups_for(grid, long, short, thresholds)?.size == 1
+  expect touch_ups_for(grid, short, long, thresholds)?.size == 1
+}
+
+test "it gives up on dimples that have merged" {
+  grid = Grid(3)
+  ring = equator(grid.sphere)
+  (apart, joined) = (dipped_ball(3, [ring[0], ring[4]], 99), dipped_ball(3, ring[..5], 99))
+  expect touch_ups_for(grid, apart, joined) is none
+}

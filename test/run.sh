@@ -51,9 +51,10 @@ test ! -s printed
 grep -q 'line 500: .*no line ending' refusal
 cmp lot before
 
-echo 'The size of 10,000 pearls, which may be 2% over what it was under the old ring rule'
-"$PROGRAM" sample --count 10000 | "$PROGRAM" pack - -o lot
-test "$(wc -c < lot)" -le "$((2397970 * 102 / 100))"
+echo 'The size of 10,000 pearls, which may be 15% over what it was before sheets, and its index 20%'
+"$PROGRAM" sample --count 10000 | "$PROGRAM" pack - -o lot > summary
+test "$(wc -c < lot)" -le "$((2397942 * 115 / 100))"
+test "$(awk '{ print $NF }' summary)" -le "$((441161 * 120 / 100))"
 
 echo 'The finest level'
 "$PROGRAM" sample --count 2 --level 8 > scans
