@@ -7,16 +7,18 @@
 //   detail   each pearl's detail (a string), and a checksum
 //
 // An entry is how many bytes its name shares with the one before (1 byte), the rest of the name (a
-// string), the class (1 byte) and the coarse levels (a string). A string is a varint and that many
-// bytes. A checksum is the CRC-32 of the whole file before it, less any earlier checksum. Numbers
-// are little-endian, and percentages are in hundredths.
+// string), the class (1 byte), the coarse levels (a string) and the facts. Those are the size and
+// the length (2 bytes each), and the numbers of rings and dimples (a varint each). A string is a
+// varint and that many bytes. A checksum is the CRC-32 of the whole file before it, less any
+// earlier checksum. Numbers are little-endian, and percentages and millimeters are in hundredths.
 //
-// Version 1 lacks the last threshold, which is the dimple depth.
+// Version 1 lacks the facts, and the last threshold, which is the dimple depth.
 part catalog_layout
 
 import crc
 import cursor { Cursor }
 import leb128
+import ./facts { Facts, Width }
 import ./record { Record }
 import ./scans { Name }
 import ./shapes { Class, Hundredths, Percent, Thresholds }
@@ -37,9 +39,13 @@ pub data Settings {
   thresholds: Thresholds,
 } where version > 1 or thresholds.dimple_depth == shapes.default_dimple_depth
 
-pub data Entry { class: Class, coarse: List<u8> }
+pub fn Settings.has_facts(self) -> Bool { @version > 1 }
+
+pub data Entry { class: Class, facts: Facts?, coarse: List<u8> }
 pub data Index { settings: Settings, entries: Map<Name, Entry> }
+
 pub data Catalog { settings: Settings, records: Map<Name, Record> }
+  where records.all((_, record) => (record.facts is not none) == settings.has_facts())
 
 pub table Unreadable | message: LogLine {
   not_a_catalog      | "this isn't a pearl catalog"
@@ -58,10 +64,12 @@ pub spec fn is_same(a: Catalog, b: Catalog) -> Bool {
   a.settings == b.settings and a.records.entry_list() == b.records.entry_list()
 }
 
-// Every pearl comes back under its own name, with its own class and record, and in its place.
+// Every pearl comes back under its own name, with its own class, facts and record, and in its
+// place.
 pub proof fn reads_back(catalog: Catalog) { claim is_same(decode(encode(catalog)), catalog) }
 
-// The index alone gives the same names, classes and coarse levels, however much detail has arrived.
+// The index alone gives the same names, classes, facts and coarse levels, however much detail has
+// arrived.
 pub proof fn index_reads_back(catalog: Catalog, size: Size) {
   spec file = encode(catalog)
   claim if index_end(file) <= size <= file.size { is_index_of(decode_index(file[..size]), catalog) }
@@ -124,6 +132,16 @@ fn put_entry(edit out: List<u8>, previous: [u8], name: Name, record: Record) {
   cursor.put_length_prefixed(edit out, name.bytes[shared..])
   out.push(u8(Int(record.class)))
   cursor.put_length_prefixed(edit out, record.coarse)
+  if record.facts is some(facts) { put_facts(edit out, facts) }
+}
+
+fn put_facts(edit out: List<u8>, facts: Facts) {
+  claim out == old out + facts_bytes(facts)
+
+  out.put_le16(u16(facts.size.units))
+  out.put_le16(u16(facts.length.units))
+  leb128.put(edit out, facts.rings)
+  leb128.put(edit out, facts.dimples)
 }
 
 // A pearl's name may begin with the magic too, but no name has a version's byte in it.
@@ -197,7 +215,7 @@ fn read_index(version: Version, bytes: [u8]) -> Index {
       }
     }
 
-    (name, entry) = read_entry(edit input, edit spelling)
+    (name, entry) = read_entry(edit input, edit spelling, settings.has_facts())
     if entries.has(name) { fail Unreadable.damaged }
     entries[name] = entry
   }
@@ -207,14 +225,15 @@ fn read_index(version: Version, bytes: [u8]) -> Index {
 }
 
 // `spelling` is the name before, and becomes this one.
-fn read_entry(edit input: Cursor, edit spelling: List<u8>) -> (Name, Entry) {
+fn read_entry(edit input: Cursor, edit spelling: List<u8>, has_facts: Bool) -> (Name, Entry) {
   claim every pearl: MapEntry<Name, Record> {
     bytes = entry_bytes(old spelling, pearl.key, pearl.value)
-    if (old input.rest).starts_with(bytes) {
+    if (pearl.value.facts is not none) == has_facts and (old input.rest).starts_with(bytes) {
       succeeds
         and result.0 == pearl.key
         and spelling == pearl.key.bytes
         and result.1.class == pearl.value.class
+        and result.1.facts == pearl.value.facts
         and result.1.coarse == pearl.value.coarse
         and old input.rest == bytes + input.rest
     }
@@ -226,8 +245,28 @@ fn read_entry(edit input: Cursor, edit spelling: List<u8>) -> (Name, Entry) {
   spelling.extend(read_string(edit input))
   name = scans.parse_name(spelling) else fail Unreadable.damaged
   class = Class.all.get(input.u8()) else fail Unreadable.damaged
-  (name, Entry { class, coarse: read_string(edit input) })
+  coarse = read_string(edit input)
+  (name, Entry { class, facts: if has_facts { read_facts(edit input) } else { none }, coarse })
 }
+
+fn read_facts(edit input: Cursor) -> Facts {
+  claim every facts: Facts {
+    if (old input.rest).starts_with(facts_bytes(facts)) {
+      succeeds and result == facts and old input.rest == facts_bytes(facts) + input.rest
+    }
+  }
+
+  size = read_width(edit input)
+  length = read_width(edit input)
+  rings = read_count(edit input)
+  Facts { size, length, rings, dimples: read_count(edit input) }
+}
+
+fn read_width(edit input: Cursor) -> Width {
+  Width.of(Hundredths.units(input.le16())) else fail Unreadable.damaged
+}
+
+fn read_count(edit input: Cursor) -> u16 { u16.of(input.varint()) else fail Unreadable.damaged }
 
 fn read_string(edit input: Cursor) -> List<u8> {
   claim every bytes: List<u8> {
@@ -359,6 +398,7 @@ fn read_details(edit input: Cursor, entries: Map<Name, Entry>) -> Map<Name, Reco
 
     found[name] = Record {
       class: entry.class,
+      facts: entry.facts,
       coarse: entry.coarse,
       detail: read_string(edit input),
     }

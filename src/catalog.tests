@@ -1,7 +1,13 @@
 fn catalog_of(version: Version, names: [Str]) -> Catalog {
   var records = Map<Name, Record>()
   for i, name in names {
-    records[Name(name)] = Record { class: :circled, coarse: [u8(i)], detail: [7, 8] }
+    facts: Facts? = if version > 1 {
+      Facts { size: 9.87, length: 10.42, rings: u16(i), dimples: 300 }
+    } else {
+      none
+    }
+
+    records[Name(name)] = Record { class: :circled, facts, coarse: [u8(i)], detail: [7, 8] }
   }
 
   settings = Settings { version, level: 5, tolerance: 20, thresholds: Thresholds {} }
@@ -10,7 +16,7 @@ fn catalog_of(version: Version, names: [Str]) -> Catalog {
 
 // Returns a small catalog of each version, and the size of its index.
 fn each_file() -> (List<u8>, Size) {
-  (version, end) = each((Version(1), 44), (Version(2), 46))
+  (version, end) = each((Version(1), 44), (Version(2), 60))
   (encode(catalog_of(version, ["A1", "A2"])), end)
 }
 
@@ -21,10 +27,11 @@ fn reseal(edit file: List<u8>, end: Size) {
 
 test "the format, worked by hand" {
   file = encode(catalog_of(2, ["A1", "A2"]))
-  expect file[..13] == concat(["PRLS", [2, 46, 0, 0, 0, 0, 0, 0, 0]])
+  expect file[..13] == concat(["PRLS", [2, 60, 0, 0, 0, 0, 0, 0, 0]])
   expect file[13..29] == [5, 20, 0, 200, 0, 0xf4, 1, 0xb0, 4, 100, 0, 40, 0, 80, 0, 2]
-  expect file[29..42] == [0, 2, 'A', '1', 4, 1, 0, 1, 1, '2', 4, 1, 1]
-  expect file[46..52] == [2, 7, 8, 2, 7, 8] and file.size == 56
+  expect file[29..43] == [0, 2, 'A', '1', 4, 1, 0, 0xdb, 3, 0x12, 4, 0, 0xac, 2]
+  expect file[43..56] == [1, 1, '2', 4, 1, 1, 0xdb, 3, 0x12, 4, 1, 0xac, 2]
+  expect file[60..66] == [2, 7, 8, 2, 7, 8] and file.size == 70
 }
 
 test "the format of version 1, worked by hand" {
@@ -35,9 +42,16 @@ test "the format of version 1, worked by hand" {
   expect file[44..50] == [2, 7, 8, 2, 7, 8] and file.size == 54
 }
 
-test "decoding undoes encoding" (settings: Settings, records: List<Record>) {
-  var catalog = Catalog { settings, records: Map() }
-  for i, record in records { catalog.records[Name("P{i * 7}")] = record }
+test "decoding undoes encoding" (settings: Settings, records: List<(Record, Facts)>) {
+  var named = Map<Name, Record>()
+  for i, (record, facts) in records {
+    named[Name("P{i * 7}")] = Record {
+      ..record,
+      facts: if settings.has_facts() { facts } else { none },
+    }
+  }
+
+  catalog = Catalog { settings, records: named }
   expect decode(encode(catalog)) == catalog
 }
 
@@ -75,6 +89,13 @@ test "an impossible index is refused even with the right checksum" {
   var file = encode(catalog_of(1, ["A1", "A2"]))
   file[at] = u8(byte)
   reseal(edit file, 44)
+  expect decode_index(file) fails :damaged
+}
+
+test "an impossible size or length is refused even with the right checksum" {
+  var file = encode(catalog_of(2, ["A1", "A2"]))
+  file.store_le16(each(36, 38), 13108)
+  reseal(edit file, 60)
   expect decode_index(file) fails :damaged
 }
 

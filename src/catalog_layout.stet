@@ -11,7 +11,7 @@ pub spec fn file_bytes(catalog: Catalog) -> [u8] {
     + le32(crc.crc32_of(crc.crc32_of(0, covered_bytes(catalog)), detail))
 }
 
-// The header, the index and its checksum, which are all that `list` and `pairs` need.
+// The header, the index and its checksum, which are all that `list`, `sheet` and `pairs` need.
 spec fn front_bytes(catalog: Catalog) -> [u8] {
   covered_bytes(catalog) + le32(crc.crc32_of(0, covered_bytes(catalog)))
 }
@@ -66,6 +66,14 @@ spec fn entry_bytes(previous: [u8], name: Name, record: Record) -> [u8] {
     + string_bytes(name.bytes[shared..])
     + [u8(Int(record.class))]
     + string_bytes(record.coarse)
+    + if record.facts is some(facts) { facts_bytes(facts) } else { [] }
+}
+
+spec fn facts_bytes(facts: Facts) -> [u8] {
+  le16(u16(facts.size.units))
+    + le16(u16(facts.length.units))
+    + leb128.encoding(facts.rings)
+    + leb128.encoding(facts.dimples)
 }
 
 spec fn details_from(pearls: [Pearl], at: Int) -> [u8] {
@@ -107,6 +115,7 @@ spec fn begins(entries: Map<Name, Entry>, pearls: [Pearl]) -> Bool {
   entries.size <= pearls.size and every i, entry in entries.entry_list() {
     entry.key == pearls[i].key
       and entry.value.class == pearls[i].value.class
+      and entry.value.facts == pearls[i].value.facts
       and entry.value.coarse == pearls[i].value.coarse
   }
 }

@@ -549,7 +549,8 @@ test "an old catalog keeps its radii, classes and pairs, until it's packed again
 // Returns a catalog whose checksums are right, whatever its records hold.
 fn forged_catalog(level: Level, records: [Record]) -> List<u8> {
   var named = Map<Name, Record>()
-  for i, forged in records { named[Name("P{i}")] = forged }
+  found = facts.Facts { size: 10, length: 10, rings: 0, dimples: 0 }
+  for i, forged in records { named[Name("P{i}")] = Record { ..forged, facts: found } }
   settings = Settings { level, tolerance: 20, thresholds: Thresholds {} }
   catalog.encode(Catalog { settings, records: named })
 }

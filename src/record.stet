@@ -6,6 +6,7 @@
 import cursor { Cursor }
 import leb128
 import ./entropy
+import ./facts { Facts }
 import ./grid { Grid }
 import ./scans { Radius }
 import ./shapes { Class, Measures, Thresholds, classify, marks_agree, measure }
@@ -13,7 +14,8 @@ import ./sphere { Level, Sphere }
 import ./touch_ups { TouchUp, applied }
 import ./wavelet { Tolerance, Wavelets, is_within }
 
-pub data Record { class: Class, coarse: List<u8>, detail: List<u8> }
+// The class and the facts are the scan's own. A record from an old catalog has no facts.
+pub data Record { class: Class, facts: Facts? = none, coarse: List<u8>, detail: List<u8> }
 
 // Every record is decoded from its bytes and compared with the scan before it's returned. That's
 // proved never to fail, and it's kept because a farm may throw its scans away.
@@ -22,6 +24,7 @@ pub fn pack(grid: Grid, scan: [Radius], tolerance: Tolerance, thresholds: Thresh
   claim never panics
   claim terminates
   claim result.class == classify(grid, scan, thresholds)
+  claim result.facts == facts.grade(grid, scan, thresholds).1
   claim unpack(grid.sphere, result.coarse, result.detail) is some(radii)
     and is_within(radii, scan, tolerance)
     and classify(grid, radii, thresholds) == result.class
@@ -34,7 +37,7 @@ pub fn pack(grid: Grid, scan: [Radius], tolerance: Tolerance, thresholds: Thresh
   found = measure(grid, radii, thresholds)
   if found.class(thresholds) != record.class { panic("a new record keeps its class") }
   if not found.has_as_many_marks(wanted) { panic("a new record keeps its rings and dimples") }
-  record
+  Record { ..record, facts: Facts(grid, scan, wanted) }
 }
 
 fn worst_error(radii: [Radius], scan: [Radius]) -> u16 {

@@ -18,6 +18,7 @@ fn round_trip(
   expect helpers.worst_error(radii, scan) <= tolerance
   expect classify(grid, radii, thresholds) == classify(grid, scan, thresholds)
   (back, own) = (facts.grade(grid, radii, thresholds).1, facts.grade(grid, scan, thresholds).1)
+  expect record.facts == own
   expect (back.rings, back.dimples) == (own.rings, own.dimples)
   record
 }
