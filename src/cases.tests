@@ -72,6 +72,32 @@ pub fn oval(sphere: Sphere, axis: Vector) -> List<Radius> {
   })
 }
 
+// The owner's lot for trying sheets, at level 4.
+pub fn sheet_lot() -> List<(Str, List<Radius>)> {
+  sphere = Sphere(4)
+  (upper, lower) = (band(sphere, 0.36, 0.44), band(sphere, -0.74, -0.66))
+  [
+    ("plain", ball(5000, [])),
+    ("shy", ball(5000, [([700], 1)])),
+    ("pitted", ball(5000, [([0], 150), ([1], 80), ([200], 79)])),
+    ("one-ring", ball(5100, [(upper, 120)])),
+    ("two-rings", ball(5100, [(upper + lower, 120), ([25], 100)])),
+    ("one-ring-b", ball(5140, [(upper, 120)])),
+    ("oval", sphere.directions.map(at => radius_of(5250.0 + 420.0 * at.z * at.z))),
+    ("eleven", ball(5500, [])),
+  ]
+}
+
+// It has level 4, and each list of points is lower by its depth.
+fn ball(radius: Radius, dips: [(List<Int>, u16)]) -> List<Radius> {
+  var radii = List<Radius>.filled(point_count(4), radius)
+  for (points, depth) in dips {
+    for point in points { radii[point] -= depth }
+  }
+
+  radii
+}
+
 // This has level 4, and 15 pits.
 pub fn pitted_ball() -> List<Radius> {
   points = "72 115 137 196 272 275 276 313 333 421 424 436 452 453 475 548 560 567 603 625 626 633 "

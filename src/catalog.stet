@@ -42,7 +42,9 @@ pub data Settings {
 pub fn Settings.has_facts(self) -> Bool { @version > 1 }
 
 pub data Entry { class: Class, facts: Facts?, coarse: List<u8> }
+
 pub data Index { settings: Settings, entries: Map<Name, Entry> }
+  where entries.all((_, entry) => (entry.facts is not none) == settings.has_facts())
 
 pub data Catalog { settings: Settings, records: Map<Name, Record> }
   where records.all((_, record) => (record.facts is not none) == settings.has_facts())
@@ -52,6 +54,7 @@ pub table Unreadable | message: LogLine {
   other_version      | "this catalog is from another version of the program"
   index_cut          | "the catalog ends before its index does"
   detail_cut         | "the catalog's detail is incomplete, so only list and pairs can read it"
+  no_facts           | "this catalog has no sizes, rings or dimples, so pack the scans again"
   damaged            | "the catalog is damaged"
 }
 

@@ -29,6 +29,7 @@ type Command =
   | unpack(catalog: cli.FileOrDash, names: List<Text>)  // print the named pearls as scans, or all
   | model(catalog: cli.FileOrDash, name: Text)  // print one pearl as a 3D model, in OBJ format
   | list(catalog: cli.FileOrDash)  // print each pearl's class and diameter
+  | sheet(catalog: cli.FileOrDash)  // print each pearl's class, size, length, rings and dimples
   | pairs(catalog: cli.FileOrDash, Pairs)  // suggest matching pairs, closest first
   | classify(scans: cli.FileOrDash, Classify, Thresholds)  // print the shape class of each scan
   | points(Points)  // print the direction of each point of a scan, in order
@@ -209,13 +210,28 @@ fn read_index(input: Path?) -> Index {
 
 fn millimeters(micrometers: u32) -> Text { (F64(micrometers) / 1000.0).to_fixed(2) }
 
+fn heading(settings: Settings) -> Text {
+  Settings { level, tolerance, thresholds, .. } = settings
+  "# level {level}, packed with --tolerance {tolerance} {thresholds.as_options()}"
+}
+
 fn list(input: Path?) {
   index = read_index(input)
   pearls = suggestions.pearls_of(index)
-  Settings { level, tolerance, thresholds, .. } = index.settings
-  Console.print("# level {level}, packed with --tolerance {tolerance} {thresholds.as_options()}")
+  Console.print(heading(index.settings))
   for pearl in pearls {
     Console.print("{pearl.name} {pearl.class.label} {millimeters(pearl.outline.size())}")
+  }
+}
+
+fn print_sheet(input: Path?) {
+  index = read_index(input)
+  if not index.settings.has_facts() { fail Unreadable.no_facts }
+  pearls = suggestions.pearls_of(index)
+  Console.print("{heading(index.settings)} --dimple-depth {index.settings.thresholds.dimple_depth}")
+  for pearl in pearls {
+    found = pearl.facts else panic("this catalog has facts")
+    Console.print(sheet.line(pearl.name, pearl.class, found))
   }
 }
 
@@ -304,6 +320,7 @@ fn run(command: Command) {
     :unpack(input, names) => unpack(input.path(), names)
     :model(input, name) => print_model(input.path(), name)
     :list(input) => list(input.path())
+    :sheet(input) => print_sheet(input.path())
     :pairs(input, options) => print_pairs(input.path(), options.within)
     :classify(input, options, thresholds) if options.sheet => print_grades(input.path(), thresholds)
     :classify(input, _, thresholds) => print_classes(input.path(), thresholds)

@@ -524,16 +524,20 @@ test "a catalog of version 1 still decodes to the same radii" with scenarios {
   })
 }
 
-// This was packed before circled meant a groove.
-test "an old catalog keeps its radii, classes and pairs, until it's packed again" with scenarios {
+// This has version 1, and was packed before circled meant a groove.
+fn old_catalog() -> List<u8> {
   encoded =
     "UFJMUwGPAAAAAAAAAAMAAMgA9AGwBGQAKAAEAAZwaXRzLWEEBgCHEwaMNwUBYgQGAJETBow3AAZncm9vdmUAPwCI"
       + "EwACIMllxw32jC2DMLwWfuz+fNWzPfBGMcxJKFuu8zxAqlDOsfPb0hBf/UOVqetCyxDIO1k5VI+LF/BXHgAEYmFs"
       + "bAAEAJwT/4FWT2YcACTbjflTYHHvsy4RRPS3YicbT0SPQdu56ap7WBwAJNuN+VNgce+zLhFE9LdiJxtPRI9B27np"
       + "qntYRwA6JbHGKUlySATsuox9N3CxP7BxFYKE1SUuPb9lHYXDt+kxrV8TjDdtWaza6ALBrFVRVMX+O4WZE1U2EZ20"
       + "hjMsYAFQFeb8AgD/Nk0QDw=="
+  codec.from_base64(encoded) else panic("it's base64")
+}
+
+test "an old catalog keeps its radii, classes and pairs, until it's packed again" with scenarios {
   with_tool(() => {
-    write_file("lot", codec.from_base64(encoded) else panic("it's base64"))
+    write_file("lot", old_catalog())
     expect output_of("list lot").lines()[1..]
       == ["pits-a circled 10.00", "pits-b circled 10.02", "groove round 10.00", "ball round 10.04"]
     expect output_of("pairs lot") == "pits-a pits-b circled 10.01 20\ngroove ball round 10.02 55\n"
@@ -580,7 +584,7 @@ test "any streams make pearls that can be listed, paired and shown" (
 }
 
 test "a record that can't be read is refused by every command" with scenarios {
-  command = each("list -", "pairs -", "unpack -", "model - P0")
+  command = each("list -", "sheet -", "pairs -", "unpack -", "model - P0")
   file = forged_catalog(0, [Record { class: :round, coarse: [20, 0, 0], detail: [0] }])
   with_tool(() => {
     expect run_command(command, input: file) == refusal("the catalog is damaged")
@@ -627,5 +631,69 @@ test "the dimple depth is from 0 to 65535" with scenarios {
   with_tool(() => {
     expect run_command("{command} --dimple-depth {depth}", input: scan_line("a")).exit_code
       == exit_code
+  })
+}
+
+test "the lot for trying sheets is the owner's, byte for byte" {
+  expect crc.crc32(0, scans_of(cases.sheet_lot())) == 0xecd3f478
+}
+
+const lot_heading = "# level 4, packed with --tolerance 400 --round 2.00 --semi-round 5.00 "
+  + "--semi-baroque 12.00 --ring-depth 40 --ring-share 1.00 --dimple-depth 80"
+
+test "a sheet has the scans' own facts, and needs only the index" with scenarios {
+  expected: List<Str> = [
+    lot_heading,
+    "plain round 10.00 10.00 0 0",
+    "shy round 9.99 10.00 0 0",
+    "pitted round 10.00 10.00 0 2",
+    "one-ring circled 10.20 10.20 1 0",
+    "two-rings circled 10.20 10.20 2 1",
+    "one-ring-b circled 10.28 10.28 1 0",
+    "oval semi-baroque 10.50 11.34 0 0",
+    "eleven round 11.00 11.00 0 0",
+  ]
+
+  with_tool(() => {
+    _ = output_of("pack - -o lot --tolerance 400", scans_of(cases.sheet_lot()))
+    expect output_of("sheet lot").lines() == expected
+    file = read_file_bytes("lot") else panic("it was packed")
+    end = catalog.index_end(file)
+    expect output_of("sheet -", file[..end]).lines() == expected
+    expect run_command("sheet -", input: file[..end - 1])
+      == refusal("the catalog ends before its index does")
+  })
+}
+
+fn counts_in(printed: Str) -> List<Text> {
+  printed.lines().map(line => line.words().list()[4..].join(" "))
+}
+
+test "a sheet is what classify --sheet prints, and its counts come back" with scenarios {
+  (level, tolerance) = each((1, 300), (3, 0), (3, 65535), (4, 100))
+  grading = "--round 1 --ring-depth 30 --dimple-depth 55"
+  with_tool(() => {
+    scanned = output_of("sample --count 20 --level {level}")
+    _ = output_of("pack - -o lot -t {tolerance} {grading}", scanned)
+    printed = output_of("sheet lot")
+    (first, rest) = printed.cut('\n')
+    expect first == "{output_of("list lot").lines()[0]} --dimple-depth 55"
+    graded = output_of("classify - --sheet {grading}", scanned)
+    expect rest == graded
+    expect counts_in(output_of("classify - --sheet {grading}", output_of("unpack lot")))
+      == counts_in(graded)
+  })
+}
+
+fn no_facts() -> CommandResult {
+  refusal("this catalog has no sizes, rings or dimples, so pack the scans again")
+}
+
+test "an old catalog has no sheet until it's packed again" with scenarios {
+  with_tool(() => {
+    write_file("lot", old_catalog())
+    expect run_command("sheet lot") == no_facts()
+    _ = output_of("pack - -o lot", scan_line("a"))
+    expect output_of("sheet lot").lines()[1..] == ["a round 10.00 10.00 0 0"]
   })
 }

@@ -35,6 +35,7 @@ pub fn pearls_of(index: Index) -> List<Pearl> fails Unreadable {
     every i, pearl in result {
       pearl.name == entries[i].key
         and pearl.class == entries[i].value.class
+        and pearl.facts == entries[i].value.facts
         and pearl.outline
           == outline_of(Sphere(entropy.coarse_level(level)), level, entries[i].value)
     }
@@ -46,6 +47,7 @@ pub fn pearls_of(index: Index) -> List<Pearl> fails Unreadable {
     Pearl {
       name: entry.key,
       class: entry.value.class,
+      facts: entry.value.facts,
       outline: outline_of(sphere, scan_level, entry.value),
     }
   })
