@@ -11,7 +11,7 @@ import ./record { Record }
 import ./samples
 import ./scans { Name, Radius }
 import ./shapes { Thresholds }
-import ./sheet
+import ./sheet { Filters }
 import ./sphere { Level, Sphere }
 import ./suggestions { Suggestion }
 import ./wavelet { Tolerance }
@@ -29,7 +29,7 @@ type Command =
   | unpack(catalog: cli.FileOrDash, names: List<Text>)  // print the named pearls as scans, or all
   | model(catalog: cli.FileOrDash, name: Text)  // print one pearl as a 3D model, in OBJ format
   | list(catalog: cli.FileOrDash)  // print each pearl's class and diameter
-  | sheet(catalog: cli.FileOrDash)  // print each pearl's class, size, length, rings and dimples
+  | sheet(catalog: cli.FileOrDash, Filters)  // print each pearl's size, rings and dimples
   | pairs(catalog: cli.FileOrDash, Pairs)  // suggest matching pairs, closest first
   | classify(scans: cli.FileOrDash, Classify, Thresholds)  // print the shape class of each scan
   | points(Points)  // print the direction of each point of a scan, in order
@@ -224,10 +224,10 @@ fn list(input: Path?) {
   }
 }
 
-fn print_sheet(input: Path?) {
+fn print_sheet(input: Path?, filters: Filters) {
   index = read_index(input)
   if not index.settings.has_facts() { fail Unreadable.no_facts }
-  pearls = suggestions.pearls_of(index)
+  pearls = sheet.choose(index, filters)
   Console.print("{heading(index.settings)} --dimple-depth {index.settings.thresholds.dimple_depth}")
   for pearl in pearls {
     found = pearl.facts else panic("this catalog has facts")
@@ -320,7 +320,7 @@ fn run(command: Command) {
     :unpack(input, names) => unpack(input.path(), names)
     :model(input, name) => print_model(input.path(), name)
     :list(input) => list(input.path())
-    :sheet(input) => print_sheet(input.path())
+    :sheet(input, filters) => print_sheet(input.path(), filters)
     :pairs(input, options) => print_pairs(input.path(), options.within)
     :classify(input, options, thresholds) if options.sheet => print_grades(input.path(), thresholds)
     :classify(input, _, thresholds) => print_classes(input.path(), thresholds)

@@ -697,3 +697,54 @@ test "an old catalog has no sheet until it's packed again" with scenarios {
     expect output_of("sheet lot").lines()[1..] == ["a round 10.00 10.00 0 0"]
   })
 }
+
+// ## Filters
+
+fn names_in(printed: Str) -> Text { printed.lines()[1..].map(line => line.cut(' ').0).join(" ") }
+
+test "a sheet has the pearls that pass all the filters" with scenarios {
+  with_tool(() => {
+    _ = output_of("pack - -o lot --tolerance 400", scans_of(cases.sheet_lot()))
+    expect output_of("sheet lot --from 10 --under 11 --max-rings 1 --max-dimples 1").lines() == [
+      lot_heading,
+      "plain round 10.00 10.00 0 0",
+      "one-ring circled 10.20 10.20 1 0",
+      "one-ring-b circled 10.28 10.28 1 0",
+      "oval semi-baroque 10.50 11.34 0 0",
+    ]
+
+    expect names_in(output_of("sheet lot --class semi-baroque")) == "oval"
+    expect names_in(output_of("sheet lot --from 10.5")) == "oval eleven"
+    expect names_in(output_of("sheet lot --from 0 --under 10.00")) == "shy"
+    expect names_in(output_of("sheet lot --from 10.2 --under 10.21")) == "one-ring two-rings"
+    expect names_in(output_of("sheet lot --class circled --max-dimples 0")) == "one-ring one-ring-b"
+    for none_pass in ["--under 0", "--from 1000", "--class circled --max-rings 0"] {
+      expect output_of("sheet lot {none_pass}") == "{lot_heading}\n"
+    }
+  })
+}
+
+test "a wrong filter is a wrong command line" with scenarios {
+  filters = each(
+    "--class round --from 10.5 --under 10.50",
+    "--from 11 --under 10",
+    "--class oval",
+    "--class semi_round",
+    "--from -1",
+    "--under -0.01",
+    "--max-rings -1",
+    "--max-dimples -1",
+    "--max-rings 1.5",
+    "--from 10.001",
+    "--under 10.500",
+    "--from 1e1",
+    "--from 1..",
+    "--from .",
+  )
+
+  with_tool(() => {
+    _ = output_of("pack - -o lot", scan_line("a"))
+    ran = run_command("sheet lot {filters}")
+    expect (ran.exit_code, ran.stdout) == (2, "")
+  })
+}

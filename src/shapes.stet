@@ -14,6 +14,16 @@ pub table Class | label: Str {
   circled       | "circled"
 }
 
+pub Class is Shown {
+  fn text(self) -> Text { @label }
+}
+
+pub Class is FromText {
+  misfit = "has to be round, semi-round, semi-baroque, baroque or circled"
+
+  fn read(text: Str) -> Class? { Class.all.first_where(class => class.label == text) }
+}
+
 pub type Hundredths = Decimal(2)
 pub type Percent = Hundredths where 0 <= it <= 100
 
