@@ -30,7 +30,7 @@ type Command =
   | model(catalog: cli.FileOrDash, name: Text)  // print one pearl as a 3D model, in OBJ format
   | list(catalog: cli.FileOrDash)  // print each pearl's class and diameter
   | sheet(catalog: cli.FileOrDash, Filters)  // print each pearl's size, rings and dimples
-  | pairs(catalog: cli.FileOrDash, Pairs)  // suggest matching pairs, closest first
+  | pairs(catalog: cli.FileOrDash, Pairs, Filters)  // suggest matching pairs, closest first
   | classify(scans: cli.FileOrDash, Classify, Thresholds)  // print the shape class of each scan
   | points(Points)  // print the direction of each point of a scan, in order
   | sample(Sample)  // print made-up scans, to try the other commands on
@@ -42,6 +42,7 @@ data Pack {
 
 data Pairs {
   within: u32 = 100,  // how many micrometers a pair may differ by
+  same_rings: Bool,   // pair only pearls with the same number of rings
 }
 
 data Classify {
@@ -247,15 +248,21 @@ spec fn listing(pairs: [Suggestion]) -> [u8] {
   pairs.flat_map(pair => pair_line(pair).bytes + ['\n'])
 }
 
-fn print_pairs(input: Path?, max_gap: u32) {
-  // It prints each pair that's suggested for this index, once and in order, and nothing else.
+fn print_pairs(input: Path?, options: Pairs, filters: Filters) {
+  // It prints each pair that's suggested among the pearls that pass, once and in order, and nothing
+  // else.
   claim if succeeds {
     any read_index(_) returned index {
-      io.printed() == listing(suggestions.among(suggestions.pearls_of(index), max_gap))
+      io.printed() == listing(
+        suggestions.among(sheet.choose(index, filters), options.within, options.same_rings)
+      )
     }
   }
 
-  pairs = suggestions.among(suggestions.pearls_of(read_index(input)), max_gap)
+  index = read_index(input)
+  needs_facts = options.same_rings or filters != Filters {}
+  if needs_facts and not index.settings.has_facts() { fail Unreadable.no_facts }
+  pairs = suggestions.among(sheet.choose(index, filters), options.within, options.same_rings)
   for i, pair in pairs {
     invariant io.printed() == listing(pairs[..i])
 
@@ -310,8 +317,9 @@ fn run(command: Command) {
     command is :pack(_, options, given) and tolerance == options.tolerance and thresholds == given
   }
 
-  claim before print_pairs(_, max_gap) {
-    command is :pairs(_, options) and max_gap == options.within
+  claim before print_sheet(_, filters) { command is :sheet(_, given) and filters == given }
+  claim before print_pairs(_, options, filters) {
+    command is :pairs(_, asked, given) and options == asked and filters == given
   }
 
   match command {
@@ -321,7 +329,7 @@ fn run(command: Command) {
     :model(input, name) => print_model(input.path(), name)
     :list(input) => list(input.path())
     :sheet(input, filters) => print_sheet(input.path(), filters)
-    :pairs(input, options) => print_pairs(input.path(), options.within)
+    :pairs(input, options, filters) => print_pairs(input.path(), options, filters)
     :classify(input, options, thresholds) if options.sheet => print_grades(input.path(), thresholds)
     :classify(input, _, thresholds) => print_classes(input.path(), thresholds)
     :points(options) => print_points(options)

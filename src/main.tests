@@ -742,9 +742,65 @@ test "a wrong filter is a wrong command line" with scenarios {
     "--from .",
   )
 
+  command = each("sheet", "pairs")
   with_tool(() => {
     _ = output_of("pack - -o lot", scan_line("a"))
-    ran = run_command("sheet lot {filters}")
+    ran = run_command("{command} lot {filters}")
     expect (ran.exit_code, ran.stdout) == (2, "")
+  })
+}
+
+test "pairs can be filtered, and held to the same number of rings" with scenarios {
+  with_tool(() => {
+    _ = output_of("pack - -o lot --tolerance 0", scans_of(cases.sheet_lot()))
+    expect output_of("pairs lot --from 10 --same-rings")
+      == "pitted plain round 10.00 18\none-ring one-ring-b circled 10.23 80\n"
+    expect output_of("pairs lot --class circled --within 200").contains("two-rings")
+    expect output_of("pairs lot --class baroque") == ""
+  })
+}
+
+// This picks the scans by what `classify --sheet` prints, and packs those by themselves.
+test "filters give the sheet and the pairs of a catalog of just the pearls that pass"
+    with scenarios {
+  (filters, sizes, max_rings, max_dimples) = each(
+    ("--from 10.5 --under 12.25", (10.5, 12.25), 99, 99),
+    ("--max-rings 0 --max-dimples 0", (0.0, 99.0), 0, 0),
+    ("--under 12 --max-rings 1", (0.0, 12.0), 1, 99),
+  )
+
+  with_tool(() => {
+    scanned = output_of("sample --count 80 --level 3")
+    graded = output_of("classify - --sheet", scanned)
+    var passing = ""
+    for i, line in graded.lines() {
+      [size, _, rings, dimples] =
+        line.words().filter_map(word => word.to_float()) else panic("it has four numbers")
+      if sizes.0 <= size < sizes.1 and rings <= F64(max_rings) and dimples <= F64(max_dimples) {
+        passing.add("{scanned.lines()[i]}\n")
+      }
+    }
+
+    expect 20 < passing.lines().size < 70
+    _ = output_of("pack - -o all", scanned)
+    _ = output_of("pack - -o some", passing)
+    for command in ["sheet", "pairs --within 500", "pairs --within 500 --same-rings"] {
+      expect output_of("{command} all {filters}") == output_of("{command} some")
+    }
+  })
+}
+
+test "an old catalog can't be paired with any new option" with scenarios {
+  option = each(
+    "--same-rings",
+    "--class round",
+    "--from 0",
+    "--under 99",
+    "--max-rings 9",
+    "--max-dimples 9",
+  )
+
+  with_tool(() => {
+    expect run_command("pairs - {option}", input: old_catalog()) == no_facts()
   })
 }

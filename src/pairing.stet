@@ -15,10 +15,11 @@ pub spec fn uses_of(pairs: [Pair], pearl: Int) -> Int {
   pairs.count(pair => pair.first == pearl) + pairs.count(pair => pair.second == pearl)
 }
 
-spec fn is_match(pearls: [Pearl], a: Int, b: Int, max_gap: Int) -> Bool {
+spec fn is_match(pearls: [Pearl], a: Int, b: Int, max_gap: Int, same_rings: Bool) -> Bool {
   0 <= a < pearls.size
     and 0 <= b < pearls.size
     and pearls[a].class == pearls[b].class
+    and (not same_rings or pearls[a].facts?.rings == pearls[b].facts?.rings)
     and gap_of(pearls, a, b) <= max_gap
 }
 
@@ -43,8 +44,15 @@ spec fn has_partner(pearls: [Pearl], pairs: [Pair], pearl: Int, gap: Int) -> Boo
 }
 
 // Whether two pearls that match are kept apart only for a partner that's at least as close.
-pub spec fn is_fair_to(pearls: [Pearl], pairs: [Pair], a: Int, b: Int, max_gap: Int) -> Bool {
-  if a != b and is_match(pearls, a, b, max_gap) {
+pub spec fn is_fair_to(
+  pearls: [Pearl],
+  pairs: [Pair],
+  a: Int,
+  b: Int,
+  max_gap: Int,
+  same_rings: Bool,
+) -> Bool {
+  if a != b and is_match(pearls, a, b, max_gap, same_rings) {
     has_partner(pearls, pairs, a, gap_of(pearls, a, b))
       or has_partner(pearls, pairs, b, gap_of(pearls, a, b))
   } else {
@@ -63,30 +71,35 @@ spec fn is_in_order(pearls: [Pearl]) -> Bool {
 }
 
 // Sorts the pearls by class and size, and returns pairs of positions in that order.
-pub fn suggest(edit pearls: List<Pearl>, max_gap: u32) -> List<Pair> {
+pub fn suggest(edit pearls: List<Pearl>, max_gap: u32, same_rings: Bool) -> List<Pair> {
   claim is_permutation(pearls, old pearls)
   claim every pearl in 0..pearls.size { uses_of(result, pearl) <= 1 }
-  claim every pair in result { is_match(pearls, pair.first, pair.second, max_gap) }
+  claim every pair in result {
+    is_match(pearls, pair.first, pair.second, max_gap, same_rings)
+  }
+
   claim every a in 0..pearls.size {
-    every b in 0..pearls.size { is_fair_to(pearls, result, a, b, max_gap) }
+    every b in 0..pearls.size { is_fair_to(pearls, result, a, b, max_gap, same_rings) }
   }
 
   pearls.sort_by(pearl => (Int(pearl.class), pearl.outline.size()))
-  pair_sorted(pearls, max_gap)
+  pair_sorted(pearls, max_gap, same_rings)
 }
 
 // Follows a chain from each pearl to its closest match, until the last two are each other's
 // closest. The gaps shrink along the chain, so a pearl that's in it is never wanted by a later one.
-fn pair_sorted(pearls: [Pearl], max_gap: u32) -> List<Pair> {
+fn pair_sorted(pearls: [Pearl], max_gap: u32, same_rings: Bool) -> List<Pair> {
   proved require is_in_order(pearls)
   claim never panics
   claim terminates
   claim every a in 0..pearls.size {
-    every b in 0..pearls.size { is_fair_to(pearls, result, a, b, max_gap) }
+    every b in 0..pearls.size { is_fair_to(pearls, result, a, b, max_gap, same_rings) }
   }
 
   claim every pearl in 0..pearls.size { uses_of(result, pearl) <= 1 }
-  claim every pair in result { is_match(pearls, pair.first, pair.second, max_gap) }
+  claim every pair in result {
+    is_match(pearls, pair.first, pair.second, max_gap, same_rings)
+  }
 
   var pairs = List<Pair>(), chain = List<Size>(), is_free = List.filled(pearls.size, true)
   var start: Size = 0
@@ -99,7 +112,10 @@ fn pair_sorted(pearls: [Pearl], max_gap: u32) -> List<Pair> {
     }
 
     invariant every link in chain { link < pearls.size }
-    invariant every i in 1..chain.size { is_match(pearls, chain[i - 1], chain[i], max_gap) }
+    invariant every i in 1..chain.size {
+      is_match(pearls, chain[i - 1], chain[i], max_gap, same_rings)
+    }
+
     invariant every pearl in 0..min(start, pearls.size) { not is_free[pearl] }
 
     // Each pearl is free, in the chain or done.
@@ -122,7 +138,7 @@ fn pair_sorted(pearls: [Pearl], max_gap: u32) -> List<Pair> {
       every other in 0..pearls.size {
         if not is_done[other]
             and other != chain[i - 1]
-            and is_match(pearls, chain[i - 1], other, max_gap) {
+            and is_match(pearls, chain[i - 1], other, max_gap, same_rings) {
           gap_of(pearls, chain[i - 1], chain[i]) <= gap_of(pearls, chain[i - 1], other)
         }
       }
@@ -130,7 +146,7 @@ fn pair_sorted(pearls: [Pearl], max_gap: u32) -> List<Pair> {
 
     invariant every a in 0..pearls.size {
       every b in 0..pearls.size {
-        if is_done[a] { is_fair_to(pearls, pairs, a, b, max_gap) }
+        if is_done[a] { is_fair_to(pearls, pairs, a, b, max_gap, same_rings) }
       }
     }
 
@@ -152,7 +168,7 @@ fn pair_sorted(pearls: [Pearl], max_gap: u32) -> List<Pair> {
       Int(max_gap)
     }
 
-    if closest(pearls, is_free, last, limit) is some(closer) {
+    if closest(pearls, is_free, last, limit, same_rings) is some(closer) {
       is_free[closer] = false
       chain.push(closer)
     } else {
@@ -168,14 +184,17 @@ fn pair_sorted(pearls: [Pearl], max_gap: u32) -> List<Pair> {
   pairs
 }
 
-// Returns the closest free pearl of the same class, if its gap is at most `max_gap`. A gap is at
-// least the difference in size, so the search spreads outward only until that's too large.
-fn closest(pearls: [Pearl], is_free: [Bool], from: Size, max_gap: Int) -> Size? {
+// Returns the closest free pearl that matches, if there is one. A gap is at least the difference in
+// size, so the search spreads outward only until that's too large.
+fn closest(pearls: [Pearl], is_free: [Bool], from: Size, max_gap: Int, same_rings: Bool) -> Size? {
   require from < pearls.size, is_free.size == pearls.size
   proved require is_in_order(pearls)
-  claim if result is some(found) { is_match(pearls, from, found, max_gap) and is_free[found] }
+  claim if result is some(found) {
+    is_match(pearls, from, found, max_gap, same_rings) and is_free[found]
+  }
+
   claim every other in 0..pearls.size {
-    if is_free[other] and other != from and is_match(pearls, from, other, max_gap) {
+    if is_free[other] and other != from and is_match(pearls, from, other, max_gap, same_rings) {
       result is some(found) and gap_of(pearls, from, found) <= gap_of(pearls, from, other)
     }
   }
@@ -184,7 +203,7 @@ fn closest(pearls: [Pearl], is_free: [Bool], from: Size, max_gap: Int) -> Size? 
   var best: Size? = none, limit = max_gap
   for pass, direction in [1, -1] {
     invariant if best is some(found) {
-      is_match(pearls, from, found, max_gap)
+      is_match(pearls, from, found, max_gap, same_rings)
         and is_free[found]
         and limit == gap_of(pearls, from, found) - 1
     } else {
@@ -194,7 +213,7 @@ fn closest(pearls: [Pearl], is_free: [Bool], from: Size, max_gap: Int) -> Size? 
     // No free pearl on a side that's been searched is within the limit.
     invariant every i in 0..pearls.size {
       if (pass >= 1 and i > from) or (pass >= 2 and i < from) {
-        not (is_free[i] and is_match(pearls, from, i, limit))
+        not (is_free[i] and is_match(pearls, from, i, limit, same_rings))
       }
     }
 
@@ -204,13 +223,15 @@ fn closest(pearls: [Pearl], is_free: [Bool], from: Size, max_gap: Int) -> Size? 
 
       invariant every i in 0..pearls.size {
         if from < i < at or (pass == 1 and at < i and i != from) {
-          not (is_free[i] and is_match(pearls, from, i, limit))
+          not (is_free[i] and is_match(pearls, from, i, limit, same_rings))
         }
       }
 
       other = pearls[at].outline
       if (Int(other.size()) - Int(pearl.outline.size())).abs() > limit { break }
-      if is_free[at] and pearl.outline.gap(other) <= limit {
+      if is_free[at]
+          and pearl.outline.gap(other) <= limit
+          and (not same_rings or pearl.facts?.rings == pearls[at].facts?.rings) {
         best = at
         limit = Int(pearl.outline.gap(other)) - 1
       }

@@ -7,18 +7,19 @@ fn pearl(name: Str, size: Int, taper: Int = 0, class: Class = :round) -> Pearl {
 }
 
 fn names_of_pairs(take pearls: List<Pearl>, max_gap: u32) -> List<Text> {
-  pairs = suggest(edit pearls, max_gap)
+  pairs = suggest(edit pearls, max_gap, same_rings: false)
   pairs.map(pair => [pearls[pair.first].name, pearls[pair.second].name].sorted().join("+")).sorted()
 }
 
 // Checks every two pearls, without the search's shortcuts.
-fn expect_best_pairs(take pearls: List<Pearl>, max_gap: u32) {
-  pairs = suggest(edit pearls, max_gap)
+fn expect_best_pairs(take pearls: List<Pearl>, max_gap: u32, same_rings: Bool = false) {
+  pairs = suggest(edit pearls, max_gap, same_rings)
   no_partner = Int(max_gap) + 1
   var partner_gap = List.filled(pearls.size, no_partner)
   for pair in pairs {
     gap = pearls[pair.first].outline.gap(pearls[pair.second].outline)
     expect gap <= max_gap and pearls[pair.first].class == pearls[pair.second].class
+    expect not same_rings or pearls[pair.first].facts?.rings == pearls[pair.second].facts?.rings
     for member in [pair.first, pair.second] {
       expect partner_gap[member] == no_partner
       partner_gap[member] = gap
@@ -28,6 +29,7 @@ fn expect_best_pairs(take pearls: List<Pearl>, max_gap: u32) {
   for a in 0..pearls.size {
     for b in 0..a {
       if pearls[a].class != pearls[b].class { continue }
+      if same_rings and pearls[a].facts?.rings != pearls[b].facts?.rings { continue }
       expect pearls[a].outline.gap(pearls[b].outline) >= min(partner_gap[a], partner_gap[b])
     }
   }
@@ -65,4 +67,16 @@ test "the same holds in a large harvest" {
   var rng = random.new(3)
   pearls = List.filled_by(300, _ => pearl("p", rng.below(500), rng.below(200)))
   expect_best_pairs(pearls, each(0, 15, 4_000_000_000))
+}
+
+test "rings keep pearls apart just if that's asked for" (
+  forms: List<(Few, Few, Few)>,
+  max_gap: Few,
+) {
+  pearls = forms.map(((size, taper, marks)) => {
+    facts = Facts { size: 10, length: 10, rings: u16(marks % 3), dimples: u16(marks) }
+    Pearl { ..pearl("p", size, taper), facts }
+  })
+
+  expect_best_pairs(pearls, u32(max_gap), same_rings: each(false, true))
 }

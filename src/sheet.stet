@@ -60,6 +60,7 @@ fn Filters.pass(self, pearl: Pearl) -> Bool {
 
 // Returns the pearls of an index that pass, in its order.
 pub fn choose(index: Index, filters: Filters) -> List<Pearl> fails Unreadable {
+  claim if succeeds { suggestions.has_distinct_names(result) }
   claim if succeeds {
     result == suggestions.pearls_of(index).filter(pearl => passes(pearl, filters))
   }

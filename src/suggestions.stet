@@ -20,7 +20,11 @@ spec fn is_paired(pairs: [Suggestion], name: Name, gap: Int) -> Bool {
   any pair in pairs { pair.names(name) and pair.gap() <= gap }
 }
 
-spec fn has_distinct_names(pearls: [Pearl]) -> Bool {
+spec fn are_of_a_kind(a: Pearl, b: Pearl, same_rings: Bool) -> Bool {
+  a.class == b.class and if same_rings { a.facts?.rings == b.facts?.rings }
+}
+
+pub spec fn has_distinct_names(pearls: [Pearl]) -> Bool {
   every j in 0..pearls.size {
     every i in 0..j { pearls[i].name != pearls[j].name }
   }
@@ -58,7 +62,7 @@ fn outline_of(sphere: Sphere, scan_level: Level, entry: Entry) -> Outline fails 
 }
 
 // Returns the pairs among some pearls, closest first.
-pub fn among(take pearls: List<Pearl>, max_gap: u32) -> List<Suggestion> {
+pub fn among(take pearls: List<Pearl>, max_gap: u32, same_rings: Bool) -> List<Suggestion> {
   proved require has_distinct_names(pearls)
 
   // No name is paired with itself, or is in two pairs.
@@ -72,14 +76,16 @@ pub fn among(take pearls: List<Pearl>, max_gap: u32) -> List<Suggestion> {
   claim every pair in result {
     pearls.has(pair.first)
       and pearls.has(pair.second)
-      and pair.first.class == pair.second.class
+      and are_of_a_kind(pair.first, pair.second, same_rings)
       and pair.gap() <= max_gap
   }
 
   // If two pearls match, then at least one of them has a partner that's as close.
   claim every a in pearls {
     every b in pearls {
-      if a.name != b.name and a.class == b.class and a.outline.gap(b.outline) <= max_gap {
+      if a.name != b.name
+          and are_of_a_kind(a, b, same_rings)
+          and a.outline.gap(b.outline) <= max_gap {
         is_paired(result, a.name, a.outline.gap(b.outline))
           or is_paired(result, b.name, a.outline.gap(b.outline))
       }
@@ -90,7 +96,7 @@ pub fn among(take pearls: List<Pearl>, max_gap: u32) -> List<Suggestion> {
 
   spec given = pearls
   var sorted = pearls
-  var pairs = pairing.suggest(edit sorted, max_gap)
+  var pairs = pairing.suggest(edit sorted, max_gap, same_rings)
   prove has_distinct_names(sorted)
   spec unsorted = pairs
   pairs.sort_by_int(pair => sorted[pair.first].outline.gap(sorted[pair.second].outline))
@@ -112,7 +118,7 @@ pub fn among(take pearls: List<Pearl>, max_gap: u32) -> List<Suggestion> {
   prove every a in 0..sorted.size {
     every b in 0..sorted.size {
       if a != b
-          and sorted[a].class == sorted[b].class
+          and are_of_a_kind(sorted[a], sorted[b], same_rings)
           and sorted[a].outline.gap(sorted[b].outline) <= max_gap {
         is_paired(named, sorted[a].name, sorted[a].outline.gap(sorted[b].outline))
           or is_paired(named, sorted[b].name, sorted[a].outline.gap(sorted[b].outline))
@@ -120,7 +126,7 @@ pub fn among(take pearls: List<Pearl>, max_gap: u32) -> List<Suggestion> {
     }
   } by {
     prove pairing.gap_of(sorted, a, b) == sorted[a].outline.gap(sorted[b].outline)
-    prove pairing.is_fair_to(sorted, unsorted, a, b, max_gap)
+    prove pairing.is_fair_to(sorted, unsorted, a, b, max_gap, same_rings)
   }
 
   prove every pearl in given { sorted.has(pearl) }
