@@ -38,6 +38,7 @@ type Command =
 data Pack {
   out: cli.File,              // the catalog to write
   tolerance: Tolerance = 20,  // how many micrometers a radius may be off
+  quiet: Bool,                // print no summary
 }
 
 data Pairs {
@@ -66,7 +67,7 @@ Classify is cli.Cli
 Points is cli.Cli
 Sample is cli.Cli
 
-fn pack(input: Path?, out: Path, tolerance: Tolerance, thresholds: Thresholds) {
+fn pack(input: Path?, out: Path, tolerance: Tolerance, thresholds: Thresholds, is_quiet: Bool) {
   claim never uses files except [files.read, save_catalog]
   claim save_catalog.calls.size <= 1
   claim succeeds == (save_catalog returned _)
@@ -93,6 +94,7 @@ fn pack(input: Path?, out: Path, tolerance: Tolerance, thresholds: Thresholds) {
   file = catalog.encode(Catalog { settings: Settings { level, tolerance, thresholds }, records })
   index_size = catalog.index_end(file)
   save_catalog(out, file)
+  if is_quiet { return }
 
   // The old catalog is gone now, so this mustn't look like a pack that failed.
   io.write_stdout(
@@ -313,7 +315,7 @@ fn print_samples(options: Sample) {
 }
 
 fn run(command: Command) {
-  claim before pack(_, _, tolerance, thresholds) {
+  claim before pack(_, _, tolerance, thresholds, _) {
     command is :pack(_, options, given) and tolerance == options.tolerance and thresholds == given
   }
 
@@ -324,7 +326,7 @@ fn run(command: Command) {
 
   match command {
     :pack(input, options, thresholds) =>
-      pack(input.path(), options.out.path(), options.tolerance, thresholds)
+      pack(input.path(), options.out.path(), options.tolerance, thresholds, options.quiet)
     :unpack(input, names) => unpack(input.path(), names)
     :model(input, name) => print_model(input.path(), name)
     :list(input) => list(input.path())

@@ -303,6 +303,16 @@ test "unpack prints the named pearls, or none if a name is unknown" with scenari
   })
 }
 
+test "pack --quiet saves the same catalog with no summary, and still reports a refusal"
+    with scenarios {
+  with_tool(() => {
+    _ = output_of("pack - -o loud", scan_line("a"))
+    expect output_of("pack - -o lot --quiet", scan_line("a")) == ""
+    expect read_file_bytes("lot") == read_file_bytes("loud")
+    expect run_command("pack - -o lot --quiet") == refusal("there are no scans in the input")
+  })
+}
+
 test "unpack refuses what isn't a whole catalog" with scenarios {
   with_tool(() => {
     _ = output_of("pack - -o lot", scan_line("a"))
@@ -655,7 +665,7 @@ test "a sheet has the scans' own facts, and needs only the index" with scenarios
   ]
 
   with_tool(() => {
-    _ = output_of("pack - -o lot --tolerance 400", scans_of(cases.sheet_lot()))
+    expect output_of("pack - -o lot --tolerance 400 --quiet", scans_of(cases.sheet_lot())) == ""
     expect output_of("sheet lot").lines() == expected
     file = read_file_bytes("lot") else panic("it was packed")
     end = catalog.index_end(file)
@@ -752,7 +762,7 @@ test "a wrong filter is a wrong command line" with scenarios {
 
 test "pairs can be filtered, and held to the same number of rings" with scenarios {
   with_tool(() => {
-    _ = output_of("pack - -o lot --tolerance 0", scans_of(cases.sheet_lot()))
+    expect output_of("pack - -o lot --tolerance 0 --quiet", scans_of(cases.sheet_lot())) == ""
     expect output_of("pairs lot --from 10 --same-rings")
       == "pitted plain round 10.00 18\none-ring one-ring-b circled 10.23 80\n"
     expect output_of("pairs lot --class circled --within 200").contains("two-rings")
