@@ -79,9 +79,22 @@ fn sort_hollows(grid: Grid, radii: [Radius], take sunken: List<Bool>, dimple_dep
       in_groove[point] == (not waiting[point] and has_long_hollow(grid, sunken, point))
     }
 
+    // So a point that's still waiting when it comes up is the first of its hollow.
+    invariant every point in 0..sunken.size {
+      waiting[point] == (sunken[point] and not is_reached(grid, sunken, start, point))
+    }
+
+    invariant rings.size == rings_before(grid, sunken, start)
+    invariant dimples.size == dimples_before(grid, radii, sunken, dimple_depth, start)
+
+    prove waiting[start] == is_first_of_hollow(grid, sunken, start)
+    proof counts_step(grid, radii, sunken, dimple_depth, start)
+    proof reach_grows(grid, sunken, start)
     if not waiting[start] { continue }
     hollow = take_hollow(grid, proof_only(sunken), edit waiting, u32(start))
     proof long_just_if_spread(grid, sunken, start, hollow)
+    proof deep_just_if_a_point_is(grid, radii, sunken, dimple_depth, start, hollow)
+    prove hollow.has(u32(start))
     if is_groove(grid, hollow) {
       spec before = in_groove
       for i, point in hollow {
@@ -187,6 +200,24 @@ pub proof fn even_ball_has_none(grid: Grid, radii: [Radius], depth: u16, lowest:
     rim = grid.neighborhoods[point].rim.points()
     prove rim.sum(other => Int(radii[other])) <= rim.size * (lowest + depth - 1)
     prove not dips_by(grid, radii, point, depth)
+  }
+}
+
+// A ball that's more even than the ring depth has no marks, however low the dimple depth is.
+pub proof fn even_ball_is_unmarked(
+  grid: Grid,
+  radii: [Radius],
+  depth: u16,
+  dimple_depth: u16,
+  lowest: Int,
+) {
+  require radii.size == grid.sphere.size()
+  require every radius in radii { lowest <= radius < lowest + depth }
+  claim ring_count(grid, radii, depth) == 0 and dimple_count(grid, radii, depth, dimple_depth) == 0
+
+  prove every point in 0..grid.neighborhoods.size { not dips_by(grid, radii, point, depth) } by {
+    rim = grid.neighborhoods[point].rim.points()
+    prove rim.sum(other => Int(radii[other])) <= rim.size * (lowest + depth - 1)
   }
 }
 

@@ -180,3 +180,56 @@ proof fn long_just_if_spread(grid: Grid, sunken: [Bool], start: Int, hollow: [Po
     }
   }
 }
+
+// ## Why each hollow is counted once
+
+// Whether a point shares a hollow with one that's before `end`.
+spec fn is_reached(grid: Grid, sunken: [Bool], end: Int, point: Int) -> Bool {
+  require sunken.size == grid.neighborhoods.size
+
+  any earlier in 0..end { share_hollow(grid, sunken, earlier, point) }
+}
+
+// Only the first point of a hollow reaches any more.
+proof fn reach_grows(grid: Grid, sunken: [Bool], start: Int) {
+  require sunken.size == grid.neighborhoods.size, 0 <= start < sunken.size
+  claim every point in 0..sunken.size {
+    is_reached(grid, sunken, start + 1, point)
+      == (is_reached(grid, sunken, start, point)
+        or (is_first_of_hollow(grid, sunken, start) and share_hollow(grid, sunken, start, point)))
+  } by {
+    if share_hollow(grid, sunken, start, point) {
+      prove every earlier in 0..start {
+        share_hollow(grid, sunken, earlier, start) == share_hollow(grid, sunken, earlier, point)
+      } by {
+        sharing_is_transitive(grid, sunken, earlier, start, point)
+      }
+    }
+  }
+}
+
+proof fn counts_step(grid: Grid, radii: [Radius], sunken: [Bool], depth: u16, start: Int) {
+  require radii.size == grid.sphere.size(), sunken.size == grid.neighborhoods.size, 0 <= start
+
+  spec is_first = is_first_of_hollow(grid, sunken, start)
+  spec is_long = has_long_hollow(grid, sunken, start)
+  claim rings_before(grid, sunken, start + 1)
+    == rings_before(grid, sunken, start) + Int(is_first and is_long)
+  claim dimples_before(grid, radii, sunken, depth, start + 1)
+    == dimples_before(grid, radii, sunken, depth, start)
+      + Int(is_first and not is_long and has_deep_hollow(grid, radii, sunken, depth, start))
+}
+
+proof fn deep_just_if_a_point_is(
+  grid: Grid,
+  radii: [Radius],
+  sunken: [Bool],
+  depth: u16,
+  start: Int,
+  hollow: [Point],
+) {
+  require radii.size == grid.sphere.size(), sunken.size == grid.neighborhoods.size
+  require is_hollow_of(grid, sunken, start, hollow)
+  claim has_deep_hollow(grid, radii, sunken, depth, start)
+    == any point in hollow { dips_by(grid, radii, point, depth) }
+}

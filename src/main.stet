@@ -7,6 +7,7 @@ import ./catalog { Catalog, Index, Settings, Unreadable }
 import ./facts
 import ./harvest
 import ./model
+import ./pairing { Pearl }
 import ./record { Record }
 import ./samples
 import ./scans { Name, Radius }
@@ -227,14 +228,37 @@ fn list(input: Path?) {
   }
 }
 
+fn sheet_heading(settings: Settings) -> Text {
+  "{heading(settings)} --dimple-depth {settings.thresholds.dimple_depth}"
+}
+
+fn sheet_line(pearl: Pearl) -> Text {
+  sheet.line(pearl.name, pearl.class, pearl.facts else panic("a catalog with a sheet has facts"))
+}
+
+spec fn sheet_text(settings: Settings, pearls: [Pearl]) -> [u8] {
+  sheet_heading(settings).bytes
+    + ['\n']
+    + pearls.flat_map(pearl => sheet_line(pearl).bytes + ['\n'])
+}
+
 fn print_sheet(input: Path?, filters: Filters) {
+  // It prints the heading and each pearl that passes, once and in order, and nothing else.
+  claim if succeeds {
+    any read_index(_) returned index {
+      index.settings.has_facts()
+        and io.printed() == sheet_text(index.settings, sheet.choose(index, filters))
+    }
+  }
+
   index = read_index(input)
   if not index.settings.has_facts() { fail Unreadable.no_facts }
   pearls = sheet.choose(index, filters)
-  Console.print("{heading(index.settings)} --dimple-depth {index.settings.thresholds.dimple_depth}")
-  for pearl in pearls {
-    found = pearl.facts else panic("this catalog has facts")
-    Console.print(sheet.line(pearl.name, pearl.class, found))
+  Console.print(sheet_heading(index.settings))
+  for i, pearl in pearls {
+    invariant io.printed() == sheet_text(index.settings, pearls[..i])
+
+    Console.print(sheet_line(pearl))
   }
 }
 
