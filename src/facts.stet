@@ -48,6 +48,8 @@ pub fn Facts.new(grid: Grid, radii: [Radius], measures: Measures) -> Facts {
   for i, ends in diameters {
     invariant every k in 0..i { narrowest <= span(radii, diameters[k]) <= widest }
     invariant i == 0 or any k in 0..i { span(radii, diameters[k]) == narrowest }
+
+    // The widest is one that occurs too.
     invariant i == 0 or any k in 0..i { span(radii, diameters[k]) == widest }
     invariant every k in 0..i {
       if is_clear(dips.sunken, diameters[k]) {

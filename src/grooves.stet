@@ -33,7 +33,6 @@ pub fn find(grid: Grid, radii: [Radius], depth: u16, dimple_depth: u16) -> Dips 
   claim result.dimples.size == dimple_count(grid, radii, depth, dimple_depth)
 
   sunken = List.filled_by(grid.neighborhoods.size, point => is_sunken(grid, radii, point, depth))
-  prove sunken == sunken_points(grid, radii, depth)
   sort_hollows(grid, radii, sunken, dimple_depth)
 }
 
@@ -71,8 +70,6 @@ fn sort_hollows(grid: Grid, radii: [Radius], take sunken: List<Bool>, dimple_dep
   var waiting = copy sunken, in_groove = List.filled(sunken.size, false)
   var rings = List<Hollow>(), dimples = List<Hollow>()
   for start in 0..sunken.size {
-    invariant every point in 0..start { not waiting[point] }
-
     // A hollow is settled all at once, the first time that one of its points comes up.
     invariant has_whole_hollows(grid, sunken, waiting)
     invariant every point in 0..sunken.size {
@@ -88,7 +85,6 @@ fn sort_hollows(grid: Grid, radii: [Radius], take sunken: List<Bool>, dimple_dep
     invariant dimples.size == dimples_before(grid, radii, sunken, dimple_depth, start)
 
     prove waiting[start] == is_first_of_hollow(grid, sunken, start)
-    proof counts_step(grid, radii, sunken, dimple_depth, start)
     proof reach_grows(grid, sunken, start)
     if not waiting[start] { continue }
     hollow = take_hollow(grid, proof_only(sunken), edit waiting, u32(start))
@@ -158,14 +154,6 @@ fn take_hollow(
       invariant hollow.size + waiting.count(is_waiting => is_waiting) <= sunken.size
       invariant every other in hollow {
         other < sunken.size and (old waiting)[other] and share_hollow(grid, sunken, start, other)
-      }
-
-      invariant every other in 0..waiting.size {
-        waiting[other] == ((old waiting)[other] and not hollow.has(u32(other)))
-      }
-
-      invariant every k in 0..done {
-        every other in grid.neighborhoods[hollow[k]].near { not waiting[other] }
       }
 
       invariant every k in 0..i { not waiting[near[k]] }

@@ -208,18 +208,6 @@ proof fn reach_grows(grid: Grid, sunken: [Bool], start: Int) {
   }
 }
 
-proof fn counts_step(grid: Grid, radii: [Radius], sunken: [Bool], depth: u16, start: Int) {
-  require radii.size == grid.sphere.size(), sunken.size == grid.neighborhoods.size, 0 <= start
-
-  spec is_first = is_first_of_hollow(grid, sunken, start)
-  spec is_long = has_long_hollow(grid, sunken, start)
-  claim rings_before(grid, sunken, start + 1)
-    == rings_before(grid, sunken, start) + Int(is_first and is_long)
-  claim dimples_before(grid, radii, sunken, depth, start + 1)
-    == dimples_before(grid, radii, sunken, depth, start)
-      + Int(is_first and not is_long and has_deep_hollow(grid, radii, sunken, depth, start))
-}
-
 proof fn deep_just_if_a_point_is(
   grid: Grid,
   radii: [Radius],

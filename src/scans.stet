@@ -137,7 +137,7 @@ fn four_digit_radius(word: u64) -> Radius? {
 
   // Each even byte now holds the value of two digits.
   prove (pairs & 0x7f) == 10 * (a - 48) + (b - 48)
-  prove ((pairs >> 16) & 0x7f) == 10 * (c - 48) + (d - 48)
+  prove ((pairs >> 16) & 0x7f) == 10 * (c - 48) + (d - 48)  // These are the last two.
   Radius.of(u16((pairs & 0x7f) * 100 + ((pairs >> 16) & 0x7f)))
 }
 

@@ -70,6 +70,8 @@ pub fn measure(grid: Grid, radii: [Radius], thresholds: Thresholds) -> Measures 
   var narrowest: Diameter = 2 * scans.max_radius, widest: Diameter = 0
   for i, ends in grid.sphere.diameters {
     invariant i == 0 or any k in 0..i { span(radii, grid.sphere.diameters[k]) == narrowest }
+
+    // The widest is one that occurs too.
     invariant i == 0 or any k in 0..i { span(radii, grid.sphere.diameters[k]) == widest }
 
     length = diameter(radii, ends)

@@ -51,7 +51,6 @@ pub fn find(
   var touch_ups = List<TouchUp>()
   for round in 0..max_rounds + 1 {
     invariant round == 0 or given != scan
-    invariant if round == 0 { decoded == given }
     invariant decoded == applied(given, touch_ups)
     invariant every touch_up in touch_ups { touch_up.point < scan.size }
     invariant every i in 0..scan.size { decoded[i] == given[i] or decoded[i] == scan[i] }
@@ -67,10 +66,6 @@ pub fn find(
 
     if blamed.is_empty() { break }
     for point in blamed {
-      invariant decoded == applied(given, touch_ups)
-      invariant every touch_up in touch_ups { touch_up.point < scan.size }
-      invariant every i in 0..scan.size { decoded[i] == given[i] or decoded[i] == scan[i] }
-
       if decoded[point] == scan[point] { continue }
       decoded[point] = scan[point]
       touch_ups.push(TouchUp { point, radius: scan[point] })
