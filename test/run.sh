@@ -16,6 +16,10 @@ round_trip() {
   "$PROGRAM" classify scans "$@" > classes
   "$PROGRAM" classify decoded "$@" | cmp - classes
   "$PROGRAM" list lot | tail -n +2 | cut -d ' ' -f 1,2 | cmp - classes
+  "$PROGRAM" classify scans --sheet "$@" > grades
+  "$PROGRAM" sheet lot | tail -n +2 | cmp - grades
+  cut -d ' ' -f 1,5,6 grades > counts
+  "$PROGRAM" classify decoded --sheet "$@" | cut -d ' ' -f 1,5,6 | cmp - counts
 }
 
 echo 'An ordinary harvest'
@@ -36,7 +40,7 @@ expect_saved_with_warning 1< /dev/null
 if [ -c /dev/full ]; then expect_saved_with_warning > /dev/full; fi
 
 echo 'A tolerance that would blur the classes'
-round_trip 400 --round 1 --ring-depth 25
+round_trip 400 --round 1 --ring-depth 25 --dimple-depth 50
 
 echo 'The loosest tolerance'
 round_trip 65535
@@ -55,6 +59,16 @@ echo 'The size of 10,000 pearls, which may be 15% over what it was before sheets
 "$PROGRAM" sample --count 10000 | "$PROGRAM" pack - -o lot > summary
 test "$(wc -c < lot)" -le "$((2397942 * 115 / 100))"
 test "$(awk '{ print $NF }' summary)" -le "$((441161 * 120 / 100))"
+
+echo 'Their sheet and their pairs, filtered'
+"$PROGRAM" sheet lot | awk 'NR > 1 && $3 >= 10.5 && $3 < 12 && $5 <= 2 && $6 <= 1' > passing
+set -- --from 10.5 --under 12 --max-rings 2 --max-dimples 1
+"$PROGRAM" sheet lot "$@" | tail -n +2 | cmp - passing
+"$PROGRAM" pairs lot --same-rings "$@" > pairs
+test "$(grep -c circled pairs)" -gt 100
+awk '
+  NR == FNR { rings[$1] = $5; next }
+  !($1 in rings) || !($2 in rings) || rings[$1] != rings[$2] { exit 1 }' passing pairs
 
 echo 'The finest level'
 "$PROGRAM" sample --count 2 --level 8 > scans
@@ -76,3 +90,4 @@ head -c "$(awk '{ print $NF }' summary)" lot >&3
 wait $!
 exec 3>&-
 cmp pairs early
+test "$(head -c "$(awk '{ print $NF }' summary)" lot | "$PROGRAM" sheet - | wc -l)" -eq 100001
