@@ -46,6 +46,7 @@ as it is for very flat or long pearls.
   places of its rings and dimples, since only their numbers are kept.
 - Above level 5, a pearl's class still goes by all its diameters, though its size and length don't.
 - Only a sunken point can make a dimple, so a `--dimple-depth` below `--ring-depth` acts as that does.
-- Decimals are counted as they're written, so `--from 10.500` is refused. `--under 0` passes nothing.
+- A size in a filter is digits and a point, and its decimals are counted as they're written, so
+  `--from 10.500` is refused. `--under 0` passes nothing.
 - If no pearl passes, `sheet` still prints its first line.
 - An old catalog is refused for a filter that every pearl would pass, such as `--from 0`, too.

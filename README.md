@@ -10,15 +10,16 @@ Build it with `stet build -o pearls`. Then:
     ./pearls sample --count 200 > scans.txt           # made-up scans, to try it on
     ./pearls pack scans.txt -o lot.prl --tolerance 20
     ./pearls list lot.prl                             # name, class, mean diameter in mm
+    ./pearls sheet lot.prl --from 10 --under 11       # name, class, size, length, rings, dimples
     ./pearls pairs lot.prl --within 100               # two names, class, diameter in mm, gap in µm
     ./pearls unpack lot.prl P0007 P0012 > two.txt     # as scans; with no names, all of them
-    ./pearls classify two.txt
+    ./pearls classify two.txt                         # with --sheet, the lines of a sheet
     ./pearls model lot.prl P0007 > P0007.obj          # for a 3D viewer
 
-`list` and `pairs` read only the index at the start of the catalog, so they work on a partial
-download, as in `head -c 10000 lot.prl | ./pearls pairs -`. `pack` prints the index's size. The exit
-code is 1 for input that can't be read or used, and 2 for a wrong command line. If output can't be
-written, it's 1 or 101, or 141 for a closed pipe.
+`list`, `sheet` and `pairs` read only the index at the start of the catalog, so they work on a partial
+download, as in `head -c 12000 lot.prl | ./pearls pairs -`. `pack` prints the index's size, unless
+it's given `--quiet`. The exit code is 1 for input that can't be read or used, and 2 for a wrong
+command line. If output can't be written, it's 1 or 101, or 141 for a closed pipe.
 
 **Scans** are text, a pearl to a line: a one-word name, and then its radii in whole micrometers, from
 1 to 65535. `./pearls points --level 5` prints the direction of each radius, in order. The level is
@@ -51,17 +52,43 @@ triangles of the level that's judged, and steps are counted along the shortest w
 A ring that's broad and shallow, or thin for the scan's level, may be missed, and a pearl that's very
 flat, long or noisy may be circled without one. Level 3 is unreliable, so level 5 is best.
 
-A catalog keeps the radii, classes and pairs that it was packed with. If it was packed before circled
-meant a groove, only packing the scans again gives it this rule.
+**A sheet** begins with the catalog's settings, and then has a line for each pearl, such as
+`P0007 circled 9.87 10.42 2 1`. After the name and the class come four facts about its scan, which is
+measured as level 5 if it's finer. Below level 3, no point is sunken.
+1. Size is the narrowest diameter with neither end sunken, since calipers bridge a hollow. If there's
+   no such diameter, it's the narrowest of all.
+2. Length is the widest diameter. Both are in millimeters, rounded down.
+3. Rings are the grooves, whatever the pearl's class.
+4. Dimples are the other hollows that have a point at least `--dimple-depth` below the unrounded mean
+   that it was judged against. That's an option of `pack` and `classify`, and is 80 µm by default.
 
-If the tolerance would change a pearl's class, a few of its radii are stored exactly. If that isn't
-enough, it's stored with a tighter tolerance.
+Marks that touch count as one, a broken ring may count as several rings or dimples, and heavy noise
+can pass for dimples.
+
+If the tolerance would change a pearl's class, or its number of rings or dimples, a few of its radii
+are stored exactly. If that isn't enough, it's stored with a tighter tolerance.
+
+**Filters** are options of `sheet` and `pairs`, and a pearl has to pass all that are given. Sizes have
+at most two decimals, and `--from` has to be below `--under`.
+
+| Option | Passes |
+|-|-|
+| `--class NAME` | that class |
+| `--from MM` | a size of at least that |
+| `--under MM` | a size below that |
+| `--max-rings N`, `--max-dimples N` | at most that many |
+
+**An old catalog** keeps the radii, classes and pairs that it was packed with. If it was packed before
+circled meant a groove, only packing the scans again gives it this rule. If it was packed before there
+were sheets, then `sheet`, and `pairs` with a filter or `--same-rings`, say to pack the scans again.
 
 **Pairs** have the same class, and a gap of at most `--within` micrometers. The gap is the largest
 difference in mean diameter, in the spread of the diameters or in taper. The closest are paired first.
+Only pearls that pass the filters are paired, and with `--same-rings` they need as many rings as each
+other. The diameter that `list` and `pairs` print is a mean, and not the size that filters go by.
 
-On four cores, 10,000 sample pearls of level 5 (512 MB of text) pack into 2.4 MB in about 2 seconds.
-Their index is 0.44 MB, and pairing them takes 0.03 s. Pairing slows as sizes crowd together: 100,000
+On four cores, 10,000 sample pearls of level 5 (512 MB of text) pack into 2.5 MB in under 3 seconds.
+Their index is 0.50 MB, and pairing them takes 0.03 s. Pairing slows as sizes crowd together: 100,000
 pearls take 1 s if they're all within half a millimeter, and 45 s if they're all of one size. The
 format is described in src/catalog.stet.
 
@@ -70,23 +97,30 @@ The proofs take it that memory doesn't run out, and that Stet's own libraries ke
 
 **Proved**
 - **Records.** Any scan, at any tolerance and thresholds, makes a record whose bytes decode to radii
-  within the tolerance, and to the scan's class. Making it can't crash or hang. This covers the
+  within the tolerance, and to the scan's class and its numbers of rings and dimples. The record has
+  the class and facts that `classify --sheet` works out. Making it can't crash or hang. This covers the
   wavelets, the coder and the touch-ups. It starts from a list of radii and ends at one.
 - **Classes** follow the table and the rule for grooves above, given the points' directions and the
   lists of which are opposite and which are so many steps apart. Making those is only tested. A pearl
   whose radii all differ by less than the ring depth is never circled.
-- **The file** gives back every record under its own name, with its own class and in its place, and
-  its index alone gives the same names, classes and coarse bytes. A catalog that's cut short is
-  refused, and so is an index that is.
+- **The four facts** follow their rules above, given the same lists, and that level 5's diameters
+  come first. A size is never over its length, and a pearl whose radii all differ by less than the
+  ring depth has no rings or dimples.
+- **The file,** old or new, gives back every record under its own name, with its own class and facts
+  and in its place, and its index alone gives the same names, classes, facts and coarse bytes. A
+  catalog that's cut short is refused, and so is an index that is.
+- **`sheet`,** if it succeeds, prints its first line and then one for each pearl of the index that
+  passes the filters, in order, and nothing else. The wording of those lines is only tested.
 - **`pack`** makes its records with the command line's tolerance and thresholds. It saves once, and
   what it saves is the file of the records that reading the scans returned. It succeeds exactly when
   that save does, and nothing else in the program changes a file. The save goes ahead only if it finds
   no file, an empty one or one that begins like a catalog.
 - **`model`** works from the radii in the record of the pearl that was named. The lookup that it shares
   with `unpack` gives a name its own record. Which spellings count as one name is only tested.
-- **`pairs`** prints no name twice, byte for byte, and prints the closest pair first. The two pearls that a line names
-  have the same class in the index, and their outlines are within the gap that was asked for. That
-  gap is exactly the largest difference between their lengths. If two pearls match, at least one of
+- **`pairs`** prints no name twice, byte for byte, and prints the closest pair first. The two pearls
+  that a line names pass the filters, and have the same class in the index, and the same number of
+  rings if that was asked for. Their outlines are within the gap that was asked for. That gap is
+  exactly the largest difference between their lengths. If two pearls pass and match, at least one of
   them gets a partner that's as close. Working out the outlines is only tested.
 - **Bytes from outside.** No bytes can crash the code that splits a catalog into records, or crash or
   hang the code that turns a record into radii. No line can crash the parser of a scan, and its
@@ -101,7 +135,7 @@ The proofs take it that memory doesn't run out, and that Stet's own libraries ke
 **Only tested**
 - That `pack` leaves out no scan, refuses a repeated name in any spelling, and files each record,
   unchanged, under the name of its own scan. That `unpack` prints each name with its own radii, and
-  that `list` and `classify` print each pearl's own class.
+  that `list` and `classify` print each pearl's own class, and `classify --sheet` its own facts.
 - Reading the command line and the lines of scans, and printing radii, sizes and models.
 - That a scan that's cut short is refused. The test cuts a file at every byte.
 - The sphere's geometry, such as that the ends of a diameter are opposite, which points are so many
@@ -110,8 +144,8 @@ The proofs take it that memory doesn't run out, and that Stet's own libraries ke
 - That the index's coarse bytes give the start of the pearl's radii, before any touch-ups, and the
   lengths of the outline that's made from those. Also that a forged record can't crash that step.
 - That the checksums catch damage. They don't stop a forger, who can work them out again.
-- That a catalog of version 1 still gives the same radii, classes and pairs, and that records are
-  small.
+- That a catalog of version 1 still gives the same radii, classes and pairs, that `pairs` refuses to
+  filter it, and that records are small.
 - That `pack` notices a file that another program writes while it runs, and that a kill or a failing
   disk leaves the old catalog or the new one.
 
