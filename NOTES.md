@@ -8,7 +8,8 @@ gaps stay measured on the decoded coarse levels, the exception in rule 6, and th
 as it is for very flat or long pearls.
 
 ## Rules that must always hold
-1. Every radius that I get back is within my tolerance of the scan.
+1. Every radius that I get back is within my tolerance of the scan. For a lighter copy, or a copy of
+   one, that's the copy's tolerance and still the scan, not the catalog that it was made from.
 2. A pearl that I get back has the class that its scan had, under my thresholds, however loose the
    tolerance. An old catalog's classes are those of the ring rule that it was packed under.
 3. No pearl is suggested in two pairs, or paired with itself.
@@ -22,8 +23,10 @@ as it is for very flat or long pearls.
 9. A pearl that I get back has as many rings and dimples as its scan, however loose the tolerance. An
    old catalog, packed before there were sheets, doesn't promise this.
 10. A pearl's line on the sheet is what `classify --sheet` prints for its scan, under the same
-    thresholds.
+    thresholds. That goes for a lighter copy too, as do rules 2 and 9.
 11. The sheet shows every pearl that passes my filters, and no line or pair names one that doesn't.
+12. A lighter copy has every pearl of the catalog, under its own name and in the same order.
+13. Making a copy never changes or replaces a file that was already there.
 
 ## Other rules
 - The coarse levels are 0 to 2. Outlines, gaps and listed diameters come from their decoded radii, so
@@ -37,11 +40,13 @@ as it is for very flat or long pearls.
 - `pack` replaces a catalog or an empty file, and refuses to replace anything else. A catalog is a
   file that begins with `PRLS` and a byte of 1 or 2, even if the rest is damaged or missing. It
   goes by what's there as it saves. Only another program's write in the instant before is lost.
-- Once the new catalog is saved, `pack` exits with 0, and only warns if its summary can't be printed.
-  If it's killed just as the save ends, the whole new catalog may be in place.
+- Once the new catalog is saved, `pack` or `lighten` exits with 0, and only warns if its summary can't
+  be printed. If it's killed just as the save ends, the whole new catalog may be in place.
+- `lighten` refuses an empty file, a folder or a link as COPY too. If the disk fails just after the
+  copy is in place, it exits with 1, and the whole copy may be there.
 - Pearls keep the order of their scans, and the same scans and options always give the same catalog.
-- `list`, `sheet` and `pairs` don't notice damage in the detail. `unpack` and `model` need the whole
-  catalog.
+- `list`, `sheet` and `pairs` don't notice damage in the detail. `unpack`, `model` and `lighten` need
+  the whole catalog.
 - The size and length on a sheet are the scan's, so those of an unpacked pearl may differ. So may the
   places of its rings and dimples, since only their numbers are kept.
 - Above level 5, a pearl's class still goes by all its diameters, though its size and length don't.
