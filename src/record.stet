@@ -3,6 +3,9 @@
 //   coarse   the tolerance that was used (varint), the base radius (2 bytes), the coarse stream
 //   detail   the number of touch-ups (varint), each one's point (varint) and radius (2 bytes), and
 //            the detail stream
+//
+// That tolerance only sets the size of the steps. A record that was lightened may be further than
+// that from its scan, so it's the catalog's tolerance that says how far.
 import cursor { Cursor }
 import leb128
 import ./entropy
@@ -16,6 +19,8 @@ import ./wavelet { Tolerance, Wavelets, is_within }
 
 // The class and the facts are the scan's own. A record from an old catalog has no facts.
 pub data Record { class: Class, facts: Facts? = none, coarse: List<u8>, detail: List<u8> }
+
+fn Record.size(self) -> Int { @coarse.size + @detail.size }
 
 // Every record is decoded from its bytes and compared with the scan before it's returned. That's
 // proved never to fail, and it's kept because a farm may throw its scans away.
@@ -38,6 +43,17 @@ pub fn pack(grid: Grid, scan: [Radius], tolerance: Tolerance, thresholds: Thresh
   if found.class(thresholds) != record.class { panic("a new record keeps its class") }
   if not found.has_as_many_marks(wanted) { panic("a new record keeps its rings and dimples") }
   Record { ..record, facts: Facts(grid, scan, wanted) }
+}
+
+// Returns a record of the same pearl whose radii are within `slack` of this one's, or none if this
+// one can't be read. The class and the facts stay the scan's, since the radii would give others.
+pub fn lighten(grid: Grid, stored: Record, slack: Tolerance, thresholds: Thresholds) -> Record? {
+  radii = try unpack(grid.sphere, stored.coarse, stored.detail)
+  repacked = pack(grid, radii, slack, thresholds)
+
+  // With little slack, following the old radii costs more than storing them did.
+  if repacked.size() >= stored.size() { return stored }
+  Record { ..stored, coarse: repacked.coarse, detail: repacked.detail }
 }
 
 fn worst_error(radii: [Radius], scan: [Radius]) -> u16 {

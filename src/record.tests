@@ -4,9 +4,23 @@ import ./facts
 import ./helpers { scan_of }
 import ./samples { Form, Ring }
 
-fn Record.size(self) -> Int { @coarse.size + @detail.size }
+// Expects all that's promised of what comes back from a scan's record.
+fn expect_faithful(
+  grid: Grid,
+  record: Record,
+  scan: [Radius],
+  tolerance: Int,
+  thresholds: Thresholds,
+) {
+  radii = unpack(grid.sphere, record.coarse, record.detail) else panic("it can't be read")
+  expect helpers.worst_error(radii, scan) <= tolerance
+  expect classify(grid, radii, thresholds) == classify(grid, scan, thresholds)
+  (back, own) = (facts.grade(grid, radii, thresholds).1, facts.grade(grid, scan, thresholds).1)
+  expect record.facts == own
+  expect (back.rings, back.dimples) == (own.rings, own.dimples)
+  expect record.class == classify(grid, scan, thresholds)
+}
 
-// Packs a scan, and expects all that's promised of what comes back.
 fn round_trip(
   grid: Grid,
   scan: [Radius],
@@ -14,12 +28,7 @@ fn round_trip(
   thresholds: Thresholds = Thresholds {},
 ) -> Record {
   record = pack(grid, scan, tolerance, thresholds)
-  radii = unpack(grid.sphere, record.coarse, record.detail) else panic("it can't be read")
-  expect helpers.worst_error(radii, scan) <= tolerance
-  expect classify(grid, radii, thresholds) == classify(grid, scan, thresholds)
-  (back, own) = (facts.grade(grid, radii, thresholds).1, facts.grade(grid, scan, thresholds).1)
-  expect record.facts == own
-  expect (back.rings, back.dimples) == (own.rings, own.dimples)
+  expect_faithful(grid, record, scan, tolerance, thresholds)
   record
 }
 
@@ -120,4 +129,61 @@ test "impossible bytes are refused" {
   expect unpack(Sphere(0), coarse, detail[..each(0..4)]) is none
   expect unpack(Sphere(0), [20, 0, 0], detail) is none
   expect unpack(Sphere(0), coarse, [1, 12, 7, 0]) is none
+}
+
+// ## Lightening
+
+// Packs a scan and lightens it by each slack in turn. Every record is judged against the scan.
+fn lightened(
+  grid: Grid,
+  scan: [Radius],
+  tolerance: Tolerance,
+  slacks: [Tolerance],
+  thresholds: Thresholds = Thresholds {},
+) -> Record {
+  var record = pack(grid, scan, tolerance, thresholds), allowed = Int(tolerance)
+  for slack in slacks {
+    lighter = lighten(grid, record, slack, thresholds) else panic("it can't be read")
+    allowed += slack
+    expect_faithful(grid, lighter, scan, allowed, thresholds)
+    expect lighter.size() <= record.size()
+    record = lighter
+  }
+
+  record
+}
+
+test "any radii are lightened by no more than the slack" (
+  scan: [Radius; 42],
+  tolerance: Tolerance,
+  slacks: [Tolerance; 2],
+  thresholds: Thresholds,
+) {
+  _ = lightened(Grid(1), scan, tolerance, slacks, thresholds)
+}
+
+test "a lightened pearl keeps its scan's class, facts, rings and dimples" {
+  set_time_limit(120s)
+  grid = Grid(each(3..=5))
+  var rng = random.new(grid.sphere.level)
+  for i in 0..8 {
+    thresholds = Thresholds { ring_share: 0.5, dimple_depth: u16(15 * i) }
+    sample = samples.random_scan(grid.sphere, 2, i)
+    for scan in [sample, cases.scratched_ball(grid.sphere, edit rng)] {
+      _ = lightened(grid, scan, 5, [15, 1, 79, 65435], thresholds)
+    }
+  }
+}
+
+test "a record is lightened only if that makes it smaller" {
+  grid = Grid(4)
+  form = Form { radius: 5000.0, stretch: 0.05, noise: 3.0 }
+  scan = scan_of(form, grid.sphere)
+  expect lightened(grid, scan, 5, [15]).size() < round_trip(grid, scan, 5).size() / 3
+  expect lightened(grid, scan, 20, [2]) == round_trip(grid, scan, 20)
+}
+
+test "a record that can't be read can't be lightened" {
+  stored = Record { class: :round, coarse: [20, 0x88, 0x13], detail: [1, 12, 7, 0] }
+  expect lighten(Grid(0), stored, 10, Thresholds {}) is none
 }
