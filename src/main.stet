@@ -6,6 +6,7 @@ import parallel
 import ./catalog { Catalog, Index, Settings, Unreadable }
 import ./facts
 import ./harvest
+import ./lighter
 import ./model
 import ./pairing { Pearl }
 import ./record { Record }
@@ -19,14 +20,15 @@ import ./wavelet { Tolerance }
 
 const batch_size = 64
 
-// No command changes a file, except that `pack` saves its catalog.
-claim never uses files except [files.read, pack]
+// No command changes a file, except that `pack` saves its catalog, and `lighten` its copy.
+claim never uses files except [files.read, pack, lighten]
 
 // Stores scanned pearl surfaces in a compact catalog, and suggests matching pairs.
 data Pearls { command: Command }
 
 type Command =
   | pack(scans: cli.FileOrDash, Pack, Thresholds)  // store scans in a catalog
+  | lighten(catalog: cli.FileOrDash, Lighten)  // copy a catalog with a looser tolerance
   | unpack(catalog: cli.FileOrDash, names: List<Text>)  // print the named pearls as scans, or all
   | model(catalog: cli.FileOrDash, name: Text)  // print one pearl as a 3D model, in OBJ format
   | list(catalog: cli.FileOrDash)  // print each pearl's class and diameter
@@ -40,6 +42,12 @@ data Pack {
   out: cli.File,              // the catalog to write
   tolerance: Tolerance = 20,  // how many micrometers a radius may be off
   quiet: Bool,                // print no summary
+}
+
+data Lighten {
+  out: cli.File,         // the copy to write, which mustn't exist yet
+  tolerance: Tolerance,  // how many micrometers a radius may be off from its scan
+  quiet: Bool,           // print no summary
 }
 
 data Pairs {
@@ -63,6 +71,7 @@ data Sample {
 
 Pearls is cli.Cli { command as "COMMAND" }
 Pack is cli.Cli { out as "-o --out CATALOG", tolerance as "-t --tolerance N" }
+Lighten is cli.Cli { out as "-o --out COPY", tolerance as "-t --tolerance N" }
 Pairs is cli.Cli
 Classify is cli.Cli
 Points is cli.Cli
@@ -95,11 +104,13 @@ fn pack(input: Path?, out: Path, tolerance: Tolerance, thresholds: Thresholds, i
   file = catalog.encode(Catalog { settings: Settings { level, tolerance, thresholds }, records })
   index_size = catalog.index_end(file)
   save_catalog(out, file)
-  if is_quiet { return }
+  if not is_quiet { print_summary(count, file.size, index_size) }
+}
 
-  // The old catalog is gone now, so this mustn't look like a pack that failed.
+// The catalog is saved by now, and any old one is gone, so this mustn't look like a failure.
+fn print_summary(count: Size, size: Size, index_size: Size) {
   io.write_stdout(
-    "{count.with_noun("pearl", "pearls")} in {file.size} bytes, of which the index is the first {index_size}\n"
+    "{count.with_noun("pearl", "pearls")} in {size} bytes, of which the index is the first {index_size}\n"
   ) catch e {
     io.print_error("pearls: the catalog was saved, but its summary couldn't be printed: {e}")
   }
@@ -139,6 +150,21 @@ fn holds_other_data(path: Path) -> Bool {
 }
 
 fn read_catalog(input: Path?) -> Catalog { catalog.decode(io.reader_or_stdin(input).read_all()) }
+
+fn lighten(input: Path?, out: Path, tolerance: Tolerance, is_quiet: Bool) {
+  // The save would refuse this too, but only after all the work.
+  if io.exists(out) { fail already_exists(out) }
+
+  lightened = lighter.copy_of(read_catalog(input), tolerance)
+  file = catalog.encode(lightened)
+  index_size = catalog.index_end(file)
+  io.save_new(out, file) catch io.Error { reason: :exists, .. } { fail already_exists(out) }
+  if not is_quiet { print_summary(lightened.records.size, file.size, index_size) }
+}
+
+fn already_exists(out: Path) -> error.Error {
+  error.other("{out} already exists, so it's been left alone")
+}
 
 fn find_pearl(pearls: Catalog, name: Str) -> (Name, Record) {
   // It's the pearl that was asked for, with its own record, and the exact spelling comes first.
@@ -351,6 +377,8 @@ fn run(command: Command) {
   match command {
     :pack(input, options, thresholds) =>
       pack(input.path(), options.out.path(), options.tolerance, thresholds, options.quiet)
+    :lighten(input, options) =>
+      lighten(input.path(), options.out.path(), options.tolerance, options.quiet)
     :unpack(input, names) => unpack(input.path(), names)
     :model(input, name) => print_model(input.path(), name)
     :list(input) => list(input.path())

@@ -594,7 +594,8 @@ test "any streams make pearls that can be listed, paired and shown" (
 }
 
 test "a record that can't be read is refused by every command" with scenarios {
-  command = each("list -", "sheet -", "pairs -", "unpack -", "model - P0")
+  command =
+    each("list -", "sheet -", "pairs -", "unpack -", "model - P0", "lighten - -o copy -t 50")
   file = forged_catalog(0, [Record { class: :round, coarse: [20, 0, 0], detail: [0] }])
   with_tool(() => {
     expect run_command(command, input: file) == refusal("the catalog is damaged")
@@ -812,5 +813,140 @@ test "an old catalog can't be paired with any new option" with scenarios {
 
   with_tool(() => {
     expect run_command("pairs - {option}", input: old_catalog()) == no_facts()
+  })
+}
+
+// ## Lighter copies
+
+test "a copy is an ordinary catalog, whose sheet differs only in its tolerance" with scenarios {
+  grading = "--round 1 --semi-round 3 --ring-depth 30 --ring-share 0.5 --dimple-depth 55"
+  with_tool(() => {
+    scanned = output_of("sample --count 12 --level 4")
+    _ = output_of("pack - -o lot -t 5 {grading}", scanned)
+    original = read_file_bytes("lot") else panic("it was packed")
+    summary = output_of("lighten lot -o copy20 --tolerance 20")
+    file = read_file_bytes("copy20") else panic("it was saved")
+    expect summary
+      == "12 pearls in {file.size} bytes, of which the index is the first {catalog.index_end(file)}\n"
+    expect file.size < original.size and read_file_bytes("lot") == original
+    expect output_of("lighten - -o copy90 -t 90 --quiet", file) == ""
+
+    for tolerance in [20, 90] {
+      printed = output_of("sheet copy{tolerance}")
+      expect printed == output_of("sheet lot").replace("--tolerance 5 ", "--tolerance {tolerance} ")
+      expect printed.starts_with(output_of("list copy{tolerance}").lines()[0])
+      decoded = output_of("unpack copy{tolerance}")
+      expect output_of("classify - {grading}", decoded)
+        == output_of("classify - {grading}", scanned)
+      for i, line in scanned.lines() {
+        expect worst_error(scans.parse(decoded.lines()[i]).radii, scans.parse(line).radii)
+          <= tolerance
+      }
+    }
+  })
+}
+
+test "lighten needs a copy's name, and a tolerance from 0 to 65535" with scenarios {
+  (options, exit_code) = each(
+    ("-o copy", 2),
+    ("-t 50", 2),
+    ("-o copy -t -1", 2),
+    ("-o copy -t 65536", 2),
+    ("-o copy -t 50 --round 3", 2),
+    ("-o copy -t 0", 1),
+    ("-o copy -t 65535", 0),
+  )
+
+  with_tool(() => {
+    _ = output_of("pack - -o lot", scan_line("a"))
+    expect run_command("lighten lot {options}").exit_code == exit_code
+    expect (read_file_bytes("copy") is not none) == (exit_code == 0)
+  })
+}
+
+test "lighten says why it can't use a catalog, and writes nothing" with scenarios {
+  with_tool(() => {
+    _ = output_of("pack - -o lot -t 20", scan_line("a"))
+    file = read_file_bytes("lot") else panic("it was packed")
+    expect run_command("lighten lot -o copy -t 20 --quiet") == refusal(
+      "the catalog's tolerance is already 20, so there's nothing to gain unless --tolerance is above that"
+    )
+
+    command = "lighten - -o copy -t 50"
+    expect run_command(command, input: old_catalog())
+      == refusal("this catalog was packed before there were sheets, so it can't be lightened")
+    expect run_command(command, input: scan_line("a")) == refusal("this isn't a pearl catalog")
+    for at in 0..file.size {
+      var damaged = copy file
+      damaged[at] ^= 1
+      expect run_command(command, input: damaged).exit_code == 1
+      expect run_command(command, input: file[..at]).exit_code == 1
+    }
+
+    expect read_file_bytes("copy") is none
+  })
+}
+
+fn exists_refusal(name: Str) -> CommandResult {
+  refusal("\"{name}\" already exists, so it's been left alone")
+}
+
+test "lighten leaves a file that's already there, whatever it holds" with scenarios {
+  out = each("lot", "other", "empty", "scans")
+  with_tool(() => {
+    write_file("empty", "")
+    write_file("scans", scan_line("a"))
+    _ = output_of("pack scans -o lot")
+    _ = output_of("pack - -o other", scan_line("b"))
+    before = read_file_bytes(out)
+    expect run_command("lighten lot -o {out} -t 50") == exists_refusal(out)
+    expect read_file_bytes(out) == before
+  })
+}
+
+test "whenever another file takes the copy's name, lighten leaves it there" with scenarios {
+  with_tool(() => {
+    _ = output_of("pack - -o lot", scan_line("a"))
+    var operation = 0, refusals = 0
+    loop {
+      operation += 1
+      out = "copy{operation}"
+      (ran, write) = sim.pause_at_file_operation(
+        operation,
+        1m,
+        () => run_command("lighten lot -o {out} -t 50"),
+        _ => {
+          was_saved = read_file_bytes(out) is not none
+          write_file(out, "accounts")
+          was_saved
+        },
+      )
+
+      was_saved = write else break
+      expect read_file(out) == "accounts"
+      if was_saved { continue }
+      expect ran == exists_refusal(out)
+      refusals += 1
+    }
+
+    expect refusals > 5
+  })
+}
+
+test "whatever fails, there's a whole copy or none, and the catalog is as it was" with scenarios {
+  with_tool(() => {
+    _ = output_of("pack - -o lot", scan_line("a"))
+    check_all_or_nothing("lighten lot -o copy -t 50", reads: [
+      "sheet copy", "unpack copy", "sheet lot", "unpack lot",
+    ])
+  })
+}
+
+test "a copy and another command at once act as if one ran after the other" with scenarios {
+  other = each("lighten lot -o copy -t 60", "pack scans -o lot", "pack scans -o copy")
+  with_tool(() => {
+    write_file("scans", scan_line("b"))
+    _ = output_of("pack - -o lot", scan_line("a"))
+    check_concurrent("lighten lot -o copy -t 50", other)
   })
 }
