@@ -818,6 +818,41 @@ test "an old catalog can't be paired with any new option" with scenarios {
 
 // ## Lighter copies
 
+fn noisy_lot_heading(tolerance: Int) -> Text {
+  "# level 4, packed with --tolerance {tolerance} --round 3.00 --semi-round 5.00 "
+    + "--semi-baroque 12.00 --ring-depth 35 --ring-share 1.00 --dimple-depth 60"
+}
+
+test "the owner's noisy lot is lightened, and keeps its sheet" with scenarios {
+  grading = "--round 3 --ring-depth 35 --dimple-depth 60"
+  with_tool(() => {
+    scanned = output_of("unpack -", cases.packed_noisy_lot())
+    expect crc.crc32(0, scanned) == 0x3d965da0
+    write_file("lot.txt", scanned)
+    expect output_of("pack lot.txt -o lot.prl --tolerance 0 {grading} --quiet") == ""
+    expect output_of("lighten lot.prl -o light.prl --tolerance 150 --quiet") == ""
+    expect output_of("sheet light.prl").lines() == [
+      noisy_lot_heading(150),
+      "z-plain round 9.99 10.00 0 0",
+      "ringed circled 10.32 10.40 1 0",
+      "pitted round 9.36 9.40 0 2",
+      "a-oval round 10.90 11.18 0 0",
+    ]
+
+    expect run_command("lighten lot.prl -o lot.prl -t 150") == exists_refusal("lot.prl")
+    expect output_of("sheet lot.prl --class circled")
+      == "{noisy_lot_heading(0)}\nringed circled 10.32 10.40 1 0\n"
+    for (command, exit_code) in [
+      ("lighten lot.prl -o other.prl --tolerance 0", 1),
+      ("lighten lot.txt -o other.prl --tolerance 150", 1),
+      ("lighten lot.prl -o other.prl", 2),
+    ] {
+      ran = run_command(command)
+      expect ran.exit_code == exit_code and ran.stdout == ""
+    }
+  })
+}
+
 test "a copy is an ordinary catalog, whose sheet differs only in its tolerance" with scenarios {
   grading = "--round 1 --semi-round 3 --ring-depth 30 --ring-share 0.5 --dimple-depth 55"
   with_tool(() => {
