@@ -2,11 +2,10 @@
 # Runs the built program, $PROGRAM, on harvests of real size. It starts in an empty folder.
 set -eu
 
-# Packs the file `scans` as `lot`, and checks what comes back. It takes a tolerance and thresholds.
-round_trip() {
+# Checks what comes back from `lot` against the file `scans`. It takes a tolerance and thresholds.
+check_lot() {
   tolerance=$1
   shift
-  "$PROGRAM" pack scans -o lot -t "$tolerance" "$@"
   "$PROGRAM" unpack lot > decoded
   awk -v tolerance="$tolerance" '
     {
@@ -22,6 +21,19 @@ round_trip() {
   "$PROGRAM" classify decoded --sheet "$@" | cut -d ' ' -f 1,5,6 | cmp - counts
 }
 
+# Packs `scans` as `lot`, and checks it. It takes the same.
+round_trip() {
+  "$PROGRAM" pack scans -o lot -t "$@"
+  check_lot "$@"
+}
+
+# Puts a lighter copy in the place of `lot`, and checks it. It takes the same.
+lighten_lot() {
+  "$PROGRAM" lighten lot -o copy -t "$1"
+  mv copy lot
+  check_lot "$@"
+}
+
 echo 'An ordinary harvest'
 "$PROGRAM" sample --count 500 > scans
 round_trip 20
@@ -35,9 +47,27 @@ expect_saved_with_warning() {
   "$PROGRAM" pack scans -o again 2> warning
   cmp lot again
   grep -q 'the catalog was saved' warning
+  "$PROGRAM" lighten lot -o copy -t 50 2> warning
+  rm copy
+  grep -q 'the catalog was saved' warning
 }
 expect_saved_with_warning 1< /dev/null
 if [ -c /dev/full ]; then expect_saved_with_warning > /dev/full; fi
+
+echo 'A lighter copy, and a copy of that'
+lighten_lot 50
+lighten_lot 90
+
+echo "A copy's name that's taken by a folder or a link"
+mkdir folder
+ln -s nowhere link
+for taken in folder link; do
+  status=0
+  "$PROGRAM" lighten lot -o "$taken" -t 100 2> refusal || status=$?
+  test "$status" -eq 1
+  grep -q 'already exists' refusal
+done
+test ! -e nowhere
 
 echo 'A tolerance that would blur the classes'
 round_trip 400 --round 1 --ring-depth 25 --dimple-depth 50
@@ -73,6 +103,7 @@ awk '
 echo 'The finest level'
 "$PROGRAM" sample --count 2 --level 8 > scans
 round_trip 20
+lighten_lot 50
 test "$("$PROGRAM" model lot P0002 | grep -c '^v ')" -eq 655362
 test "$("$PROGRAM" points --level 8 | sort -u | wc -l)" -eq 655362
 
