@@ -152,6 +152,21 @@ fn holds_other_data(path: Path) -> Bool {
 fn read_catalog(input: Path?) -> Catalog { catalog.decode(io.reader_or_stdin(input).read_all()) }
 
 fn lighten(input: Path?, out: Path, tolerance: Tolerance, is_quiet: Bool) {
+  // It changes no file, but for one save that needs the name to be free.
+  claim never uses files except [files.read, io.save_new]
+  claim io.save_new.calls.size <= 1
+  claim succeeds == (io.save_new returned _)
+
+  // What's saved is the file of the copy of the catalog that was read.
+  claim before io.save_new(path, bytes, _) {
+    path == out
+      and any lighter.copy_of(_, _) returned copied { bytes == catalog.file_bytes(copied) }
+  }
+
+  claim before lighter.copy_of(original, loosest) {
+    loosest == tolerance and any read_catalog(_) returned pearls { identical(pearls, original) }
+  }
+
   // The save would refuse this too, but only after all the work.
   if io.exists(out) { fail already_exists(out) }
 
@@ -369,6 +384,11 @@ fn run(command: Command) {
     command is :pack(_, options, given) and tolerance == options.tolerance and thresholds == given
   }
 
+  claim before lighten(_, _, tolerance, _) {
+    command is :lighten(_, options) and tolerance == options.tolerance
+  }
+
+  claim if command is :lighten(_, _) { pack never called }
   claim before print_sheet(_, filters) { command is :sheet(_, given) and filters == given }
   claim before print_pairs(_, options, filters) {
     command is :pairs(_, asked, given) and options == asked and filters == given

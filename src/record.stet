@@ -22,6 +22,23 @@ pub data Record { class: Class, facts: Facts? = none, coarse: List<u8>, detail: 
 
 fn Record.size(self) -> Int { @coarse.size + @detail.size }
 
+// Whether a record keeps all that a catalog promises of a scan.
+pub spec fn is_faithful(
+  grid: Grid,
+  record: Record,
+  scan: [Radius],
+  tolerance: Int,
+  thresholds: Thresholds,
+) -> Bool {
+  scan.size == grid.sphere.size()
+    and record.class == classify(grid, scan, thresholds)
+    and record.facts == facts.grade(grid, scan, thresholds).1
+    and unpack(grid.sphere, record.coarse, record.detail) is some(radii)
+    and is_within(radii, scan, tolerance)
+    and classify(grid, radii, thresholds) == record.class
+    and marks_agree(grid, radii, scan, thresholds)
+}
+
 // Every record is decoded from its bytes and compared with the scan before it's returned. That's
 // proved never to fail, and it's kept because a farm may throw its scans away.
 pub fn pack(grid: Grid, scan: [Radius], tolerance: Tolerance, thresholds: Thresholds) -> Record {
@@ -34,6 +51,8 @@ pub fn pack(grid: Grid, scan: [Radius], tolerance: Tolerance, thresholds: Thresh
     and is_within(radii, scan, tolerance)
     and classify(grid, radii, thresholds) == result.class
     and marks_agree(grid, radii, scan, thresholds)
+
+  claim is_faithful(grid, result, scan, tolerance, thresholds)
 
   wanted = measure(grid, scan, thresholds)
   record = propose(grid, scan, wanted, tolerance, thresholds)
@@ -48,6 +67,24 @@ pub fn pack(grid: Grid, scan: [Radius], tolerance: Tolerance, thresholds: Thresh
 // Returns a record of the same pearl whose radii are within `slack` of this one's, or none if this
 // one can't be read. The class and the facts stay the scan's, since the radii would give others.
 pub fn lighten(grid: Grid, stored: Record, slack: Tolerance, thresholds: Thresholds) -> Record? {
+  claim never panics
+  claim terminates
+  claim (result is none) == (unpack(grid.sphere, stored.coarse, stored.detail) is none)
+  claim if result is some(lighter) {
+    lighter.class == stored.class
+      and lighter.facts == stored.facts
+      and lighter.size() <= stored.size()
+  }
+
+  // The scan is gone, so this is about any scan that the record could have come from.
+  claim every scan: List<Radius> {
+    every tolerance: Tolerance {
+      if is_faithful(grid, stored, scan, tolerance, thresholds) {
+        result is some(lighter) and is_faithful(grid, lighter, scan, tolerance + slack, thresholds)
+      }
+    }
+  }
+
   radii = try unpack(grid.sphere, stored.coarse, stored.detail)
   repacked = pack(grid, radii, slack, thresholds)
 
