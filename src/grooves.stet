@@ -152,6 +152,8 @@ fn take_hollow(
     near = grid.neighborhoods[from].near
     for i, point in near {
       invariant hollow.size + waiting.count(is_waiting => is_waiting) <= sunken.size
+
+      // It's still only points of this hollow that have been taken.
       invariant every other in hollow {
         other < sunken.size and (old waiting)[other] and share_hollow(grid, sunken, start, other)
       }
