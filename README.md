@@ -9,6 +9,7 @@ Build it with `stet build -o pearls`. Then:
 
     ./pearls sample --count 200 > scans.txt           # made-up scans, to try it on
     ./pearls pack scans.txt -o lot.prl --tolerance 20
+    ./pearls lighten lot.prl -o light.prl -t 50       # a smaller copy, with a looser tolerance
     ./pearls list lot.prl                             # name, class, mean diameter in mm
     ./pearls sheet lot.prl --from 10 --under 11       # name, class, size, length, rings, dimples
     ./pearls pairs lot.prl --within 100               # two names, class, diameter in mm, gap in µm
@@ -17,9 +18,9 @@ Build it with `stet build -o pearls`. Then:
     ./pearls model lot.prl P0007 > P0007.obj          # for a 3D viewer
 
 `list`, `sheet` and `pairs` read only the index at the start of the catalog, so they work on a partial
-download, as in `head -c 12000 lot.prl | ./pearls pairs -`. `pack` prints the index's size, unless
-it's given `--quiet`. The exit code is 1 for input that can't be read or used, and 2 for a wrong
-command line. If output can't be written, it's 1 or 101, or 141 for a closed pipe.
+download, as in `head -c 12000 lot.prl | ./pearls pairs -`. `pack` and `lighten` print the index's
+size, unless they're given `--quiet`. The exit code is 1 for input that can't be read or used, and 2
+for a wrong command line. If output can't be written, it's 1 or 101, or 141 for a closed pipe.
 
 **Scans** are text, a pearl to a line: a one-word name, and then its radii in whole micrometers, from
 1 to 65535. `./pearls points --level 5` prints the direction of each radius, in order. The level is
@@ -78,6 +79,18 @@ at most two decimals, and `--from` has to be below `--under`.
 | `--under MM` | a size below that |
 | `--max-rings N`, `--max-dimples N` | at most that many |
 
+**A lighter copy** is an ordinary catalog, with the original's level, thresholds, pearls and sheet.
+Its radii are within its `--tolerance` of the scans, though those are gone. The original may already
+be off by its own tolerance, so `lighten` moves a radius by no more than the difference between the
+two. A pearl that this wouldn't make smaller is copied as it is, so a small step saves little or
+nothing, and it's better to copy the original than a copy. The diameters and gaps that `list` and
+`pairs` print come from the copy's own radii, so they and the pairs may differ from the original's.
+
+`lighten` refuses a tolerance that isn't above the catalog's, a catalog that's damaged, incomplete or
+from before there were sheets, and a name for the copy that's taken. On a disk that can't claim a name
+in one step, such as some shared folders, a file that's created just as the copy is saved may be lost.
+A save that's killed may leave a hidden `.saving~` file, which the next save to that name removes.
+
 **An old catalog** keeps the radii, classes and pairs that it was packed with. If it was packed before
 circled meant a groove, only packing the scans again gives it this rule. If it was packed before there
 were sheets, then `sheet`, and `pairs` with a filter or `--same-rings`, say to pack the scans again.
@@ -89,8 +102,9 @@ other. The diameter that `list` and `pairs` print is a mean, and not the size th
 
 On four cores, 10,000 sample pearls of level 5 (512 MB of text) pack into 2.5 MB in under 3 seconds.
 Their index is 0.50 MB, and pairing them takes 0.03 s. Pairing slows as sizes crowd together: 100,000
-pearls take 1 s if they're all within half a millimeter, and 45 s if they're all of one size. The
-format is described in src/catalog.stet.
+pearls take 1 s if they're all within half a millimeter, and 45 s if they're all of one size. A copy
+of the 10,000 takes about 3 s, and is 23% of the size from a tolerance of 5 to 20, or 74% from 20 to
+50. The format is described in src/catalog.stet.
 
 ## How sure it is
 The proofs take it that memory doesn't run out, and that Stet's own libraries keep their claims.
@@ -113,8 +127,16 @@ The proofs take it that memory doesn't run out, and that Stet's own libraries ke
   passes the filters, in order, and nothing else. The wording of those lines is only tested.
 - **`pack`** makes its records with the command line's tolerance and thresholds. It saves once, and
   what it saves is the file of the records that reading the scans returned. It succeeds exactly when
-  that save does, and nothing else in the program changes a file. The save goes ahead only if it finds
-  no file, an empty one or one that begins like a catalog.
+  that save does. The save goes ahead only if it finds no file, an empty one or one that begins like a
+  catalog.
+- **A copy** has its catalog's settings but for the tolerance, and every pearl under its own name, in
+  its place and with its own class and facts. If a pearl's record kept the promises under Records for
+  some scan, the copy's keeps them for that scan at the new tolerance, and so on for a copy of a copy.
+  A catalog that's been read is refused just if it's from before sheets, its tolerance is at least the
+  new one, or a record can't be decoded.
+- **`lighten`** saves the file of that copy, with the command line's tolerance, and succeeds exactly
+  when that one save does. It uses Stet's save for a name that's free, and nothing but that and
+  `pack`'s save changes a file.
 - **`model`** works from the radii in the record of the pearl that was named. The lookup that it shares
   with `unpack` gives a name its own record. Which spellings count as one name is only tested.
 - **`pairs`** prints no name twice, byte for byte, and prints the closest pair first. The two pearls
@@ -131,6 +153,7 @@ The proofs take it that memory doesn't run out, and that Stet's own libraries ke
   Each point that's judged has points to be compared with, and being within 2 steps goes both ways.
   The proofs above rest on this. There are only nine levels, and tests make each.
 - `pack` still decodes each record and compares it with the scan, though that's proved never to fail.
+  `lighten` does the same with the original's radii.
 
 **Only tested**
 - That `pack` leaves out no scan, refuses a repeated name in any spelling, and files each record,
@@ -148,5 +171,7 @@ The proofs take it that memory doesn't run out, and that Stet's own libraries ke
   filter it, and that records are small.
 - That `pack` notices a file that another program writes while it runs, and that a kill or a failing
   disk leaves the old catalog or the new one.
+- That `lighten`'s save leaves a file that's there or appears while it runs, that a kill or a failing
+  disk leaves a whole copy or none, and how small copies are.
 
 All the tests use made-up pearls, and none uses a real scanner's data.
