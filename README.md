@@ -107,45 +107,47 @@ of the 10,000 takes about 3 s, and is 23% of the size from a tolerance of 5 to 2
 50. The format is described in src/catalog.stet.
 
 ## How sure it is
-The proofs take it that memory doesn't run out, and that Stet's own libraries keep their claims.
+The proofs take it that memory doesn't run out, and that Stet's own libraries keep their claims. What's
+proved of a command is about a run that succeeds. That it accepts good input, opens the files that you
+named and hands on what it read unchanged is only tested.
 
 **Proved**
-- **Records.** Any scan, at any tolerance and thresholds, makes a record whose bytes decode to radii
-  within the tolerance, and to the scan's class and its numbers of rings and dimples. The record has
-  the class and facts that `classify --sheet` works out. Making it can't crash or hang. This covers the
-  wavelets, the coder and the touch-ups. It starts from a list of radii and ends at one.
-- **Classes** follow the table and the rule for grooves above, given the points' directions and the
-  lists of which are opposite and which are so many steps apart. Making those is only tested. A pearl
-  whose radii all differ by less than the ring depth is never circled.
-- **The four facts** follow their rules above, given the same lists, and that level 5's diameters
-  come first. A size is never over its length, and a pearl whose radii all differ by less than the
-  ring depth has no rings or dimples.
-- **The file,** old or new, gives back every record under its own name, with its own class and facts
-  and in its place, and its index alone gives the same names, classes, facts and coarse bytes. A
-  catalog that's cut short is refused, and so is an index that is.
-- **`sheet`,** if it succeeds, prints its first line and then one for each pearl of the index that
-  passes the filters, in order, and nothing else. The wording of those lines is only tested.
-- **`pack`** makes its records with the command line's tolerance and thresholds. It saves once, and
-  what it saves is the file of the records that reading the scans returned. It succeeds exactly when
-  that save does. The save goes ahead only if it finds no file, an empty one or one that begins like a
-  catalog.
-- **A copy** has its catalog's settings but for the tolerance, and every pearl under its own name, in
-  its place and with its own class and facts. If a pearl's record kept the promises under Records for
-  some scan, the copy's keeps them for that scan at the new tolerance, and so on for a copy of a copy.
-  A catalog that's been read is refused just if it's from before sheets, its tolerance is at least the
-  new one, or a record can't be decoded.
-- **`lighten`** saves the file of that copy, with the command line's tolerance, and succeeds exactly
-  when that one save does. It uses Stet's save for a name that's free, and nothing but that and
-  `pack`'s save changes a file.
-- **`model`** works from the radii in the record of the pearl that was named. The lookup that it shares
-  with `unpack` gives a name its own record. Which spellings count as one name is only tested.
+- **Records.** A record is one pearl as it's stored. Any list of radii for a whole scan, at any
+  tolerance and thresholds, makes a record without a crash or a hang. The record decodes to radii that
+  are within the tolerance, and have the scan's class and its numbers of rings and dimples. It also
+  holds the class and the four facts that `classify --sheet` works out.
+- **Classes and the four facts** follow their rules above. A size is never over its length. A pearl
+  whose radii all differ by less than the ring depth isn't circled, and has no rings or dimples. The
+  sphere's geometry, which these rules go by, is only tested.
+- **The file,** old or new, gives back every record in its place, under its own name and with its own
+  class and facts. Its index alone gives the same names, classes, facts and stored coarse levels. A
+  file that's cut short is never read as a whole catalog, or a cut index as a whole index.
+- **`sheet`** prints its first line and then one for each pearl that passes the filters, in order, and
+  nothing else. That each line shows its pearl's own name, class and facts is only tested.
+- **`pack`** makes its records with the command line's tolerance and thresholds, and saves them with
+  those settings. It saves once, and succeeds exactly when that save does. The save goes ahead only if
+  it finds no file, an empty one or one that begins like a catalog. That no scan is left out is only
+  tested.
+- **A lighter copy** has its catalog's settings but for the tolerance, and every pearl in its place,
+  under its own name and with its own class and facts. Its radii are within the new tolerance of the
+  scans, and keep the scans' classes and numbers of rings and dimples, provided that the original's
+  did at its own tolerance. So the same goes for a copy of a copy. Once a catalog has been read, a copy
+  is refused only if the catalog is from before sheets, the new tolerance isn't looser, or a record
+  can't be decoded.
+- **`lighten`** saves that copy, with the command line's tolerance. It saves once, and succeeds exactly
+  when that save does. It asks Stet to save only if the name is free, but that a file that's already
+  there is left alone is only tested.
+- **Nothing else changes a file,** apart from those two saves.
+- **`model`** works from the radii in the record of the pearl that was named. It and `unpack` find the
+  record that belongs to a name. Which spellings count as one name is only tested.
 - **`pairs`** prints no name twice, byte for byte, and prints the closest pair first. The two pearls
-  that a line names pass the filters, and have the same class in the index, and the same number of
-  rings if that was asked for. Their outlines are within the gap that was asked for. That gap is
-  exactly the largest difference between their lengths. If two pearls pass and match, at least one of
-  them gets a partner that's as close. Working out the outlines is only tested.
-- **Bytes from outside.** No bytes can crash the code that splits a catalog into records, or crash or
-  hang the code that turns a record into radii. No line can crash the parser of a scan, and its
+  of a pair pass the filters, and have the same class, a gap of at most `--within`, and the same number
+  of rings if that was asked for. If two pearls could be a pair, at least one of them gets a partner
+  that's as close. The gap is the largest difference between the two pearls' outlines, which are their
+  mean diameter, spread of diameters and taper, and not the sheet's size and length. Working out the
+  outlines is only tested.
+- **Damaged or forged input.** No bytes can crash the code that splits a catalog into records, or crash
+  or hang the code that turns a record into radii. No line can crash the parser of a scan, and its
   shortcut for four-digit radii gives the same answers as the plain way.
 
 **Checked as it runs**
@@ -162,10 +164,11 @@ The proofs take it that memory doesn't run out, and that Stet's own libraries ke
 - Reading the command line and the lines of scans, and printing radii, sizes and models.
 - That a scan that's cut short is refused. The test cuts a file at every byte.
 - The sphere's geometry, such as that the ends of a diameter are opposite, which points are so many
-  steps apart, and that rounding can't move two points across 70°. The tests try every point.
+  steps apart, that level 5's diameters come first, and that rounding can't move two points across
+  70°. The tests try every point.
 - That the rule for grooves tells rings from pits, noise and a 12 by 18 mm oval.
 - That the index's coarse bytes give the start of the pearl's radii, before any touch-ups, and the
-  lengths of the outline that's made from those. Also that a forged record can't crash that step.
+  outline that's made from those. Also that a forged record can't crash that step.
 - That the checksums catch damage. They don't stop a forger, who can work them out again.
 - That a catalog of version 1 still gives the same radii, classes and pairs, that `pairs` refuses to
   filter it, and that records are small.
