@@ -50,3 +50,51 @@ that lose data come first.
    `a.prl` and exits with 0, since it reads only the index. `lighten` refuses such a file.
 8. **A broad ring is missed.** A 10 mm ball with a smooth ring that's 3 mm wide and 0.15 mm deep is
    semi-round with no rings, so it passes `--max-rings 0`. At 1.5 mm wide, it's circled.
+
+## 2027-01-07, a second look
+**No bug was found.** This review looked where the one above didn't, and adds gaps 9 to 16.
+
+### What was tried
+- `list` and `pairs` against a separate model, in 108 runs at levels 0 to 5, with many ties, filters
+  and `--within` at both limits. The same pearl turned every way, and moved off center.
+- `model` at levels 0 to 6. Each is a closed surface that faces outward, with the radii of `unpack`.
+- Catalogs packed by three earlier commits, at six levels and three tolerances. `list`, `pairs`,
+  `unpack` and `model` print just what those commits did.
+- Named pipes, closed, slow and non-blocking streams, four signals during `pack`, and scans that are
+  cut, replaced, added to or removed while they're read. `pack` through links, and to odd file names.
+- UTF-16, commas, other line endings, names that look like options, and 5 GB of scans in one file.
+- The gaps that README.md and NOTES.md name and the first review left.
+
+### For the owner to decide
+Each was seen. Balls are 10 mm across, at level 5, with the default options unless others are given.
+
+9. **One bad bit loses a whole harvest, while `list` and `sheet` look fine.** Flip a bit 10 bytes from
+   the end of a catalog of 50 pearls. `list`, `sheet` and `pairs` print as before and exit with 0, but
+   `unpack`, `model` and `lighten` refuse it all, even the first pearl. Should README.md say to run
+   `pearls unpack lot.prl > /dev/null` before throwing scans away? Should the sound pearls be readable?
+10. **A real dimple can vanish while a false one keeps the count.** Pack 300 sample pearls at 200.
+    P0227's dimple of 94 µm comes back flat, and it gains one of 86 µm where its scan is smooth. Ten
+    pearls have a dimple in a new place. At 20, only P0032 has, where a dip just short of 80 µm takes
+    over. NOTES.md allows this, but README.md says "Rings and dimples stay", and buyers look at models.
+11. **Raising `--ring-depth` hides dimples.** A ball with a pit that's 1 mm wide and 150 µm deep has
+    one dimple. With `--ring-depth 160` it has none, and passes `--max-dimples 0`, on a sheet whose
+    first line still says `--dimple-depth 80`. Should a dimple depth below the ring depth get a warning?
+12. **Other marked pearls pass the filters for clean ones.** A smooth dent that's 3 mm wide and 150 µm
+    deep leaves a ball round, with no dimples. A pit of 400 µm inside a ring isn't counted. A whole ring
+    of 150 µm, 30° from a pole, is one dimple on a round pearl, so it passes `--max-rings 0`. At 33°
+    it's circled. README.md warns only of the pit.
+13. **A pearl that lay off center, or had a speck on it, is marked down.** A perfect ball that's 0.5 mm
+    off the scanner's center has a size of 9.94, and at 1 mm it's semi-round and 9.79. One radius
+    that's 210 µm too long makes it semi-round too. Should README.md say that scans have to be centered
+    and clean?
+14. **An oval is paired with a button.** An oval of 9.85 by 9.85 by 10.30 mm and a button of 10.15 by
+    10.15 by 9.70 mm are suggested, with a gap of 71. That follows the settled meaning of a match, but
+    nothing that `pairs` prints tells the two shapes apart.
+15. **Nothing shows that a catalog has the old ring rule.** Packed by commit 71b1652, a smooth ball
+    with 15 µm of noise is listed as circled, and one with a ring 2 mm wide as semi-round. Packed today,
+    they're round and circled. `list` prints the same first line for both catalogs. Should it warn of
+    one that's from before sheets?
+16. **Asking for many pearls in another spelling is slow.** Of 100,000 pearls named like `Récolte-0001`,
+    with the accent as a separate character, `unpack` takes 155 s to find 50,000 that are asked for
+    with a plain `é`, and 0.13 s if they're spelled as stored. I don't count it as a bug, since names
+    copied from a sheet are exact, and all of a harvest of 10,000 takes 3 s.
