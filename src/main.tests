@@ -403,6 +403,21 @@ test "whenever other data takes the catalog's place, pack leaves it there" with 
   })
 }
 
+fn needs_replace(name: Str) -> CommandResult {
+  refusal("\"{name}\" is already a catalog, so it's been left alone. To replace it, give --replace")
+}
+
+test "packing one pearl or another harvest doesn't wipe out a catalog" with scenarios {
+  with_tool(() => {
+    _ = output_of("pack - -o lot.prl", output_of("sample --count 50 --level 1"))
+    harvest = read_file_bytes("lot.prl")
+    for scanned in [output_of("unpack lot.prl P0007"), scan_line("other")] {
+      expect run_command("pack - -o lot.prl --quiet", input: scanned) == needs_replace("lot.prl")
+      expect read_file_bytes("lot.prl") == harvest
+    }
+  })
+}
+
 test "pack replaces an empty file or a partial download" with scenarios {
   size = each(0, 5, 20)
   with_tool(() => {
