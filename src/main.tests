@@ -366,40 +366,55 @@ test "scans that are written while pack is reading aren't replaced" with scenari
   })
 }
 
-// A look and a rename can't be one step, so a write between the two is lost. That's `window` of
-// the simulated disk's operations, which come after the new catalog has been written and synced.
+fn not_a_catalog_refusal(name: Str) -> CommandResult {
+  refusal("\"{name}\" exists and isn't a catalog, so it's been left alone")
+}
+
+// Runs `pack` once for each of its file operations, and writes `other` to the catalog's
+// name just before that one. A look and a rename can't be one step, so a write between the two is
+// lost. That's `window` of the operations, which come after the new catalog is written and synced.
+fn expect_left_alone(
+  start: Str,
+  window: Int,
+  options: Str,
+  other: [u8],
+  refusal_for: fn(Str) -> CommandResult,
+) {
+  write_file("scans", scan_line("new"))
+  var lost_at = List<Int>(), operation = 0, renamed_at = 0
+  loop {
+    operation += 1
+    out = "lot{operation}"
+    if start == "empty" { write_file(out, "") }
+    if start == "catalog" { _ = output_of("pack - -o {out}", scan_line("old")) }
+    (ran, write) = sim.pause_at_file_operation(
+      operation,
+      1m,
+      () => run_command("pack scans -o {out} {options}"),
+      _ => {
+        was_saved = run_command("unpack {out}").stdout == scan_line("new")
+        write_file(out, other)
+        was_saved
+      },
+    )
+
+    was_saved = write else break
+    if not was_saved { renamed_at = operation }
+    if read_file_bytes(out) != some(copy other) {
+      lost_at.push(operation)
+    } else if not was_saved {
+      expect ran == refusal_for(out)
+    }
+  }
+
+  expect renamed_at > max(window, 4)
+  expect lost_at.filter(lost => not (renamed_at - window < lost <= renamed_at)) == []
+}
+
 test "whenever other data takes the catalog's place, pack leaves it there" with scenarios {
   (start, window) = each(("missing", 4), ("empty", 5), ("catalog", 5))
   with_tool(() => {
-    write_file("scans", scan_line("new"))
-    var lost_at = List<Int>(), operation = 0, renamed_at = 0
-    loop {
-      operation += 1
-      out = "lot{operation}"
-      if start == "empty" { write_file(out, "") }
-      if start == "catalog" { _ = output_of("pack - -o {out}", scan_line("old")) }
-      (ran, write) = sim.pause_at_file_operation(
-        operation,
-        1m,
-        () => run_command("pack scans -o {out}"),
-        _ => {
-          was_saved = run_command("unpack {out}").stdout == scan_line("new")
-          write_file(out, "accounts")
-          was_saved
-        },
-      )
-
-      was_saved = write else break
-      if not was_saved { renamed_at = operation }
-      if read_file_bytes(out) != some(copy "accounts".bytes) {
-        lost_at.push(operation)
-      } else if not was_saved {
-        expect ran == refusal("\"{out}\" exists and isn't a catalog, so it's been left alone")
-      }
-    }
-
-    expect renamed_at > window
-    expect lost_at.filter(lost => not (renamed_at - window < lost <= renamed_at)) == []
+    expect_left_alone(start, window, "", "accounts", out => not_a_catalog_refusal(out))
   })
 }
 
@@ -415,6 +430,32 @@ test "packing one pearl or another harvest doesn't wipe out a catalog" with scen
       expect run_command("pack - -o lot.prl --quiet", input: scanned) == needs_replace("lot.prl")
       expect read_file_bytes("lot.prl") == harvest
     }
+  })
+}
+
+// It begins with some of a catalog, or none, and goes on with anything.
+test "without --replace, pack replaces a file just if it's empty" (kept: u8, rest: List<u8>)
+    with scenarios {
+  with_tool(() => {
+    _ = output_of("pack - -o old", scan_line("old"))
+    held = concat([(read_file_bytes("old") else panic("it was packed")).first_items(kept), rest])
+    write_file("lot", held)
+    ran = run_command("pack - -o lot", input: scan_line("new"))
+    if held.is_empty() {
+      expect output_of("unpack lot") == scan_line("new")
+    } else {
+      expect read_file_bytes("lot") == held
+      is_catalog = held.starts_with("PRLS\u{1}") or held.starts_with("PRLS\u{2}")
+      expect ran == if is_catalog { needs_replace("lot") } else { not_a_catalog_refusal("lot") }
+    }
+  })
+}
+
+// A free name can be claimed in one step, so there's no instant in which a write to it is lost.
+test "without --replace, whenever a catalog turns up, pack leaves it there" with scenarios {
+  (start, window) = each(("missing", 0), ("empty", 5))
+  with_tool(() => {
+    expect_left_alone(start, window, "", old_catalog(), out => needs_replace(out))
   })
 }
 
