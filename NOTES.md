@@ -27,6 +27,8 @@ as it is for very flat or long pearls.
 11. The sheet shows every pearl that passes my filters, and no line or pair names one that doesn't.
 12. A lighter copy has every pearl of the catalog, under its own name and in the same order.
 13. Making a copy never changes or replaces a file that was already there.
+14. Unless I say `--replace`, packing never replaces a file that has anything in it. But what another
+    program writes to an empty file, in the instant before the catalog takes its place, can't be seen.
 
 ## Other rules
 - The coarse levels are 0 to 2. Outlines, gaps and listed diameters come from their decoded radii, so
@@ -37,9 +39,8 @@ as it is for very flat or long pearls.
 - A line with no ending is refused for that, whatever else is wrong with it. A carriage return alone
   is neither an ending nor a blank.
 - A byte-order mark at the start of a line of scans is dropped, so files of scans can be joined.
-- `pack` replaces a catalog or an empty file, and refuses to replace anything else. A catalog is a
-  file that begins with `PRLS` and a byte of 1 or 2, even if the rest is damaged or missing. It
-  goes by what's there as it saves. Only another program's write in the instant before is lost.
+- To `pack`, a catalog is a file that begins with `PRLS` and a byte of 1 or 2, even if the rest is
+  damaged or missing. Its refusal of any other file doesn't mention `--replace`, which wouldn't help.
 - Once the new catalog is saved, `pack` or `lighten` exits with 0, and only warns if its summary can't
   be printed. If it's killed just as the save ends, the whole new catalog may be in place.
 - `lighten` refuses an empty file, a folder or a link as COPY too. If the disk fails just after the

@@ -22,6 +22,11 @@ download, as in `head -c 12000 lot.prl | ./pearls pairs -`. `pack` and `lighten`
 size, unless they're given `--quiet`. The exit code is 1 for input that can't be read or used, and 2
 for a wrong command line. If output can't be written, it's 1 or 101, or 141 for a closed pipe.
 
+**`pack`** saves to a free name or an empty file. It replaces a catalog, even a damaged one, only if
+it's given `--replace`, and never replaces anything else. It goes by what's there as it saves, but what
+another program writes in the instant before may be lost. That can't happen to a name that's free when
+there's no `--replace`, on a disk that can claim a name in one step.
+
 **Scans** are text, a pearl to a line: a one-word name, and then its radii in whole micrometers, from
 1 to 65535. `./pearls points --level 5` prints the direction of each radius, in order. The level is
 how many times the solid was subdivided, from 0 (12 points) to 8 (655,362), and is the same for a
@@ -125,9 +130,9 @@ named and hands on what it read unchanged is only tested.
 - **`sheet`** prints its first line and then one for each pearl that passes the filters, in order, and
   nothing else. That each line shows its pearl's own name, class and facts is only tested.
 - **`pack`** makes its records with the command line's tolerance and thresholds, and saves them with
-  those settings. It saves once, and succeeds exactly when that save does. The save goes ahead only if
-  it finds no file, an empty one or one that begins like a catalog. That no scan is left out is only
-  tested.
+  those settings. It saves once, and succeeds exactly when that save does. Either it asks Stet to save
+  only if the name is free, or the save goes ahead only if it finds no file, an empty one or, with
+  `--replace`, one that begins like a catalog. That no scan is left out is only tested.
 - **A lighter copy** has its catalog's settings but for the tolerance, and every pearl in its place,
   under its own name and with its own class and facts. Its radii are within the new tolerance of the
   scans, and keep the scans' classes and numbers of rings and dimples, provided that the original's

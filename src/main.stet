@@ -41,6 +41,7 @@ type Command =
 data Pack {
   out: cli.File,              // the catalog to write
   tolerance: Tolerance = 20,  // how many micrometers a radius may be off
+  replace: Bool,              // replace a catalog that's already there
   quiet: Bool,                // print no summary
 }
 
@@ -77,7 +78,14 @@ Classify is cli.Cli
 Points is cli.Cli
 Sample is cli.Cli
 
-fn pack(input: Path?, out: Path, tolerance: Tolerance, thresholds: Thresholds, is_quiet: Bool) {
+fn pack(
+  input: Path?,
+  out: Path,
+  tolerance: Tolerance,
+  thresholds: Thresholds,
+  may_replace: Bool,
+  is_quiet: Bool,
+) {
   claim never uses files except [files.read, save_catalog]
   claim save_catalog.calls.size <= 1
   claim succeeds == (save_catalog returned _)
@@ -86,15 +94,18 @@ fn pack(input: Path?, out: Path, tolerance: Tolerance, thresholds: Thresholds, i
   }
 
   // What's saved is the file of just the records that `harvest.map` returned.
-  claim before save_catalog(path, bytes) {
-    path == out and any harvest.map<Record>(_, _) returned packed {
+  claim before save_catalog(path, bytes, replaces) {
+    path == out and replaces == may_replace and any harvest.map<Record>(_, _) returned packed {
       settings = Settings { level: packed.0, tolerance, thresholds }
       bytes == catalog.file_bytes(Catalog { settings, records: packed.1 })
     }
   }
 
   // The save would refuse this too, but only after all the scans had been read.
-  if holds_other_data(out) { fail not_a_catalog(out) }
+  if io.stat(out) is some(stat) {
+    if stat.kind is not :file { fail not_a_catalog(out) }
+    check_replaceable(out, io.reader(out).next() else [], may_replace)
+  }
 
   (level, records) = harvest.map(io.reader_or_stdin(input), (grid, scan) => {
     record.pack(grid, scan.radii, tolerance, thresholds)
@@ -103,7 +114,7 @@ fn pack(input: Path?, out: Path, tolerance: Tolerance, thresholds: Thresholds, i
   count = records.size
   file = catalog.encode(Catalog { settings: Settings { level, tolerance, thresholds }, records })
   index_size = catalog.index_end(file)
-  save_catalog(out, file)
+  save_catalog(out, file, may_replace)
   if not is_quiet { print_summary(count, file.size, index_size) }
 }
 
@@ -116,37 +127,56 @@ fn print_summary(count: Size, size: Size, index_size: Size) {
   }
 }
 
-// A catalog can't bring back the scans, so a slip on the command line mustn't replace them. This
-// goes by what's there as it saves, since the file may have been filled while `pack` was reading.
-fn save_catalog(out: Path, file: [u8]) {
-  claim never uses files except [io.update]
-  claim io.update.calls.size <= 1
-  claim succeeds == (io.update returned _)
-  claim before io.update(path, _, _, _) { path == out }
+// A catalog can't bring back the scans, and may be all that's left of them, so a slip on the
+// command line mustn't replace either. This goes by what's there as it saves, since the file may
+// have been filled while `pack` was reading.
+fn save_catalog(out: Path, file: [u8], may_replace: Bool) {
+  claim never uses files except [io.save_new, io.update]
+  claim io.save_new.calls.size <= 1 and io.update.calls.size <= 1
+  claim succeeds == (io.save_new returned _ or io.update returned _)
+  claim before io.save_new(path, bytes, _) {
+    path == out and bytes == file and io.update never called
+  }
+
+  claim before io.update(path, _, _, _) { path == out and not (io.save_new returned _) }
+
+  // An update would lose a file that takes a free name in the instant before its rename.
+  if not may_replace and save_if_free(out, file) { return }
 
   io.update(out, had => {
     claim if had is some(bytes) and bytes.size > 0 {
-      succeeds == (bytes.starts_with("PRLS\u{1}") or bytes.starts_with("PRLS\u{2}"))
+      succeeds
+        == (may_replace and (bytes.starts_with("PRLS\u{1}") or bytes.starts_with("PRLS\u{2}")))
     } else {
       succeeds
     }
 
     claim if succeeds { result == file }
 
-    if not may_replace(had else []) { fail not_a_catalog(out) }
+    check_replaceable(out, had else [], may_replace)
     copy file
   })
 }
 
-fn may_replace(start: [u8]) -> Bool { start.is_empty() or catalog.has_signature(start) }
+// Returns false if the name is taken, even by an empty file or a link.
+fn save_if_free(out: Path, file: [u8]) -> Bool {
+  io.save_new(out, file) catch io.Error { reason: :exists, .. } { return false }
+  true
+}
+
+// `start` is the first bytes of the file.
+fn check_replaceable(out: Path, start: [u8], may_replace: Bool) {
+  if start.is_empty() { return }
+  if not catalog.has_signature(start) { fail not_a_catalog(out) }
+  if not may_replace {
+    fail error.other(
+      "{out} is already a catalog, so it's been left alone. To replace it, give --replace"
+    )
+  }
+}
 
 fn not_a_catalog(out: Path) -> error.Error {
   error.other("{out} exists and isn't a catalog, so it's been left alone")
-}
-
-fn holds_other_data(path: Path) -> Bool {
-  stat = io.stat(path) else return false
-  stat.kind is not :file or not may_replace(io.reader(path).next() else [])
 }
 
 fn read_catalog(input: Path?) -> Catalog { catalog.decode(io.reader_or_stdin(input).read_all()) }
@@ -380,8 +410,11 @@ fn print_samples(options: Sample) {
 }
 
 fn run(command: Command) {
-  claim before pack(_, _, tolerance, thresholds, _) {
-    command is :pack(_, options, given) and tolerance == options.tolerance and thresholds == given
+  claim before pack(_, _, tolerance, thresholds, may_replace, _) {
+    command is :pack(_, options, given)
+      and tolerance == options.tolerance
+      and thresholds == given
+      and may_replace == options.replace
   }
 
   claim before lighten(_, _, tolerance, _) {
@@ -395,8 +428,14 @@ fn run(command: Command) {
   }
 
   match command {
-    :pack(input, options, thresholds) =>
-      pack(input.path(), options.out.path(), options.tolerance, thresholds, options.quiet)
+    :pack(input, options, thresholds) => pack(
+      input.path(),
+      options.out.path(),
+      options.tolerance,
+      thresholds,
+      options.replace,
+      options.quiet,
+    )
     :lighten(input, options) =>
       lighten(input.path(), options.out.path(), options.tolerance, options.quiet)
     :unpack(input, names) => unpack(input.path(), names)

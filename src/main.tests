@@ -63,7 +63,7 @@ test "classify uses the farm's thresholds" with scenarios {
 fn class_printed(radii: [Radius], options: Str = "") -> Text {
   scan = scans.format("a", radii)
   printed = output_of("classify - {options}", scan)
-  _ = output_of("pack - -o lot {options}", scan)
+  _ = output_of("pack - -o lot --replace {options}", scan)
   expect output_of("list lot").lines()[1].starts_with(printed.trim_end())
   expect output_of("classify - {options}", output_of("unpack lot")) == printed
   printed.trim_end().trim_prefix("a ")
@@ -309,7 +309,8 @@ test "pack --quiet saves the same catalog with no summary, and still reports a r
     _ = output_of("pack - -o loud", scan_line("a"))
     expect output_of("pack - -o lot --quiet", scan_line("a")) == ""
     expect read_file_bytes("lot") == read_file_bytes("loud")
-    expect run_command("pack - -o lot --quiet") == refusal("there are no scans in the input")
+    expect run_command("pack - -o lot --quiet --replace")
+      == refusal("there are no scans in the input")
   })
 }
 
@@ -326,22 +327,27 @@ test "unpack refuses what isn't a whole catalog" with scenarios {
 }
 
 test "a pack that's refused leaves the scans and the old catalog alone" with scenarios {
+  option = each("", "--replace")
   with_tool(() => {
     write_file("scans", scan_line("a"))
-    expect run_command("pack scans -o scans")
+    expect run_command("pack scans -o scans {option}")
       == refusal("\"scans\" exists and isn't a catalog, so it's been left alone")
     expect read_file("scans") == scan_line("a")
     _ = output_of("pack scans -o lot")
-    expect run_command("pack - -o lot", input: scan_line("b") + scan_line("c", 0)).exit_code == 1
+    expect run_command(
+      "pack - -o lot {option}",
+      input: scan_line("b") + scan_line("c", 0),
+    ).exit_code == 1
     expect output_of("unpack lot") == scan_line("a")
   })
 }
 
 test "scans aren't mistaken for a catalog, whatever the first pearl is named" with scenarios {
   scanned = each(scan_line("PRLS-001"), scan_line("PRLS"), scan_line("PRLS").replace(" ", "\t"))
+  option = each("", "--replace")
   with_tool(() => {
     write_file("scans", scanned)
-    expect run_command("pack scans -o scans")
+    expect run_command("pack scans -o scans {option}")
       == refusal("\"scans\" exists and isn't a catalog, so it's been left alone")
     expect read_file("scans") == scanned
     for name in ["PRLS\u{1}", "PRLS\u{2}"] {
@@ -352,9 +358,10 @@ test "scans aren't mistaken for a catalog, whatever the first pearl is named" wi
 
 // This is `scanner | tee scans | pearls pack - -o scans`.
 test "scans that are written while pack is reading aren't replaced" with scenarios {
+  option = each("", "--replace")
   with_tool(() => {
     write_file("scans", "")
-    packing = start_command("pack - -o scans")
+    packing = start_command("pack - -o scans {option}")
     _ = tasks.sleep(1s)
     write_file("scans", scan_line("a"))
     packing.type_text(scan_line("a"))
@@ -412,9 +419,16 @@ fn expect_left_alone(
 }
 
 test "whenever other data takes the catalog's place, pack leaves it there" with scenarios {
-  (start, window) = each(("missing", 4), ("empty", 5), ("catalog", 5))
+  (start, window, option) = each(
+    ("missing", 0, ""),
+    ("empty", 5, ""),
+    ("missing", 4, "--replace"),
+    ("empty", 5, "--replace"),
+    ("catalog", 5, "--replace"),
+  )
+
   with_tool(() => {
-    expect_left_alone(start, window, "", "accounts", out => not_a_catalog_refusal(out))
+    expect_left_alone(start, window, option, "accounts", out => not_a_catalog_refusal(out))
   })
 }
 
@@ -459,12 +473,12 @@ test "without --replace, whenever a catalog turns up, pack leaves it there" with
   })
 }
 
-test "pack replaces an empty file or a partial download" with scenarios {
+test "pack --replace replaces an empty file or a partial download" with scenarios {
   size = each(0, 5, 20)
   with_tool(() => {
     _ = output_of("pack - -o lot", scan_line("old"))
     write_file("lot", (read_file_bytes("lot") else panic("it was packed"))[..size])
-    _ = output_of("pack - -o lot", scan_line("new"))
+    _ = output_of("pack - -o lot --replace", scan_line("new"))
     expect output_of("unpack lot") == scan_line("new")
   })
 }
@@ -473,17 +487,36 @@ test "whatever fails, the catalog is the old one or the new one" with scenarios 
   with_tool(() => {
     _ = output_of("pack - -o lot", scan_line("old"))
     write_file("scans", scan_line("new"))
+    check_all_or_nothing("pack scans -o lot --replace", reads: ["unpack lot"])
+  })
+}
+
+test "whatever fails, a free name or an empty file gets a whole catalog or none" with scenarios {
+  is_free = each(true, false)
+  with_tool(() => {
+    if not is_free { write_file("lot", "") }
+    write_file("scans", scan_line("new"))
     check_all_or_nothing("pack scans -o lot", reads: ["unpack lot"])
   })
 }
 
 test "two commands at once act as if one ran after the other" with scenarios {
-  other = each("pack second -o lot", "unpack lot")
+  other = each("pack second -o lot --replace", "pack second -o lot", "unpack lot")
   with_tool(() => {
     write_file("first", scan_line("a"))
     write_file("second", scan_line("b"))
     _ = output_of("pack - -o lot", scan_line("old"))
-    check_concurrent("pack first -o lot", other)
+    check_concurrent("pack first -o lot --replace", other)
+  })
+}
+
+test "two packs that race for a free name or an empty file act as if one ran first" with scenarios {
+  (is_free, option) = (each(true, false), each("", "--replace"))
+  with_tool(() => {
+    if not is_free { write_file("lot", "") }
+    write_file("first", scan_line("a"))
+    write_file("second", scan_line("b"))
+    check_concurrent("pack first -o lot", "pack second -o lot {option}")
   })
 }
 
@@ -610,7 +643,7 @@ test "an old catalog keeps its radii, classes and pairs, until it's packed again
     expect output_of("unpack lot groove").bytes
       == scans.format("groove", dipped_ball(3, [0, 1, 16, 52, 55, 161, 634]))
 
-    _ = output_of("pack - -o lot -t 0", output_of("unpack lot"))
+    _ = output_of("pack - -o lot -t 0 --replace", output_of("unpack lot"))
     expect output_of("list lot").lines()[1..]
       == ["pits-a round 10.00", "pits-b round 10.02", "groove circled 10.00", "ball round 10.04"]
   })
@@ -722,7 +755,9 @@ test "a sheet has the scans' own facts, and needs only the index" with scenarios
   ]
 
   with_tool(() => {
-    expect output_of("pack - -o lot --tolerance 400 --quiet", scans_of(cases.sheet_lot())) == ""
+    write_file("lot.txt", scans_of(cases.sheet_lot()))
+    expect output_of("pack lot.txt -o lot --tolerance 0 --quiet") == ""
+    expect output_of("pack lot.txt -o lot --tolerance 400 --quiet --replace") == ""
     expect output_of("sheet lot").lines() == expected
     file = read_file_bytes("lot") else panic("it was packed")
     end = catalog.index_end(file)
@@ -760,7 +795,7 @@ test "an old catalog has no sheet until it's packed again" with scenarios {
   with_tool(() => {
     write_file("lot", old_catalog())
     expect run_command("sheet lot") == no_facts()
-    _ = output_of("pack - -o lot", scan_line("a"))
+    _ = output_of("pack - -o lot --replace", scan_line("a"))
     expect output_of("sheet lot").lines()[1..] == ["a round 10.00 10.00 0 0"]
   })
 }
@@ -1034,7 +1069,12 @@ test "whatever fails, there's a whole copy or none, and the catalog is as it was
 }
 
 test "a copy and another command at once act as if one ran after the other" with scenarios {
-  other = each("lighten lot -o copy -t 60", "pack scans -o lot", "pack scans -o copy")
+  other = each(
+    "lighten lot -o copy -t 60",
+    "pack scans -o lot --replace",
+    "pack scans -o copy",
+    "pack scans -o copy --replace",
+  )
   with_tool(() => {
     write_file("scans", scan_line("b"))
     _ = output_of("pack - -o lot", scan_line("a"))

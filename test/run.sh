@@ -23,7 +23,7 @@ check_lot() {
 
 # Packs `scans` as `lot`, and checks it. It takes the same.
 round_trip() {
-  "$PROGRAM" pack scans -o lot -t "$@"
+  "$PROGRAM" pack scans -o lot --replace -t "$@"
   check_lot "$@"
 }
 
@@ -69,6 +69,15 @@ for taken in folder link; do
 done
 test ! -e nowhere
 
+echo "A catalog's name that's a link, to nothing and then to a catalog"
+"$PROGRAM" pack scans -o link
+cmp nowhere again
+status=0
+"$PROGRAM" unpack link P0007 | "$PROGRAM" pack - -o link 2> refusal || status=$?
+test "$status" -eq 1
+grep -q -e --replace refusal
+cmp nowhere again
+
 echo 'A tolerance that would blur the classes'
 round_trip 400 --round 1 --ring-depth 25 --dimple-depth 50
 
@@ -79,14 +88,14 @@ echo "A file that's cut inside its last radius"
 head -c "$(($(wc -c < scans) - 3))" scans > cut
 cp lot before
 status=0
-"$PROGRAM" pack cut -o lot > printed 2> refusal || status=$?
+"$PROGRAM" pack cut -o lot --replace > printed 2> refusal || status=$?
 test "$status" -eq 1
 test ! -s printed
 grep -q 'line 500: .*no line ending' refusal
 cmp lot before
 
 echo 'The size of 10,000 pearls, which may be 15% over what it was before sheets, and its index 20%'
-"$PROGRAM" sample --count 10000 | "$PROGRAM" pack - -o lot > summary
+"$PROGRAM" sample --count 10000 | "$PROGRAM" pack - -o lot --replace > summary
 test "$(wc -c < lot)" -le "$((2397942 * 115 / 100))"
 test "$(awk '{ print $NF }' summary)" -le "$((441161 * 120 / 100))"
 
@@ -108,7 +117,7 @@ test "$("$PROGRAM" model lot P0002 | grep -c '^v ')" -eq 655362
 test "$("$PROGRAM" points --level 8 | sort -u | wc -l)" -eq 655362
 
 echo 'Pairs from a large harvest'
-"$PROGRAM" sample --count 100000 --level 2 | "$PROGRAM" pack - -o lot > summary
+"$PROGRAM" sample --count 100000 --level 2 | "$PROGRAM" pack - -o lot --replace > summary
 "$PROGRAM" pairs lot > pairs
 test "$(wc -l < pairs)" -gt 45000
 test -z "$(awk '{ print $1; print $2 }' pairs | sort | uniq -d)"
