@@ -215,6 +215,34 @@ test "wherever a file is cut, only whole scans are packed or classified" with sc
   })
 }
 
+fn scan_in_comment(line: Int) -> CommandResult {
+  refusal("line {line}: this begins with #, as a comment does, but it looks like a scan")
+}
+
+test "a scan that would be taken for a comment is refused by its line" with scenarios {
+  command = each("pack - -o lot.prl --quiet", "classify -", "classify - --sheet")
+  (a, b, c) = (" 5000".repeat(12), " 5100".repeat(12), " 5200".repeat(12))
+  (input, line) =
+    each(("P0001{a}\n#12{b}\nP0003{c}\n", 2), ("a{a}\n\n# end of tray 1" + "b{b}\nc{c}\n", 3))
+
+  with_tool(() => {
+    expect run_command(command, input: input) == scan_in_comment(line)
+    expect read_file_bytes("lot.prl") is none
+  })
+}
+
+test "other comments are skipped, though they have numbers" with scenarios {
+  input = "# trays 1 2 3 4 5 6 7 8 9 10 11\n"
+    + "a{" 5000".repeat(12)}\n"
+    + "# 1 2 3 4 5 6 7 8 9 10 11 12 are done\n"
+    + "#1 2 3 4 5 6 7 8 9 10 11 12\n"
+    + "b{" 5100".repeat(12)}\n"
+    + "# end of tray 1"
+  with_tool(() => {
+    expect output_of("classify -", input) == "a round\nb round\n"
+  })
+}
+
 // One program writes an accented letter as one character, and another as a letter and its accent.
 test "a pearl can't be entered twice by writing its accent another way" with scenarios {
   with_tool(() => {
