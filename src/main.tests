@@ -243,6 +243,72 @@ test "other comments are skipped, though they have numbers" with scenarios {
   })
 }
 
+table Lead   | chars: Str {
+  nothing    | ""
+  blanks     | " \t"
+  mark       | "\u{feff}"
+  hash       | "#"
+  blank_hash | " # "
+  comment    | "# end of tray 1"
+}
+
+table Gap | chars: Str {
+  space   | " "
+  tab     | "\t"
+  wide    | " \t "
+}
+
+// `leads` are what comes before the name, such as the unended last line of the file before.
+data WrittenScan { leads: List<Lead>, gap: Gap, has_last_gap: Bool, has_crlf: Bool }
+
+test "however scans are named or joined, pack stores them all or refuses" (
+  written: [WrittenScan; 3],
+  level: SmallLevel,
+) with scenarios {
+  radii =
+    List.filled_by(written.size, i => List.filled(sphere.point_count(level), Radius(5000 + u16(i))))
+  var input = ""
+  for i, scan in written {
+    input.add("{scan.leads.map(lead => lead.chars).join("")}P{i}")
+    for radius in radii[i] { input.add("{scan.gap.chars}{radius}") }
+    if scan.has_last_gap { input.add(scan.gap.chars) }
+    input.add(if scan.has_crlf { "\r\n" } else { "\n" })
+  }
+
+  with_tool(() => {
+    ran = run_command("pack - -o lot -t 0", input: input)
+    if ran.exit_code == 0 {
+      expect output_of("unpack lot").lines().map(line => scans.parse(line).radii) == radii
+    } else {
+      expect ran.exit_code == 1 and read_file_bytes("lot") is none
+
+      // A mark between blanks is a word, and so makes a bad line too.
+      expect written.any(scan => scan.leads.any(lead => lead.chars.contains("#") or lead is :mark))
+    }
+  })
+}
+
+// Only spaces and tabs separate words, and digits needn't make a radius.
+test "a comment is refused just if its last twelve words, after its first, are digits"
+    with scenarios {
+  numbers = ["5000", "0", "007", "65536", "9".repeat(30)]
+  (first, gap, ending) = each(("#", " ", "\n"), (" #12", "\t", " \r\n"), ("#", " \t ", ""))
+  with_tool(() => {
+    for (count, odd_word) in [(11, "7"), (12, "7"), (12, "-7"), (13, "7.0"), (14, "7\r7")] {
+      for odd_at in 0..count {
+        var words = List.filled_by(count, i => numbers[i % numbers.size])
+        words[odd_at] = odd_word
+        input = "{scan_line("a")}{first}{gap}{words.join(gap)}{ending}"
+        if count >= 12 and (odd_word == "7" or odd_at < count - 12) {
+          expect run_command("classify -", input: input) == scan_in_comment(2)
+        } else {
+          expect output_of("classify -", input) == "a round\n"
+        }
+      }
+    }
+  })
+}
+
 // One program writes an accented letter as one character, and another as a letter and its accent.
 test "a pearl can't be entered twice by writing its accent another way" with scenarios {
   with_tool(() => {
