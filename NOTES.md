@@ -29,6 +29,7 @@ as it is for very flat or long pearls.
 13. Making a copy never changes or replaces a file that was already there.
 14. Unless I say `--replace`, packing never replaces a file that has anything in it. But what another
     program writes to an empty file, in the instant before the catalog takes its place, can't be seen.
+15. When `pack` succeeds, every line that ends in a whole scan's radii after a name is in the catalog.
 
 ## Other rules
 - The coarse levels are 0 to 2. Outlines, gaps and listed diameters come from their decoded radii, so
@@ -36,8 +37,9 @@ as it is for very flat or long pearls.
 - `pack` and `classify` refuse the whole input if it has no scans, a bad line or a repeated name.
 - Two names are the same if they differ only in how an accent is written, or in invisible characters.
   Capitals count. A name is stored as it was spelled, and can be asked for by any such spelling.
-- A line with no ending is refused for that, whatever else is wrong with it. A carriage return alone
-  is neither an ending nor a blank.
+- A scan's line with no ending is refused for that, whatever else is wrong with it. A comment that
+  looks like a scan is refused for that, with an ending or without. Only spaces and tabs part words,
+  and a carriage return alone is neither an ending nor a blank.
 - A byte-order mark at the start of a line of scans is dropped, so files of scans can be joined.
 - To `pack`, a catalog is a file that begins with `PRLS` and a byte of 1 or 2, even if the rest is
   damaged or missing. Its refusal of any other file doesn't mention `--replace`, which wouldn't help.

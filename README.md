@@ -30,10 +30,14 @@ there's no `--replace`, on a disk that can claim a name in one step.
 **Scans** are text, a pearl to a line: a one-word name, and then its radii in whole micrometers, from
 1 to 65535. `./pearls points --level 5` prints the direction of each radius, in order. The level is
 how many times the solid was subdivided, from 0 (12 points) to 8 (655,362), and is the same for a
-whole file. Blank lines and those that begin with `#` are skipped. Every scan's line has to end in a
-line feed, or `pack` and `classify` refuse the whole file, since it may be cut short. A last line
-that's blank or a comment needs no ending. A cut exactly between two lines can't be noticed, and nor
-can one in a comment or among the blanks that begin a line.
+whole file. Blank lines are skipped, as are comments, which begin with `#`. Every scan's line has to
+end in a line feed, or `pack` and `classify` refuse the whole file, since it may be cut short. A last
+line that's blank or a comment needs no ending. A cut exactly between two lines can't be noticed, and
+nor can one in a comment or among the blanks that begin a line.
+
+A name can't begin with `#`, and a scan can't be commented out. If a comment has twelve or more words
+after its first, and the last twelve are all digits, then it looks like a scan, and `pack` and
+`classify` refuse the whole file.
 
 **Classes** follow the farm's thresholds, which are options of `pack` and `classify`. The first row
 that fits applies. Variation is the widest diameter less the narrowest, as a share of the narrowest.
@@ -168,6 +172,7 @@ named and hands on what it read unchanged is only tested.
   that `list` and `classify` print each pearl's own class, and `classify --sheet` its own facts.
 - Reading the command line and the lines of scans, and printing radii, sizes and models.
 - That a scan that's cut short is refused. The test cuts a file at every byte.
+- That a comment that looks like a scan is refused, and that other comments are skipped.
 - The sphere's geometry, such as that the ends of a diameter are opposite, which points are so many
   steps apart, that level 5's diameters come first, and that rounding can't move two points across
   70°. The tests try every point.

@@ -9,6 +9,7 @@ const byte_order_mark = "\u{feff}"
 
 pub type Problem =
   | no_line_ending
+  | scan_in_comment
   | malformed(scans.Malformed)
   | other_level(Level, first: Level)
   | repeated_name(Name)
@@ -20,6 +21,8 @@ pub BadScan is Shown {
   fn text(self) -> LogLine {
     match @problem {
       :no_line_ending => "line {@line}: this line has no line ending, so the file may be cut short"
+      :scan_in_comment =>
+        "line {@line}: this begins with #, as a comment does, but it looks like a scan"
       :malformed(reason) => "line {@line}: {reason}"
       :other_level(level, first) =>
         "line {@line}: this scan has level {level}, and the first has level {first}"
@@ -48,7 +51,11 @@ fn Lines.next(edit self) -> Line? {
     var marks_end: Size = 0
     while bytes[marks_end..].starts_with(byte_order_mark) { marks_end += byte_order_mark.size }
     bytes.remove_range(0, marks_end)
-    if scans.is_ignored(bytes) { continue }
+    if scans.is_ignored(bytes) {
+      // It could be a scan that's named like #12, or was joined to a comment that had no ending.
+      if scans.ends_like_scan(bytes) { fail BadScan { line: @count, problem: :scan_in_comment } }
+      continue
+    }
 
     // What's left of a line that was cut may still look like a scan.
     if not has_ending { fail BadScan { line: @count, problem: :no_line_ending } }

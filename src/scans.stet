@@ -48,6 +48,19 @@ pub fn is_ignored(line: [u8]) -> Bool {
   start == line.size or line[start] == '#'
 }
 
+// Whether a line has twelve or more words after its first, and the last twelve are all digits.
+// That's so of a scan of any level, whatever has been put in front of it.
+pub fn ends_like_scan(line: [u8]) -> Bool {
+  var rest = line.trim_chars(blanks)
+  for _ in 0..sphere.point_count(0) {
+    gap = rest.find_last_where(c => not c.is_digit()) else return false
+    if not blanks.has(rest[gap]) { return false }
+    rest = rest[..gap].trim_end_chars(blanks)
+  }
+
+  true
+}
+
 pub fn parse_name(word: [u8]) -> Name? { Name.of(try word.utf8()) }
 
 pub fn parse(line: [u8]) -> Scan {
