@@ -1175,3 +1175,33 @@ test "a copy and another command at once act as if one ran after the other" with
     check_concurrent("lighten lot -o copy -t 50", other)
   })
 }
+
+const leftover = ".lot.prl.dd66864501e82810.saving~"
+
+fn rename_first(name: Str) -> CommandResult {
+  refusal(
+    "\"{name}\" is named like a save's leftover, which a later save may remove, so rename it first"
+  )
+}
+
+test "lighten refuses a killed save's leftover until it's renamed" with scenarios {
+  out = each("lot.prl", "other.prl")
+  with_tool(() => {
+    _ = output_of("pack - -o renamed -t 5", scan_line("a"))
+    file = read_file_bytes("renamed") else panic("it was packed")
+    write_file(leftover, file)
+    ran = run_command("lighten {leftover} -o {out} -t 50")
+    expect read_file_bytes(leftover) == file
+    expect ran == rename_first(leftover) and read_file_bytes(out) is none
+    _ = output_of("lighten renamed -o {out} -t 50")
+  })
+}
+
+test "a catalog that's only hidden, or has saving~ in its name, can be lightened" with scenarios {
+  name = each(".lot.prl", "lot.saving~", "{leftover}.prl", "{leftover}/lot", ".partial-tree-of-a")
+  with_tool(() => {
+    _ = output_of("pack - -o lot", scan_line("a"))
+    write_file(name, read_file_bytes("lot") else panic("it was packed"))
+    _ = output_of("lighten {name} -o copy -t 50")
+  })
+}
