@@ -3,8 +3,8 @@ import codec
 import crc
 import sim
 import server/scenarios {
-  CommandResult, check_all_or_nothing, check_concurrent, read_file, read_file_bytes, run_command,
-  start_command, write_file,
+  CommandResult, check_all_or_nothing, check_concurrent, main_host, read_file, read_file_bytes,
+  run_command, start_command, write_file,
 }
 import tasks
 import ./cases { dipped_ball, ringed_ball }
@@ -1203,5 +1203,42 @@ test "a catalog that's only hidden, or has saving~ in its name, can be lightened
     _ = output_of("pack - -o lot", scan_line("a"))
     write_file(name, read_file_bytes("lot") else panic("it was packed"))
     _ = output_of("lighten {name} -o copy -t 50")
+  })
+}
+
+fn all_files() -> Map<Text, List<u8>> { main_host().edit_disk(disk => copy disk.files) }
+
+// This goes by what's on the disk, and not by how Stet names its hidden files today.
+test "wherever a save is killed, lightening what it left changes no file" with scenarios {
+  command = each("pack trays/scans", "pack trays/scans --replace", "lighten lot -t 30")
+  folder = each("", "trays/")
+  with_tool(() => {
+    write_file("trays/scans", scan_line("a"))
+    _ = output_of("pack trays/scans -o lot")
+    var operation = 0, whole_leftovers = 0
+    loop {
+      operation += 1
+      (out, earlier) = ("{folder}lot{operation}", all_files())
+      (_, killed) = sim.pause_at_file_operation(
+        operation,
+        1m,
+        () => run_command("{command} -o {out}"),
+        caller => sim.kill(caller),
+      )
+
+      if killed is none { break }
+      left = all_files()
+      for name in left.keys().filter(name => not earlier.has(name)) {
+        if read_file_bytes(out) is none and run_command("unpack {name}").exit_code == 0 {
+          whole_leftovers += 1
+        }
+
+        _ = run_command("lighten {name} -o {out} -t 50")
+        now = all_files()
+        expect left.keys().filter(known => now.get(known) != left.get(known)) == []
+      }
+    }
+
+    expect whole_leftovers > 0
   })
 }
