@@ -26,7 +26,9 @@ as it is for very flat or long pearls.
     thresholds. That goes for a lighter copy too, as do rules 2 and 9.
 11. The sheet shows every pearl that passes my filters, and no line or pair names one that doesn't.
 12. A lighter copy has every pearl of the catalog, under its own name and in the same order.
-13. Making a copy never changes or replaces a file that was already there.
+13. Making a copy never changes or replaces a file that was already there. The one exception is that
+    its save may clear away a killed save's leftover, even one that it read through a link or standard
+    input.
 14. Unless I say `--replace`, packing never replaces a file that has anything in it. But what another
     program writes to an empty file, in the instant before the catalog takes its place, can't be seen.
 15. When `pack` succeeds, every line that ends in a whole scan's radii after a name is in the catalog.
@@ -47,6 +49,8 @@ as it is for very flat or long pearls.
   be printed. If it's killed just as the save ends, the whole new catalog may be in place.
 - `lighten` refuses an empty file, a folder or a link as COPY too. If the disk fails just after the
   copy is in place, it exits with 1, and the whole copy may be there.
+- A leftover's name is a point, any name, a point, 16 hexadecimal digits and `.saving~`. `lighten`
+  refuses a CATALOG that's named so whatever COPY is, and before it looks at either.
 - Pearls keep the order of their scans, and the same scans and options always give the same catalog.
 - `list`, `sheet` and `pairs` don't notice damage in the detail. `unpack`, `model` and `lighten` need
   the whole catalog.

@@ -98,7 +98,11 @@ nothing, and it's better to copy the original than a copy. The diameters and gap
 `lighten` refuses a tolerance that isn't above the catalog's, a catalog that's damaged, incomplete or
 from before there were sheets, and a name for the copy that's taken. On a disk that can't claim a name
 in one step, such as some shared folders, a file that's created just as the copy is saved may be lost.
-A save that's killed may leave a hidden `.saving~` file, which the next save to that name removes.
+
+A save that's killed may leave a hidden file, such as `.lot.prl.dd66864501e82810.saving~`, which the
+next save to that name removes. It may hold a whole catalog, so `lighten` refuses a catalog that's named
+like that, and says to rename it first. Clearing a leftover away is the one exception to a copy's never
+changing a file. It includes a leftover that `lighten` itself read through a link or standard input.
 
 **An old catalog** keeps the radii, classes and pairs that it was packed with. If it was packed before
 circled meant a groove, only packing the scans again gives it this rule. If it was packed before there
@@ -145,8 +149,8 @@ named and hands on what it read unchanged is only tested.
   can't be decoded.
 - **`lighten`** saves that copy, with the command line's tolerance. It saves once, and succeeds exactly
   when that save does. It asks Stet to save only if the name is free, but that a file that's already
-  there is left alone is only tested.
-- **Nothing else changes a file,** apart from those two saves.
+  there is left alone is only tested. So is its refusal of a leftover.
+- **Nothing else changes a file,** apart from those two saves, which may clear leftovers away.
 - **`model`** works from the radii in the record of the pearl that was named. It and `unpack` find the
   record that belongs to a name. Which spellings count as one name is only tested.
 - **`pairs`** prints no name twice, byte for byte, and prints the closest pair first. The two pearls

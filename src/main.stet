@@ -1,6 +1,7 @@
 // The command line.
 import cli
 import error
+import file_trees
 import io
 import parallel
 import ./catalog { Catalog, Index, Settings, Unreadable }
@@ -197,6 +198,12 @@ fn lighten(input: Path?, out: Path, tolerance: Tolerance, is_quiet: Bool) {
     loosest == tolerance and any read_catalog(_) returned pearls { identical(pearls, original) }
   }
 
+  if input is some(source) and is_named_like_leftover(source) {
+    fail error.other(
+      "{source} is named like a save's leftover, which a later save may remove, so rename it first"
+    )
+  }
+
   // The save would refuse this too, but only after all the work.
   if io.exists(out) { fail already_exists(out) }
 
@@ -205,6 +212,15 @@ fn lighten(input: Path?, out: Path, tolerance: Tolerance, is_quiet: Bool) {
   index_size = catalog.index_end(file)
   io.save_new(out, file) catch io.Error { reason: :exists, .. } { fail already_exists(out) }
   if not is_quiet { print_summary(lightened.records.size, file.size, index_size) }
+}
+
+// A killed save may leave a whole catalog in a hidden file, which the next save to its name
+// removes.
+fn is_named_like_leftover(path: Path) -> Bool {
+  name = path.name() else return false
+
+  // Stet has names for unfinished folders too, but no save of a file removes those.
+  file_trees.is_unfinished(name.bytes) and name.bytes.ends_with_no_case_ascii(".saving~")
 }
 
 fn already_exists(out: Path) -> error.Error {
