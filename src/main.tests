@@ -946,6 +946,39 @@ test "a wrong filter is a wrong command line" with scenarios {
   })
 }
 
+fn is_refused_as_repeated(ran: CommandResult, filter: Str) -> Bool {
+  ran.exit_code == 2
+    and ran.stdout == ""
+    and ran.stderr.lines()[0].contains("{filter} was given twice")
+}
+
+test "a filter that's given twice is refused by its name, even with the same value" with scenarios {
+  command = each("sheet", "pairs")
+  (filters, repeated) = each(
+    ("--max-dimples 0 --max-dimples 5", "--max-dimples"),
+    ("--max-dimples 0 --from 9 --max-dimples 5", "--max-dimples"),
+    ("--class round --class circled", "--class"),
+    ("--max-rings 1 --max-rings 1", "--max-rings"),
+    ("--from 12 --from=9 --under 11", "--from"),
+    ("--from 10 --under 11 --under 9", "--under"),
+  )
+
+  with_tool(() => {
+    _ = output_of("pack - -o lot", scan_line("a"))
+    ran = run_command("{command} lot {filters}")
+    expect ran.exit_code == 2
+    expect is_refused_as_repeated(ran, repeated)
+  })
+}
+
+test "any other option may be given twice, and the last counts" with scenarios {
+  with_tool(() => {
+    _ = output_of("pack - -o other -o lot -t 9 -t 0", scan_line("a") + scan_line("b", 5100))
+    expect output_of("pairs lot --within 0 --same-rings --within 50 --same-rings --from 9")
+      == "a b round 10.01 50\n"
+  })
+}
+
 test "pairs can be filtered, and held to the same number of rings" with scenarios {
   with_tool(() => {
     expect output_of("pack - -o lot --tolerance 0 --quiet", scans_of(cases.sheet_lot())) == ""
