@@ -971,6 +971,65 @@ test "a filter that's given twice is refused by its name, even with the same val
   })
 }
 
+table Typed   | option: Str     | value: Str {
+  round       | "--class"       | "round"
+  circled     | "--class"       | "circled"
+  from_9      | "--from"        | "9"
+  from_10     | "--from"        | "10"
+  under_11    | "--under"       | "11"
+  under_12    | "--under"       | "12"
+  no_rings    | "--max-rings"   | "0"
+  few_rings   | "--max-rings"   | "5"
+  no_dimples  | "--max-dimples" | "0"
+  few_dimples | "--max-dimples" | "5"
+}
+
+fn number(text: Str) -> F64 { text.to_float() else panic("it's a number") }
+
+// It takes the words of a pearl's line on the sheet.
+fn Typed.is_met_by(self, words: [Str]) -> Bool {
+  [_, class, size, _, rings, dimples] = words else panic("it has six words")
+  match @option {
+    "--class" => class == @value
+    "--from" => number(size) >= number(@value)
+    "--under" => number(size) < number(@value)
+    "--max-rings" => number(rings) <= number(@value)
+    else => number(dimples) <= number(@value)
+  }
+}
+
+type FewTyped = List<Typed> where it.size <= 5
+
+test "no line and no pair names a pearl that fails a filter that was typed" (typed: FewTyped)
+    with scenarios {
+  filters = typed.map(filter => "{filter.option} {filter.value}").join(" ")
+  repeated = typed.filter(filter => typed.count(other => other.option == filter.option) > 1)
+  with_tool(() => {
+    _ = output_of("pack - -o lot", output_of("sample --count 30 --level 3"))
+    everything = output_of("sheet lot")
+    lines = everything.lines()[1..].map(line => line.words().list())
+    passing =
+      lines.filter(words => typed.all(filter => filter.is_met_by(words))).map(words => words[0])
+    shown = run_command("sheet lot {filters}")
+    paired = run_command("pairs lot --within 9000 {filters}")
+    for line in shown.stdout.lines().filter(line => not line.starts_with("#")) {
+      expect passing.has(line.cut(' ').0)
+    }
+
+    for line in paired.stdout.lines() {
+      expect line.words().list()[..2].all(name => passing.has(name))
+    }
+
+    for ran in [shown, paired] {
+      if repeated.is_empty() {
+        expect ran.exit_code == 0
+      } else {
+        expect repeated.any(filter => is_refused_as_repeated(ran, filter.option))
+      }
+    }
+  })
+}
+
 test "any other option may be given twice, and the last counts" with scenarios {
   with_tool(() => {
     _ = output_of("pack - -o other -o lot -t 9 -t 0", scan_line("a") + scan_line("b", 5100))
