@@ -32,6 +32,7 @@ as it is for very flat or long pearls.
 14. Unless I say `--replace`, packing never replaces a file that has anything in it. But what another
     program writes to an empty file, in the instant before the catalog takes its place, can't be seen.
 15. When `pack` succeeds, every line that ends in a whole scan's radii after a name is in the catalog.
+16. No line of a sheet, and no pair, names a pearl that fails a filter that I typed.
 
 ## Other rules
 - The coarse levels are 0 to 2. Outlines, gaps and listed diameters come from their decoded radii, so
@@ -60,5 +61,6 @@ as it is for very flat or long pearls.
 - Only a sunken point can make a dimple, so a `--dimple-depth` below `--ring-depth` acts as that does.
 - A size in a filter is digits and a point, and its decimals are counted as they're written, so
   `--from 10.500` is refused. `--under 0` passes nothing.
+- If an option that isn't a filter is given twice, the last counts.
 - If no pearl passes, `sheet` still prints its first line.
 - An old catalog is refused for a filter that every pearl would pass, such as `--from 0`, too.

@@ -78,8 +78,9 @@ can pass for dimples.
 If the tolerance would change a pearl's class, or its number of rings or dimples, a few of its radii
 are stored exactly. If that isn't enough, it's stored with a tighter tolerance.
 
-**Filters** are options of `sheet` and `pairs`, and a pearl has to pass all that are given. Sizes have
-at most two decimals, and `--from` has to be below `--under`.
+**Filters** are options of `sheet` and `pairs`, and a pearl has to pass all that are given. None may be
+given twice, even with the same value. Sizes have at most two decimals, and `--from` has to be below
+`--under`.
 
 | Option | Passes |
 |-|-|

@@ -466,8 +466,19 @@ fn run(command: Command) {
   }
 }
 
+// Stet says that any option that's read as a list can be repeated, but a filter's list is only
+// there so that a repeat is refused.
+fn print_help(lines: [LogLine]) {
+  for line in lines { Console.print("{line}".trim_suffix(" (can be repeated)")) }
+}
+
 fn main() -> u8 {
-  pearls = cli.read<Pearls>("pearls") catch e { return cli.report(e) }
+  pearls = cli.read<Pearls>("pearls", prints_help: false) catch e {
+    if e.reason is not :help { return cli.report(e) }
+    print_help(e.help)
+    return 0
+  }
+
   run(pearls.command) catch e { return io.report(1, "pearls: {e}") }
   0
 }

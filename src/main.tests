@@ -949,7 +949,7 @@ test "a wrong filter is a wrong command line" with scenarios {
 fn is_refused_as_repeated(ran: CommandResult, filter: Str) -> Bool {
   ran.exit_code == 2
     and ran.stdout == ""
-    and ran.stderr.lines()[0].contains("{filter} was given twice")
+    and ran.stderr.lines()[0].contains("{filter}: a filter can't be given twice")
 }
 
 test "a filter that's given twice is refused by its name, even with the same value" with scenarios {
@@ -1027,6 +1027,13 @@ test "no line and no pair names a pearl that fails a filter that was typed" (typ
         expect repeated.any(filter => is_refused_as_repeated(ran, filter.option))
       }
     }
+  })
+}
+
+test "the help lists the filters, and doesn't say that they can be repeated" with scenarios {
+  with_tool(() => {
+    help = output_of(each("sheet --help", "help pairs"))
+    expect help.contains("only a size below this\n") and not help.contains("repeated")
   })
 }
 

@@ -32,14 +32,17 @@ pub Limit is FromText {
   }
 }
 
+// The uses of one filter. If it were read as a single value, all but the last would be dropped.
+pub type Once<T> = List<T> where it.size <= 1, "a filter can't be given twice"
+
 pub data Filters {
-  class: Class? = none,       // only round, semi-round, semi-baroque, baroque or circled
-  from: Limit? = none,        // only a size of at least this
-  under: Limit? = none,       // only a size below this
-  max_rings: Size? = none,    // only this many rings or fewer
-  max_dimples: Size? = none,  // only this many dimples or fewer
+  class: Once<Class> = [],       // only round, semi-round, semi-baroque, baroque or circled
+  from: Once<Limit> = [],        // only a size of at least this
+  under: Once<Limit> = [],       // only a size below this
+  max_rings: Once<Size> = [],    // only this many rings or fewer
+  max_dimples: Once<Size> = [],  // only this many dimples or fewer
 }
-  where not (from is some(low) and under is some(high) and low.millimeters >= high.millimeters),
+  where from.all(low => under.all(high => low.millimeters < high.millimeters)),
     "--from has to be below --under"
 
 pub Filters is cli.Cli {
@@ -50,11 +53,11 @@ fn Filters.pass(self, pearl: Pearl) -> Bool {
   claim result == passes(pearl, self)
 
   facts = pearl.facts else return self == Filters {}
-  if @class is some(class) and pearl.class != class { return false }
-  if @from is some(from) and facts.size < from.millimeters { return false }
-  if @under is some(under) and facts.size >= under.millimeters { return false }
-  if @max_rings is some(most) and facts.rings > most { return false }
-  if @max_dimples is some(most) and facts.dimples > most { return false }
+  if @class.any(class => pearl.class != class) { return false }
+  if @from.any(from => facts.size < from.millimeters) { return false }
+  if @under.any(under => facts.size >= under.millimeters) { return false }
+  if @max_rings.any(most => facts.rings > most) { return false }
+  if @max_dimples.any(most => facts.dimples > most) { return false }
   true
 }
 
@@ -72,9 +75,9 @@ pub fn choose(index: Index, filters: Filters) -> List<Pearl> fails Unreadable {
 pub spec fn passes(pearl: Pearl, filters: Filters) -> Bool {
   Filters { class, from, under, max_rings, max_dimples } = filters
   facts = pearl.facts else return filters == Filters {}
-  (class is none or class == pearl.class)
-    and (if from is some(low) { low.millimeters <= facts.size })
-    and (if under is some(high) { facts.size < high.millimeters })
-    and (if max_rings is some(most) { facts.rings <= most })
-    and (if max_dimples is some(most) { facts.dimples <= most })
+  (every wanted in class { wanted == pearl.class })
+    and (every low in from { low.millimeters <= facts.size })
+    and (every high in under { facts.size < high.millimeters })
+    and (every most in max_rings { facts.rings <= most })
+    and (every most in max_dimples { facts.dimples <= most })
 }
