@@ -881,6 +881,26 @@ test "a sheet is what classify --sheet prints, and its counts come back" with sc
   })
 }
 
+test "a sheet gives the ring depth as its dimple depth, if that's larger" with scenarios {
+  scanned = scans_of([
+    ("plain", dipped_ball(3, [])),
+    ("pit-150", dipped_ball(3, [100], 150)),
+    ("pit-160", dipped_ball(3, [100], 160)),
+  ])
+
+  expected = "# level 3, packed with --tolerance 20 --round 2.00 --semi-round 5.00 "
+    + "--semi-baroque 12.00 --ring-depth 160 --ring-share 1.00 --dimple-depth 160\n"
+    + "plain round 10.00 10.00 0 0\npit-150 round 9.85 10.00 0 0\npit-160 round 10.00 10.00 0 1\n"
+  with_tool(() => {
+    expect output_of("pack - -o lot.prl --ring-depth 160 --quiet", scanned) == ""
+    expect output_of("sheet lot.prl") == expected
+
+    // The catalog still holds the depth that was asked for, as those that were packed before do.
+    file = read_file_bytes("lot.prl") else panic("it was packed")
+    expect catalog.decode(file).settings.thresholds.dimple_depth == 80
+  })
+}
+
 fn no_facts() -> CommandResult {
   refusal("this catalog has no sizes, rings or dimples, so pack the scans again")
 }
