@@ -901,6 +901,31 @@ test "a sheet gives the ring depth as its dimple depth, if that's larger" with s
   })
 }
 
+// At a ring depth of 0 a whole ball is one ring, and so has no dimples.
+type RingDepth = u16 where 1 <= it <= 4999
+type DimpleDepth = u16 where it <= 4999
+
+test "a pit is a dimple just if it's as deep as the sheet's first line says" (
+  ring_depth: RingDepth,
+  dimple_depth: DimpleDepth,
+) with scenarios {
+  depths = [ring_depth - 1, ring_depth, max(dimple_depth, 1) - 1, dimple_depth]
+  scanned =
+    List.filled_by(depths.size, i => scans.format(Name("P{i}"), dipped_ball(3, [100], depths[i])))
+  with_tool(() => {
+    _ = output_of(
+      "pack - -o lot --ring-depth {ring_depth} --dimple-depth {dimple_depth}",
+      scanned.join([]),
+    )
+    _ = output_of("lighten lot -o copy -t 50")
+    for name in ["lot", "copy"] {
+      (first, some(rest)) = output_of("sheet {name}").cut('\n') else panic("it has a first line")
+      stated = first.cut_text("--dimple-depth ").1?.to_int() else panic("it ends with the depth")
+      expect counts_in(rest) == depths.map(depth => "0 {Int(depth >= stated)}")
+    }
+  })
+}
+
 fn no_facts() -> CommandResult {
   refusal("this catalog has no sizes, rings or dimples, so pack the scans again")
 }
