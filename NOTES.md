@@ -58,7 +58,6 @@ as it is for very flat or long pearls.
 - The size and length on a sheet are the scan's, so those of an unpacked pearl may differ. So may the
   places of its rings and dimples, since only their numbers are kept.
 - Above level 5, a pearl's class still goes by all its diameters, though its size and length don't.
-- Only a sunken point can make a dimple, so a `--dimple-depth` below `--ring-depth` acts as that does.
 - A size in a filter is digits and a point, and its decimals are counted as they're written, so
   `--from 10.500` is refused. `--under 0` passes nothing.
 - If an option that isn't a filter is given twice, the last counts.

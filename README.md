@@ -72,8 +72,10 @@ measured as level 5 if it's finer. Below level 3, no point is sunken.
 4. Dimples are the other hollows that have a point at least `--dimple-depth` below the unrounded mean
    that it was judged against. That's an option of `pack` and `classify`, and is 80 µm by default.
 
-Marks that touch count as one, a broken ring may count as several rings or dimples, and heavy noise
-can pass for dimples.
+Only a sunken point can make a dimple, so the dimple depth that applies is the larger of
+`--dimple-depth` and `--ring-depth`. That's the one that a sheet's first line gives, whenever the
+catalog was packed. Marks that touch count as one, a broken ring may count as several rings or
+dimples, and heavy noise can pass for dimples.
 
 If the tolerance would change a pearl's class, or its number of rings or dimples, a few of its radii
 are stored exactly. If that isn't enough, it's stored with a tighter tolerance.
@@ -137,7 +139,8 @@ named and hands on what it read unchanged is only tested.
   class and facts. Its index alone gives the same names, classes, facts and stored coarse levels. A
   file that's cut short is never read as a whole catalog, or a cut index as a whole index.
 - **`sheet`** prints its first line and then one for each pearl that passes the filters, in order, and
-  nothing else. That each line shows its pearl's own name, class and facts is only tested.
+  nothing else. That each line shows its pearl's own name, class and facts is only tested, and so is
+  that the first gives the dimple depth that applied.
 - **`pack`** makes its records with the command line's tolerance and thresholds, and saves them with
   those settings. It saves once, and succeeds exactly when that save does. Either it asks Stet to save
   only if the name is free, or the save goes ahead only if it finds no file, an empty one or, with

@@ -316,7 +316,9 @@ fn list(input: Path?) {
 }
 
 fn sheet_heading(settings: Settings) -> Text {
-  "{heading(settings)} --dimple-depth {settings.thresholds.dimple_depth}"
+  // Only a sunken point can make a dimple, so no dip that's short of the ring depth was counted.
+  depth = max(settings.thresholds.dimple_depth, settings.thresholds.ring_depth)
+  "{heading(settings)} --dimple-depth {depth}"
 }
 
 fn sheet_line(pearl: Pearl) -> Text {
