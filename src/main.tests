@@ -412,8 +412,11 @@ test "unpack refuses what isn't a whole catalog" with scenarios {
   with_tool(() => {
     _ = output_of("pack - -o lot", scan_line("a"))
     file = read_file_bytes("lot") else panic("it was packed")
-    expect run_command("unpack -", input: file[..file.size - 1])
-      == refusal("the catalog's detail is incomplete, so only list and pairs can read it")
+    for command in ["unpack -", "model - a", "lighten - -o copy -t 50"] {
+      expect run_command(command, input: file[..file.size - 1])
+        == refusal("the catalog's detail is incomplete, so only list, sheet and pairs can read it")
+    }
+
     expect run_command("unpack -", input: file + [0]) == refusal("the catalog is damaged")
     expect run_command("unpack -", input: scan_line("a")) == refusal("this isn't a pearl catalog")
     expect run_command("unpack nothing") == refusal("\"nothing\": no such file or folder")
