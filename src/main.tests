@@ -423,6 +423,35 @@ test "unpack refuses what isn't a whole catalog" with scenarios {
   })
 }
 
+// The commands come from the help, so one that's added later is tried too.
+test "wherever the detail is cut, the refusal names just the commands that work" with scenarios {
+  with_tool(() => {
+    _ = output_of("pack - -o lot", scan_line("a") + scan_line("b", 5100))
+    file = read_file_bytes("lot") else panic("it was packed")
+    help = output_of("--help")
+    readers = help.lines()
+      .filter(line => line.contains(" CATALOG"))
+      .filter_map(line => line.words().first())
+    expect readers.size >= 6
+    for size in catalog.index_end(file)..file.size {
+      results = readers.map(name => {
+        rest = match name {
+          "model" => "a"
+          "lighten" => "-o copy -t 50"
+          else => ""
+        }
+
+        (name, run_command("{name} - {rest}", input: file[..size]))
+      })
+
+      working = results.filter(((_, ran)) => ran.exit_code == 0).map(((name, _)) => name)
+      for (_, ran) in results.filter(((_, ran)) => ran.exit_code != 0) {
+        expect readers.filter(name => ran.stderr.contains(" {name}")) == working
+      }
+    }
+  })
+}
+
 test "a pack that's refused leaves the scans and the old catalog alone" with scenarios {
   option = each("", "--replace")
   with_tool(() => {
