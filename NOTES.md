@@ -54,7 +54,8 @@ as it is for very flat or long pearls.
   refuses a CATALOG that's named so whatever COPY is, and before it looks at either.
 - Pearls keep the order of their scans, and the same scans and options always give the same catalog.
 - `list`, `sheet` and `pairs` don't notice damage in the detail. `unpack`, `model` and `lighten` need
-  the whole catalog.
+  the whole catalog. Their refusal of a partial one names all three of the others, even for an old
+  catalog, which has no sheet.
 - The size and length on a sheet are the scan's, so those of an unpacked pearl may differ. So may the
   places of its rings and dimples, since only their numbers are kept.
 - Above level 5, a pearl's class still goes by all its diameters, though its size and length don't.

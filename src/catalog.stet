@@ -53,7 +53,7 @@ pub table Unreadable | message: LogLine {
   not_a_catalog      | "this isn't a pearl catalog"
   other_version      | "this catalog is from another version of the program"
   index_cut          | "the catalog ends before its index does"
-  detail_cut         | "the catalog's detail is incomplete, so only list and pairs can read it"
+  detail_cut         | "the catalog's detail is incomplete, so only list, sheet and pairs can read it"
   no_facts           | "this catalog has no sizes, rings or dimples, so pack the scans again"
   damaged            | "the catalog is damaged"
 }
