@@ -1,7 +1,8 @@
 # Notes
 
 ## Open questions
-There are none.
+- Is the exception in rule 14 acceptable? A disk can't replace a file only if it's still empty, so the
+  one way to be rid of it is to refuse an empty file or a link too, unless `--replace` is given.
 
 The owner has settled that the scan format, the five classes and the meaning of a match stand, that
 gaps stay measured on the decoded coarse levels, the exception in rule 6, and that the ring rule stays
@@ -29,8 +30,9 @@ as it is for very flat or long pearls.
 13. Making a copy never changes or replaces a file that was already there. The one exception is that
     its save may clear away a killed save's leftover, even one that it read through a link or standard
     input.
-14. Unless I say `--replace`, packing never replaces a file that has anything in it. But what another
-    program writes to an empty file, in the instant before the catalog takes its place, can't be seen.
+14. Unless I say `--replace`, packing never replaces a file that has anything in it. But if the name is
+    an empty file or a link to nothing, or the disk can't claim a name in one step, then what another
+    program writes there in the instant before the catalog takes its place is lost.
 15. When `pack` succeeds, every line that ends in a whole scan's radii after a name is in the catalog.
 16. No line of a sheet, and no pair, names a pearl that fails a filter that I typed.
 

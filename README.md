@@ -178,7 +178,8 @@ named and hands on what it read unchanged is only tested.
 - That `pack` leaves out no scan, refuses a repeated name in any spelling, and files each record,
   unchanged, under the name of its own scan. That `unpack` prints each name with its own radii, and
   that `list` and `classify` print each pearl's own class, and `classify --sheet` its own facts.
-- Reading the command line and the lines of scans, and printing radii, sizes and models.
+- Reading the command line, which refuses a repeated filter, and the lines of scans. Printing radii,
+  sizes and models.
 - That a scan that's cut short is refused. The test cuts a file at every byte.
 - That a comment that looks like a scan is refused, and that other comments are skipped.
 - The sphere's geometry, such as that the ends of a diameter are opposite, which points are so many
@@ -190,8 +191,8 @@ named and hands on what it read unchanged is only tested.
 - That the checksums catch damage. They don't stop a forger, who can work them out again.
 - That a catalog of version 1 still gives the same radii, classes and pairs, that `pairs` refuses to
   filter it, and that records are small.
-- That `pack` notices a file that another program writes while it runs, and that a kill or a failing
-  disk leaves the old catalog or the new one.
+- That `pack` notices a file that another program writes while it runs, that Stet's save to a free name
+  replaces nothing, and that a kill or a failing disk leaves the old catalog or the new one.
 - That `lighten`'s save leaves a file that's there or appears while it runs, that a kill or a failing
   disk leaves a whole copy or none, and how small copies are.
 

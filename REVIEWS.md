@@ -1,4 +1,5 @@
 # Reviews
+Gaps 1, 3, 6 and 11, and the comments in gap 2, have since been mended. The owner has left the rest.
 
 ## 2027-01-07, after `lighten`
 **No bug was found,** but there are some gaps for the owner to decide on, below.
