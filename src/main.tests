@@ -278,13 +278,25 @@ test "however scans are named or joined, pack stores them all or refuses" (
   with_tool(() => {
     ran = run_command("pack - -o lot -t 0", input: input)
     if ran.exit_code == 0 {
-      expect output_of("unpack lot").lines().map(line => scans.parse(line).radii) == radii
+      // A name may begin with a mark, which `lines` would drop.
+      unpacked = output_of("unpack lot")
+      expect unpacked.trim_end().split('\n').map(line => scans.parse(line).radii) == radii
     } else {
       expect ran.exit_code == 1 and read_file_bytes("lot") is none
 
       // A mark between blanks is a word, and so makes a bad line too.
       expect written.any(scan => scan.leads.any(lead => lead.chars.contains("#") or lead is :mark))
     }
+  })
+}
+
+test "a name that's a mark and then # is stored, and isn't lost if it's packed again"
+    with scenarios {
+  scan = scan_line("\u{feff}#P0")
+  with_tool(() => {
+    _ = output_of("pack - -o lot", " \t{scan}")
+    expect output_of("unpack lot") == scan
+    expect run_command("pack - -o again", input: scan_line("a") + scan) == scan_in_comment(2)
   })
 }
 
