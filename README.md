@@ -41,6 +41,7 @@ after its first, and the last twelve are all digits, then it looks like a scan, 
 
 **Classes** follow the farm's thresholds, which are options of `pack` and `classify`. The first row
 that fits applies. Variation is the widest diameter less the narrowest, as a share of the narrowest.
+It goes by all the diameters of a scan, at any level.
 
 | Class | Rule | Options and defaults |
 |-|-|-|
@@ -81,8 +82,8 @@ If the tolerance would change a pearl's class, or its number of rings or dimples
 are stored exactly. If that isn't enough, it's stored with a tighter tolerance.
 
 **Filters** are options of `sheet` and `pairs`, and a pearl has to pass all that are given. None may be
-given twice, even with the same value. Sizes have at most two decimals, and `--from` has to be below
-`--under`.
+given twice, even with the same value, though any other option may, and then the last counts. Sizes
+have at most two decimals, and `--from` has to be below `--under`.
 
 | Option | Passes |
 |-|-|
@@ -109,7 +110,7 @@ changing a file. It includes a leftover that `lighten` itself read through a lin
 
 **An old catalog** keeps the radii, classes and pairs that it was packed with. If it was packed before
 circled meant a groove, only packing the scans again gives it this rule. If it was packed before there
-were sheets, then `sheet`, and `pairs` with a filter or `--same-rings`, say to pack the scans again.
+were sheets, then `sheet`, and `pairs` with any filter or `--same-rings`, say to pack the scans again.
 
 **Pairs** have the same class, and a gap of at most `--within` micrometers. The gap is the largest
 difference in mean diameter, in the spread of the diameters or in taper. The closest are paired first.
