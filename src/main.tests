@@ -21,6 +21,26 @@ fn output_of(command: Str, input: [u8] = []) -> Text {
   ran.stdout
 }
 
+// Returns the bytes of a file that has to be there.
+fn saved_bytes(name: Str) -> List<u8> { read_file_bytes(name) else panic("it was saved") }
+
+// What the first line of a list or a sheet should say. The defaults are those of `pack`.
+data Heading {
+  level: Level,
+  tolerance: Int = 20,
+  round: Text = "2.00",
+  semi_round: Text = "5.00",
+  ring_depth: Int = 40,
+  dimple_depth: Int = 80,
+}
+
+fn Heading.of_list(self) -> Text {
+  "# level {@level}, packed with --tolerance {@tolerance} --round {@round} "
+    + "--semi-round {@semi_round} --semi-baroque 12.00 --ring-depth {@ring_depth} --ring-share 1.00"
+}
+
+fn Heading.of_sheet(self) -> Text { "{@of_list()} --dimple-depth {@dimple_depth}" }
+
 test "points prints a direction for each point" with scenarios {
   with_tool(() => {
     printed = output_of("points --level 1")
@@ -163,8 +183,7 @@ test "a bad scan is reported by its line" with scenarios {
   )
 
   with_tool(() => {
-    expect run_command("classify -", input: input)
-      == CommandResult { exit_code: 1, stderr: "pearls: {message}\n" }
+    expect run_command("classify -", input: input) == refusal(message)
   })
 }
 
@@ -400,7 +419,7 @@ test "each pearl of a large harvest comes back under its own name" with scenario
 test "unpack prints the named pearls, or none if a name is unknown" with scenarios {
   with_tool(() => {
     summary = output_of("pack - -o lot -t 0", scan_line("a") + scan_line("b", 5100))
-    size = (read_file_bytes("lot") else panic("it was packed")).size
+    size = saved_bytes("lot").size
 
     // Each pearl's detail is a length and a count of 0, and then comes the checksum.
     expect summary == "2 pearls in {size} bytes, of which the index is the first {size - 8}\n"
@@ -423,7 +442,7 @@ test "pack --quiet saves the same catalog with no summary, and still reports a r
 test "unpack refuses what isn't a whole catalog" with scenarios {
   with_tool(() => {
     _ = output_of("pack - -o lot", scan_line("a"))
-    file = read_file_bytes("lot") else panic("it was packed")
+    file = saved_bytes("lot")
     for command in ["unpack -", "model - a", "lighten - -o copy -t 50"] {
       expect run_command(command, input: file[..file.size - 1])
         == refusal("the catalog's detail is incomplete, so only list, sheet and pairs can read it")
@@ -439,7 +458,7 @@ test "unpack refuses what isn't a whole catalog" with scenarios {
 test "wherever the detail is cut, the refusal names just the commands that work" with scenarios {
   with_tool(() => {
     _ = output_of("pack - -o lot", scan_line("a") + scan_line("b", 5100))
-    file = read_file_bytes("lot") else panic("it was packed")
+    file = saved_bytes("lot")
     help = output_of("--help")
     readers = help.lines()
       .filter(line => line.contains(" CATALOG"))
@@ -468,8 +487,7 @@ test "a pack that's refused leaves the scans and the old catalog alone" with sce
   option = each("", "--replace")
   with_tool(() => {
     write_file("scans", scan_line("a"))
-    expect run_command("pack scans -o scans {option}")
-      == refusal("\"scans\" exists and isn't a catalog, so it's been left alone")
+    expect run_command("pack scans -o scans {option}") == not_a_catalog_refusal("scans")
     expect read_file("scans") == scan_line("a")
     _ = output_of("pack scans -o lot")
     expect run_command(
@@ -485,8 +503,7 @@ test "scans aren't mistaken for a catalog, whatever the first pearl is named" wi
   option = each("", "--replace")
   with_tool(() => {
     write_file("scans", scanned)
-    expect run_command("pack scans -o scans {option}")
-      == refusal("\"scans\" exists and isn't a catalog, so it's been left alone")
+    expect run_command("pack scans -o scans {option}") == not_a_catalog_refusal("scans")
     expect read_file("scans") == scanned
     for name in ["PRLS\u{1}", "PRLS\u{2}"] {
       expect run_command("classify -", input: scan_line(name)).exit_code == 1
@@ -505,8 +522,7 @@ test "scans that are written while pack is reading aren't replaced" with scenari
     packing.type_text(scan_line("a"))
     packing.close_input()
     expect packing.wait_for_exit(1m) == 1
-    expect packing.stderr()
-      == "pearls: \"scans\" exists and isn't a catalog, so it's been left alone\n"
+    expect packing.stderr() == not_a_catalog_refusal("scans").stderr
     expect read_file("scans") == scan_line("a")
   })
 }
@@ -590,7 +606,7 @@ test "without --replace, pack replaces a file just if it's empty" (kept: u8, res
     with scenarios {
   with_tool(() => {
     _ = output_of("pack - -o old", scan_line("old"))
-    held = concat([(read_file_bytes("old") else panic("it was packed")).first_items(kept), rest])
+    held = concat([saved_bytes("old").first_items(kept), rest])
     write_file("lot", held)
     ran = run_command("pack - -o lot", input: scan_line("new"))
     if held.is_empty() {
@@ -615,7 +631,7 @@ test "pack --replace replaces an empty file or a partial download" with scenario
   size = each(0, 5, 20)
   with_tool(() => {
     _ = output_of("pack - -o lot", scan_line("old"))
-    write_file("lot", (read_file_bytes("lot") else panic("it was packed"))[..size])
+    write_file("lot", saved_bytes("lot")[..size])
     _ = output_of("pack - -o lot --replace", scan_line("new"))
     expect output_of("unpack lot") == scan_line("new")
   })
@@ -659,11 +675,11 @@ test "two packs that race for a free name or an empty file act as if one ran fir
 }
 
 test "list needs only the index" with scenarios {
-  expected = "# level 0, packed with --tolerance 0 --round 2.00 --semi-round 6.50 "
-    + "--semi-baroque 12.00 --ring-depth 40 --ring-share 1.00\na round 10.00\nb semi-round 10.10\n"
+  first_line = Heading { level: 0, tolerance: 0, semi_round: "6.50" }.of_list()
+  expected = "{first_line}\na round 10.00\nb semi-round 10.10\n"
   with_tool(() => {
     _ = output_of("pack - -o lot -t 0 --semi-round 6.5", scan_line("a") + scan_line("b", 5600))
-    file = read_file_bytes("lot") else panic("it was packed")
+    file = saved_bytes("lot")
     end = catalog.index_end(file)
     expect output_of("list lot") == expected
     expect output_of("list -", file[..end]) == expected
@@ -679,7 +695,7 @@ test "pairs come closest first, from the index alone" with scenarios {
   sizes = [("a", 4000), ("b", 6000), ("c", 4040), ("d", 6010), ("e", 6025)]
   with_tool(() => {
     _ = output_of("pack - -o lot", sizes.map(((name, radius)) => ball_line(name, radius)).join(""))
-    file = read_file_bytes("lot") else panic("it was packed")
+    file = saved_bytes("lot")
     expect output_of("pairs -", file[..catalog.index_end(file)])
       == "b d round 12.01 20\na c round 8.04 80\n"
     expect output_of("pairs lot --within 79") == "b d round 12.01 20\n"
@@ -876,8 +892,7 @@ test "the lot for trying sheets is the owner's, byte for byte" {
   expect crc.crc32(0, scans_of(cases.sheet_lot())) == 0xecd3f478
 }
 
-const lot_heading = "# level 4, packed with --tolerance 400 --round 2.00 --semi-round 5.00 "
-  + "--semi-baroque 12.00 --ring-depth 40 --ring-share 1.00 --dimple-depth 80"
+const lot_heading = Heading { level: 4, tolerance: 400 }.of_sheet()
 
 test "a sheet has the scans' own facts, and needs only the index" with scenarios {
   expected: List<Str> = [
@@ -897,7 +912,7 @@ test "a sheet has the scans' own facts, and needs only the index" with scenarios
     expect output_of("pack lot.txt -o lot --tolerance 0 --quiet") == ""
     expect output_of("pack lot.txt -o lot --tolerance 400 --quiet --replace") == ""
     expect output_of("sheet lot").lines() == expected
-    file = read_file_bytes("lot") else panic("it was packed")
+    file = saved_bytes("lot")
     end = catalog.index_end(file)
     expect output_of("sheet -", file[..end]).lines() == expected
     expect run_command("sheet -", input: file[..end - 1])
@@ -932,15 +947,14 @@ test "a sheet gives the ring depth as its dimple depth, if that's larger" with s
     ("pit-160", dipped_ball(3, [100], 160)),
   ])
 
-  expected = "# level 3, packed with --tolerance 20 --round 2.00 --semi-round 5.00 "
-    + "--semi-baroque 12.00 --ring-depth 160 --ring-share 1.00 --dimple-depth 160\n"
-    + "plain round 10.00 10.00 0 0\npit-150 round 9.85 10.00 0 0\npit-160 round 10.00 10.00 0 1\n"
+  expected = Heading { level: 3, ring_depth: 160, dimple_depth: 160 }.of_sheet()
+    + "\nplain round 10.00 10.00 0 0\npit-150 round 9.85 10.00 0 0\npit-160 round 10.00 10.00 0 1\n"
   with_tool(() => {
     expect output_of("pack - -o lot.prl --ring-depth 160 --quiet", scanned) == ""
     expect output_of("sheet lot.prl") == expected
 
     // The catalog still holds the depth that was asked for, as those that were packed before do.
-    file = read_file_bytes("lot.prl") else panic("it was packed")
+    file = saved_bytes("lot.prl")
     expect catalog.decode(file).settings.thresholds.dimple_depth == 80
   })
 }
@@ -1192,8 +1206,7 @@ test "an old catalog can't be paired with any new option" with scenarios {
 // ## Lighter copies
 
 fn noisy_lot_heading(tolerance: Int) -> Text {
-  "# level 4, packed with --tolerance {tolerance} --round 3.00 --semi-round 5.00 "
-    + "--semi-baroque 12.00 --ring-depth 35 --ring-share 1.00 --dimple-depth 60"
+  Heading { level: 4, tolerance, round: "3.00", ring_depth: 35, dimple_depth: 60 }.of_sheet()
 }
 
 test "the owner's noisy lot is lightened, and keeps its sheet" with scenarios {
@@ -1231,9 +1244,9 @@ test "a copy is an ordinary catalog, whose sheet differs only in its tolerance" 
   with_tool(() => {
     scanned = output_of("sample --count 12 --level 4")
     _ = output_of("pack - -o lot -t 5 {grading}", scanned)
-    original = read_file_bytes("lot") else panic("it was packed")
+    original = saved_bytes("lot")
     summary = output_of("lighten lot -o copy20 --tolerance 20")
-    file = read_file_bytes("copy20") else panic("it was saved")
+    file = saved_bytes("copy20")
     expect summary
       == "12 pearls in {file.size} bytes, of which the index is the first {catalog.index_end(file)}\n"
     expect file.size < original.size and read_file_bytes("lot") == original
@@ -1275,7 +1288,7 @@ test "lighten needs a copy's name, and a tolerance from 0 to 65535" with scenari
 test "lighten says why it can't use a catalog, and writes nothing" with scenarios {
   with_tool(() => {
     _ = output_of("pack - -o lot -t 20", scan_line("a"))
-    file = read_file_bytes("lot") else panic("it was packed")
+    file = saved_bytes("lot")
     expect run_command("lighten lot -o copy -t 20 --quiet") == refusal(
       "the catalog's tolerance is already 20, so there's nothing to gain unless --tolerance is above that"
     )
@@ -1376,7 +1389,7 @@ test "lighten refuses a killed save's leftover until it's renamed" with scenario
   out = each("lot.prl", "other.prl")
   with_tool(() => {
     _ = output_of("pack - -o renamed -t 5", scan_line("a"))
-    file = read_file_bytes("renamed") else panic("it was packed")
+    file = saved_bytes("renamed")
     write_file(leftover, file)
     ran = run_command("lighten {leftover} -o {out} -t 50")
     expect read_file_bytes(leftover) == file
@@ -1389,7 +1402,7 @@ test "a catalog that's only hidden, or has saving~ in its name, can be lightened
   name = each(".lot.prl", "lot.saving~", "{leftover}.prl", "{leftover}/lot", ".partial-tree-of-a")
   with_tool(() => {
     _ = output_of("pack - -o lot", scan_line("a"))
-    write_file(name, read_file_bytes("lot") else panic("it was packed"))
+    write_file(name, saved_bytes("lot"))
     _ = output_of("lighten {name} -o copy -t 50")
   })
 }
