@@ -531,58 +531,101 @@ fn not_a_catalog_refusal(name: Str) -> CommandResult {
   refusal("\"{name}\" exists and isn't a catalog, so it's been left alone")
 }
 
-// Runs `pack` once for each of its file operations, and writes `other` to the catalog's
-// name just before that one. A look and a rename can't be one step, so a write between the two is
-// lost. That's `window` of the operations, which come after the new catalog is written and synced.
+// What's at the name that a command saves to, when the command starts.
+type Start = missing | empty | catalog
+
+// `seen` is what was returned by the step that ran during the pause.
+data PausedRun<T> { operation: Int, out: Text, ran: CommandResult, seen: T }
+
+// Runs a command once for each of its file operations, and pauses it just before that one. Each run
+// saves to a new name, which is `stem` and a number. `meanwhile` is given that name and the paused
+// process, and `check` is called once the run has ended.
+fn pause_at_each_operation<T: Owned>(
+  command: Str,
+  stem: Str,
+  start: Start,
+  meanwhile: concurrent fn(Str, Int) -> T,
+  check: fn(PausedRun<T>),
+) {
+  var operation = 0
+  loop {
+    operation += 1
+    out = "{stem}{operation}"
+    match start {
+      :missing => {}
+      :empty => write_file(out, "")
+      :catalog => _ = output_of("pack - -o {out}", scan_line("old"))
+    }
+
+    (ran, seen) = sim.pause_at_file_operation(
+      operation,
+      1m,
+      () => run_command("{command} -o {out}"),
+      process => meanwhile(out, process),
+    )
+
+    check(PausedRun { operation, out, ran, seen: seen else break })
+  }
+}
+
+// It takes `io.update` this many file operations to get from its last look at a missing file to the
+// end of its rename. They come after the new catalog is written and synced.
+const look_and_rename = 4
+
+// Returns the number of operations, up to the rename, before which another program's write is lost.
+// A free name can be claimed in one step, and a file that's there takes one more after it's read.
+fn unguarded_operations(start: Start, may_replace: Bool) -> Int {
+  match start {
+    :missing => if may_replace { look_and_rename } else { 0 }
+    :empty | :catalog => look_and_rename + 1
+  }
+}
+
+// Writes `other` to the catalog's name just before each of `pack`'s file operations in turn.
 fn expect_left_alone(
-  start: Str,
-  window: Int,
-  options: Str,
+  start: Start,
+  may_replace: Bool,
   other: [u8],
   refusal_for: fn(Str) -> CommandResult,
 ) {
   write_file("scans", scan_line("new"))
-  var lost_at = List<Int>(), operation = 0, renamed_at = 0
-  loop {
-    operation += 1
-    out = "lot{operation}"
-    if start == "empty" { write_file(out, "") }
-    if start == "catalog" { _ = output_of("pack - -o {out}", scan_line("old")) }
-    (ran, write) = sim.pause_at_file_operation(
-      operation,
-      1m,
-      () => run_command("pack scans -o {out} {options}"),
-      _ => {
-        was_saved = run_command("unpack {out}").stdout == scan_line("new")
-        write_file(out, other)
-        was_saved
-      },
-    )
+  var lost_at = List<Int>(), renamed_at = 0
+  pause_at_each_operation(
+    if may_replace { "pack scans --replace" } else { "pack scans" },
+    "lot",
+    start,
+    (out, _) => {
+      was_saved = run_command("unpack {out}").stdout == scan_line("new")
+      write_file(out, other)
+      was_saved
+    },
+    paused => {
+      was_saved = paused.seen
+      if not was_saved { renamed_at = paused.operation }
+      if read_file_bytes(paused.out) != some(copy other) {
+        lost_at.push(paused.operation)
+      } else if not was_saved {
+        expect paused.ran == refusal_for(paused.out)
+      }
+    },
+  )
 
-    was_saved = write else break
-    if not was_saved { renamed_at = operation }
-    if read_file_bytes(out) != some(copy other) {
-      lost_at.push(operation)
-    } else if not was_saved {
-      expect ran == refusal_for(out)
-    }
-  }
-
-  expect renamed_at > max(window, 4)
-  expect lost_at.filter(lost => not (renamed_at - window < lost <= renamed_at)) == []
+  unguarded = unguarded_operations(start, may_replace)
+  expect renamed_at > max(unguarded, look_and_rename)
+  expect lost_at.filter(lost => not (renamed_at - unguarded < lost <= renamed_at)) == []
 }
 
 test "whenever other data takes the catalog's place, pack leaves it there" with scenarios {
-  (start, window, option) = each(
-    ("missing", 0, ""),
-    ("empty", 5, ""),
-    ("missing", 4, "--replace"),
-    ("empty", 5, "--replace"),
-    ("catalog", 5, "--replace"),
+  (start, may_replace) = each(
+    (Start.missing, false),
+    (Start.empty, false),
+    (Start.missing, true),
+    (Start.empty, true),
+    (Start.catalog, true),
   )
 
   with_tool(() => {
-    expect_left_alone(start, window, option, "accounts", out => not_a_catalog_refusal(out))
+    expect_left_alone(start, may_replace, "accounts", out => not_a_catalog_refusal(out))
   })
 }
 
@@ -619,11 +662,10 @@ test "without --replace, pack replaces a file just if it's empty" (kept: u8, res
   })
 }
 
-// A free name can be claimed in one step, so there's no instant in which a write to it is lost.
 test "without --replace, whenever a catalog turns up, pack leaves it there" with scenarios {
-  (start, window) = each(("missing", 0), ("empty", 5))
+  start = each(Start.missing, Start.empty)
   with_tool(() => {
-    expect_left_alone(start, window, "", old_catalog(), out => needs_replace(out))
+    expect_left_alone(start, may_replace: false, old_catalog(), out => needs_replace(out))
   })
 }
 
@@ -1328,27 +1370,25 @@ test "lighten leaves a file that's already there, whatever it holds" with scenar
 test "whenever another file takes the copy's name, lighten leaves it there" with scenarios {
   with_tool(() => {
     _ = output_of("pack - -o lot", scan_line("a"))
-    var operation = 0, refusals = 0
-    loop {
-      operation += 1
-      out = "copy{operation}"
-      (ran, write) = sim.pause_at_file_operation(
-        operation,
-        1m,
-        () => run_command("lighten lot -o {out} -t 50"),
-        _ => {
-          was_saved = read_file_bytes(out) is not none
-          write_file(out, "accounts")
-          was_saved
-        },
-      )
-
-      was_saved = write else break
-      expect read_file(out) == "accounts"
-      if was_saved { continue }
-      expect ran == exists_refusal(out)
-      refusals += 1
-    }
+    var refusals = 0
+    pause_at_each_operation(
+      "lighten lot -t 50",
+      "copy",
+      :missing,
+      (out, _) => {
+        was_saved = read_file_bytes(out) is not none
+        write_file(out, "accounts")
+        was_saved
+      },
+      paused => {
+        was_saved = paused.seen
+        expect read_file(paused.out) == "accounts"
+        if not was_saved {
+          expect paused.ran == exists_refusal(paused.out)
+          refusals += 1
+        }
+      },
+    )
 
     expect refusals > 5
   })
@@ -1416,29 +1456,27 @@ test "wherever a save is killed, lightening what it left changes no file" with s
   with_tool(() => {
     write_file("trays/scans", scan_line("a"))
     _ = output_of("pack trays/scans -o lot")
-    var operation = 0, whole_leftovers = 0
-    loop {
-      operation += 1
-      (out, earlier) = ("{folder}lot{operation}", all_files())
-      (_, killed) = sim.pause_at_file_operation(
-        operation,
-        1m,
-        () => run_command("{command} -o {out}"),
-        caller => sim.kill(caller),
-      )
+    var earlier = all_files(), whole_leftovers = 0
+    pause_at_each_operation(
+      command,
+      "{folder}lot",
+      :missing,
+      (_, process) => sim.kill(process),
+      killed => {
+        left = all_files()
+        for name in left.keys().filter(name => not earlier.has(name)) {
+          if read_file_bytes(killed.out) is none and run_command("unpack {name}").exit_code == 0 {
+            whole_leftovers += 1
+          }
 
-      if killed is none { break }
-      left = all_files()
-      for name in left.keys().filter(name => not earlier.has(name)) {
-        if read_file_bytes(out) is none and run_command("unpack {name}").exit_code == 0 {
-          whole_leftovers += 1
+          _ = run_command("lighten {name} -o {killed.out} -t 50")
+          now = all_files()
+          expect left.keys().filter(known => now.get(known) != left.get(known)) == []
         }
 
-        _ = run_command("lighten {name} -o {out} -t 50")
-        now = all_files()
-        expect left.keys().filter(known => now.get(known) != left.get(known)) == []
-      }
-    }
+        earlier = all_files()
+      },
+    )
 
     expect whole_leftovers > 0
   })
