@@ -246,3 +246,14 @@ pub fn packed_noisy_lot() -> List<u8> {
       + "yZEm+6I7"
   codec.from_base64(encoded) else panic("it's base64")
 }
+
+// This has version 1, and was packed before circled meant a groove.
+pub fn old_catalog() -> List<u8> {
+  encoded =
+    "UFJMUwGPAAAAAAAAAAMAAMgA9AGwBGQAKAAEAAZwaXRzLWEEBgCHEwaMNwUBYgQGAJETBow3AAZncm9vdmUAPwCI"
+      + "EwACIMllxw32jC2DMLwWfuz+fNWzPfBGMcxJKFuu8zxAqlDOsfPb0hBf/UOVqetCyxDIO1k5VI+LF/BXHgAEYmFs"
+      + "bAAEAJwT/4FWT2YcACTbjflTYHHvsy4RRPS3YicbT0SPQdu56ap7WBwAJNuN+VNgce+zLhFE9LdiJxtPRI9B27np"
+      + "qntYRwA6JbHGKUlySATsuox9N3CxP7BxFYKE1SUuPb9lHYXDt+kxrV8TjDdtWaza6ALBrFVRVMX+O4WZE1U2EZ20"
+      + "hjMsYAFQFeb8AgD/Nk0QDw=="
+  codec.from_base64(encoded) else panic("it's base64")
+}

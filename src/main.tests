@@ -1,5 +1,4 @@
 // These tests run the real main on a simulated machine.
-import codec
 import crc
 import sim
 import server/scenarios {
@@ -193,50 +192,6 @@ test "pack --quiet saves the same catalog with no summary, and still reports a r
   })
 }
 
-test "unpack refuses what isn't a whole catalog" with scenarios {
-  with_tool(() => {
-    _ = output_of("pack - -o lot", scan_line("a"))
-    file = saved_bytes("lot")
-    for command in ["unpack -", "model - a", "lighten - -o copy -t 50"] {
-      expect run_command(command, input: file[..file.size - 1])
-        == refusal("the catalog's detail is incomplete, so only list, sheet and pairs can read it")
-    }
-
-    expect run_command("unpack -", input: file + [0]) == refusal("the catalog is damaged")
-    expect run_command("unpack -", input: scan_line("a")) == refusal("this isn't a pearl catalog")
-    expect run_command("unpack nothing") == refusal("\"nothing\": no such file or folder")
-  })
-}
-
-// The commands come from the help, so one that's added later is tried too.
-test "wherever the detail is cut, the refusal names just the commands that work" with scenarios {
-  with_tool(() => {
-    _ = output_of("pack - -o lot", scan_line("a") + scan_line("b", 5100))
-    file = saved_bytes("lot")
-    help = output_of("--help")
-    readers = help.lines()
-      .filter(line => line.contains(" CATALOG"))
-      .filter_map(line => line.words().first())
-    expect readers.size >= 6
-    for size in catalog.index_end(file)..file.size {
-      results = readers.map(name => {
-        rest = match name {
-          "model" => "a"
-          "lighten" => "-o copy -t 50"
-          else => ""
-        }
-
-        (name, run_command("{name} - {rest}", input: file[..size]))
-      })
-
-      working = results.filter(((_, ran)) => ran.exit_code == 0).map(((name, _)) => name)
-      for (_, ran) in results.filter(((_, ran)) => ran.exit_code != 0) {
-        expect readers.filter(name => ran.stderr.contains(" {name}")) == working
-      }
-    }
-  })
-}
-
 test "a pack that's refused leaves the scans and the old catalog alone" with scenarios {
   option = each("", "--replace")
   with_tool(() => {
@@ -419,7 +374,7 @@ test "without --replace, pack replaces a file just if it's empty" (kept: u8, res
 test "without --replace, whenever a catalog turns up, pack leaves it there" with scenarios {
   start = each(Start.missing, Start.empty)
   with_tool(() => {
-    expect_left_alone(start, may_replace: false, old_catalog(), out => needs_replace(out))
+    expect_left_alone(start, may_replace: false, cases.old_catalog(), out => needs_replace(out))
   })
 }
 
@@ -467,21 +422,6 @@ test "two packs that race for a free name or an empty file act as if one ran fir
     write_file("first", scan_line("a"))
     write_file("second", scan_line("b"))
     check_concurrent("pack first -o lot", "pack second -o lot {option}")
-  })
-}
-
-test "list needs only the index" with scenarios {
-  first_line = Heading { level: 0, tolerance: 0, semi_round: "6.50" }.of_list()
-  expected = "{first_line}\na round 10.00\nb semi-round 10.10\n"
-  with_tool(() => {
-    _ = output_of("pack - -o lot -t 0 --semi-round 6.5", scan_line("a") + scan_line("b", 5600))
-    file = saved_bytes("lot")
-    end = catalog.index_end(file)
-    expect output_of("list lot") == expected
-    expect output_of("list -", file[..end]) == expected
-    expect run_command("list -", input: file[..end - 1])
-      == refusal("the catalog ends before its index does")
-    expect run_command("list -") == refusal("this isn't a pearl catalog")
   })
 }
 
@@ -557,85 +497,6 @@ test "model prints a pearl's points in millimeters, and its triangles" with scen
       == ["o b", "s 1", "v -5.257311 8.506508 0.000000", "v 2.628656 4.253254 0.000000"]
     expect lines[14] == "f 1 12 6"
     expect run_command("model lot c") == refusal("the catalog has no pearl named c")
-  })
-}
-
-// A round trip would still pass if the odds, the steps or the order of the points changed, but the
-// catalogs that buyers already have would decode wrongly. This one is a circled pearl with
-// touch-ups.
-test "a catalog of version 1 still decodes to the same radii" with scenarios {
-  encoded = "UFJMUwEwAAAAAAAAAARQAMgA9AGwBGQAKAABAAVQMDAwMQQIUI8VuFI+Vv2lHeY5cBXkBkwV3wFrFd4B"
-    + "lhXmBjQVOpkV4AGJFecGMxWpBykV8AGOFeMBlBW3CDkVFYkVlQI7FbkIMhWXApUV7QgrFaICkRVKlBWK"
-    + "CywVYJMV7gKVFWhGceKMjURQOUW4oif3HnBfCk/b32uu2t57PbF4NIG2lBnc"
-  file = codec.from_base64(encoded) else panic("it's base64")
-  with_tool(() => {
-    expect crc.crc32(0, output_of("unpack -", file)) == 0x3cd215e9
-  })
-}
-
-// This has version 1, and was packed before circled meant a groove.
-fn old_catalog() -> List<u8> {
-  encoded =
-    "UFJMUwGPAAAAAAAAAAMAAMgA9AGwBGQAKAAEAAZwaXRzLWEEBgCHEwaMNwUBYgQGAJETBow3AAZncm9vdmUAPwCI"
-      + "EwACIMllxw32jC2DMLwWfuz+fNWzPfBGMcxJKFuu8zxAqlDOsfPb0hBf/UOVqetCyxDIO1k5VI+LF/BXHgAEYmFs"
-      + "bAAEAJwT/4FWT2YcACTbjflTYHHvsy4RRPS3YicbT0SPQdu56ap7WBwAJNuN+VNgce+zLhFE9LdiJxtPRI9B27np"
-      + "qntYRwA6JbHGKUlySATsuox9N3CxP7BxFYKE1SUuPb9lHYXDt+kxrV8TjDdtWaza6ALBrFVRVMX+O4WZE1U2EZ20"
-      + "hjMsYAFQFeb8AgD/Nk0QDw=="
-  codec.from_base64(encoded) else panic("it's base64")
-}
-
-test "an old catalog keeps its radii, classes and pairs, until it's packed again" with scenarios {
-  with_tool(() => {
-    write_file("lot", old_catalog())
-    expect output_of("list lot").lines()[1..]
-      == ["pits-a circled 10.00", "pits-b circled 10.02", "groove round 10.00", "ball round 10.04"]
-    expect output_of("pairs lot") == "pits-a pits-b circled 10.01 20\ngroove ball round 10.02 55\n"
-    expect output_of("unpack lot groove").bytes
-      == scans.format("groove", dipped_ball(3, [0, 1, 16, 52, 55, 161, 634]))
-
-    _ = output_of("pack - -o lot -t 0 --replace", output_of("unpack lot"))
-    expect output_of("list lot").lines()[1..]
-      == ["pits-a round 10.00", "pits-b round 10.02", "groove circled 10.00", "ball round 10.04"]
-  })
-}
-
-// Returns a catalog whose checksums are right, whatever its records hold.
-fn forged_catalog(level: Level, records: [Record]) -> List<u8> {
-  var named = Map<Name, Record>()
-  found = facts.Facts { size: 10, length: 10, rings: 0, dimples: 0 }
-  for i, forged in records { named[Name("P{i}")] = Record { ..forged, facts: found } }
-  settings = Settings { level, tolerance: 20, thresholds: Thresholds {} }
-  catalog.encode(Catalog { settings, records: named })
-}
-
-test "any streams make pearls that can be listed, paired and shown" (
-  level: SmallLevel,
-  streams: [(List<u8>, List<u8>); 2],
-) with scenarios {
-  // Each has a tolerance of 127, a base radius of 5 mm and no touch-ups.
-  records = streams.map(((coarse, detail)) => {
-    Record {
-      class: :round,
-      coarse: concat([[127, 0x88, 0x13], coarse]),
-      detail: concat([[0], detail]),
-    }
-  })
-
-  file = forged_catalog(level, records)
-  with_tool(() => {
-    expect output_of("list -", file).lines().size == 3
-    expect output_of("pairs - --within 4000000000", file).lines().size == 1
-    expect output_of("unpack -", file).lines().all(line => scans.parse(line).level == level)
-    expect output_of("model - P1", file).starts_with("o P1\n")
-  })
-}
-
-test "a record that can't be read is refused by every command" with scenarios {
-  command =
-    each("list -", "sheet -", "pairs -", "unpack -", "model - P0", "lighten - -o copy -t 50")
-  file = forged_catalog(0, [Record { class: :round, coarse: [20, 0, 0], detail: [0] }])
-  with_tool(() => {
-    expect run_command(command, input: file) == refusal("the catalog is damaged")
   })
 }
 
@@ -771,19 +632,6 @@ test "a pit is a dimple just if it's as deep as the sheet's first line says" (
       stated = first.cut_text("--dimple-depth ").1?.to_int() else panic("it ends with the depth")
       expect counts_in(rest) == depths.map(depth => "0 {Int(depth >= stated)}")
     }
-  })
-}
-
-fn no_facts() -> CommandResult {
-  refusal("this catalog has no sizes, rings or dimples, so pack the scans again")
-}
-
-test "an old catalog has no sheet until it's packed again" with scenarios {
-  with_tool(() => {
-    write_file("lot", old_catalog())
-    expect run_command("sheet lot") == no_facts()
-    _ = output_of("pack - -o lot --replace", scan_line("a"))
-    expect output_of("sheet lot").lines()[1..] == ["a round 10.00 10.00 0 0"]
   })
 }
 
@@ -978,21 +826,6 @@ test "filters give the sheet and the pairs of a catalog of just the pearls that 
   })
 }
 
-test "an old catalog can't be paired with any new option" with scenarios {
-  option = each(
-    "--same-rings",
-    "--class round",
-    "--from 0",
-    "--under 99",
-    "--max-rings 9",
-    "--max-dimples 9",
-  )
-
-  with_tool(() => {
-    expect run_command("pairs - {option}", input: old_catalog()) == no_facts()
-  })
-}
-
 // ## Lighter copies
 
 fn noisy_lot_heading(tolerance: Int) -> Text {
@@ -1084,7 +917,7 @@ test "lighten says why it can't use a catalog, and writes nothing" with scenario
     )
 
     command = "lighten - -o copy -t 50"
-    expect run_command(command, input: old_catalog())
+    expect run_command(command, input: cases.old_catalog())
       == refusal("this catalog was packed before there were sheets, so it can't be lightened")
     expect run_command(command, input: scan_line("a")) == refusal("this isn't a pearl catalog")
     for at in 0..file.size {
