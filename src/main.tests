@@ -7,6 +7,7 @@ import server/scenarios {
 }
 import tasks
 import ./cases { dipped_ball, ringed_ball }
+import ./end_to_end/pauses { pause_at_each_operation }
 import ./helpers { worst_error }
 import ./outline { Outline }
 import ./sphere { Vector }
@@ -189,239 +190,6 @@ test "pack --quiet saves the same catalog with no summary, and still reports a r
     expect read_file_bytes("lot") == read_file_bytes("loud")
     expect run_command("pack - -o lot --quiet --replace")
       == refusal("there are no scans in the input")
-  })
-}
-
-test "a pack that's refused leaves the scans and the old catalog alone" with scenarios {
-  option = each("", "--replace")
-  with_tool(() => {
-    write_file("scans", scan_line("a"))
-    expect run_command("pack scans -o scans {option}") == not_a_catalog_refusal("scans")
-    expect read_file("scans") == scan_line("a")
-    _ = output_of("pack scans -o lot")
-    expect run_command(
-      "pack - -o lot {option}",
-      input: scan_line("b") + scan_line("c", 0),
-    ).exit_code == 1
-    expect output_of("unpack lot") == scan_line("a")
-  })
-}
-
-test "scans aren't mistaken for a catalog, whatever the first pearl is named" with scenarios {
-  scanned = each(scan_line("PRLS-001"), scan_line("PRLS"), scan_line("PRLS").replace(" ", "\t"))
-  option = each("", "--replace")
-  with_tool(() => {
-    write_file("scans", scanned)
-    expect run_command("pack scans -o scans {option}") == not_a_catalog_refusal("scans")
-    expect read_file("scans") == scanned
-    for name in ["PRLS\u{1}", "PRLS\u{2}"] {
-      expect run_command("classify -", input: scan_line(name)).exit_code == 1
-    }
-  })
-}
-
-// This is `scanner | tee scans | pearls pack - -o scans`.
-test "scans that are written while pack is reading aren't replaced" with scenarios {
-  option = each("", "--replace")
-  with_tool(() => {
-    write_file("scans", "")
-    packing = start_command("pack - -o scans {option}")
-    _ = tasks.sleep(1s)
-    write_file("scans", scan_line("a"))
-    packing.type_text(scan_line("a"))
-    packing.close_input()
-    expect packing.wait_for_exit(1m) == 1
-    expect packing.stderr() == not_a_catalog_refusal("scans").stderr
-    expect read_file("scans") == scan_line("a")
-  })
-}
-
-fn not_a_catalog_refusal(name: Str) -> CommandResult {
-  refusal("\"{name}\" exists and isn't a catalog, so it's been left alone")
-}
-
-// What's at the name that a command saves to, when the command starts.
-type Start = missing | empty | catalog
-
-// `seen` is what was returned by the step that ran during the pause.
-data PausedRun<T> { operation: Int, out: Text, ran: CommandResult, seen: T }
-
-// Runs a command once for each of its file operations, and pauses it just before that one. Each run
-// saves to a new name, which is `stem` and a number. `meanwhile` is given that name and the paused
-// process, and `check` is called once the run has ended.
-fn pause_at_each_operation<T: Owned>(
-  command: Str,
-  stem: Str,
-  start: Start,
-  meanwhile: concurrent fn(Str, Int) -> T,
-  check: fn(PausedRun<T>),
-) {
-  var operation = 0
-  loop {
-    operation += 1
-    out = "{stem}{operation}"
-    match start {
-      :missing => {}
-      :empty => write_file(out, "")
-      :catalog => _ = output_of("pack - -o {out}", scan_line("old"))
-    }
-
-    (ran, seen) = sim.pause_at_file_operation(
-      operation,
-      1m,
-      () => run_command("{command} -o {out}"),
-      process => meanwhile(out, process),
-    )
-
-    check(PausedRun { operation, out, ran, seen: seen else break })
-  }
-}
-
-// It takes `io.update` this many file operations to get from its last look at a missing file to the
-// end of its rename. They come after the new catalog is written and synced.
-const look_and_rename = 4
-
-// Returns the number of operations, up to the rename, before which another program's write is lost.
-// A free name can be claimed in one step, and a file that's there takes one more after it's read.
-fn unguarded_operations(start: Start, may_replace: Bool) -> Int {
-  match start {
-    :missing => if may_replace { look_and_rename } else { 0 }
-    :empty | :catalog => look_and_rename + 1
-  }
-}
-
-// Writes `other` to the catalog's name just before each of `pack`'s file operations in turn.
-fn expect_left_alone(
-  start: Start,
-  may_replace: Bool,
-  other: [u8],
-  refusal_for: fn(Str) -> CommandResult,
-) {
-  write_file("scans", scan_line("new"))
-  var lost_at = List<Int>(), renamed_at = 0
-  pause_at_each_operation(
-    if may_replace { "pack scans --replace" } else { "pack scans" },
-    "lot",
-    start,
-    (out, _) => {
-      was_saved = run_command("unpack {out}").stdout == scan_line("new")
-      write_file(out, other)
-      was_saved
-    },
-    paused => {
-      was_saved = paused.seen
-      if not was_saved { renamed_at = paused.operation }
-      if read_file_bytes(paused.out) != some(copy other) {
-        lost_at.push(paused.operation)
-      } else if not was_saved {
-        expect paused.ran == refusal_for(paused.out)
-      }
-    },
-  )
-
-  unguarded = unguarded_operations(start, may_replace)
-  expect renamed_at > max(unguarded, look_and_rename)
-  expect lost_at.filter(lost => not (renamed_at - unguarded < lost <= renamed_at)) == []
-}
-
-test "whenever other data takes the catalog's place, pack leaves it there" with scenarios {
-  (start, may_replace) = each(
-    (Start.missing, false),
-    (Start.empty, false),
-    (Start.missing, true),
-    (Start.empty, true),
-    (Start.catalog, true),
-  )
-
-  with_tool(() => {
-    expect_left_alone(start, may_replace, "accounts", out => not_a_catalog_refusal(out))
-  })
-}
-
-fn needs_replace(name: Str) -> CommandResult {
-  refusal("\"{name}\" is already a catalog, so it's been left alone. To replace it, give --replace")
-}
-
-test "packing one pearl or another harvest doesn't wipe out a catalog" with scenarios {
-  with_tool(() => {
-    _ = output_of("pack - -o lot.prl", output_of("sample --count 50 --level 1"))
-    harvest = read_file_bytes("lot.prl")
-    for scanned in [output_of("unpack lot.prl P0007"), scan_line("other")] {
-      expect run_command("pack - -o lot.prl --quiet", input: scanned) == needs_replace("lot.prl")
-      expect read_file_bytes("lot.prl") == harvest
-    }
-  })
-}
-
-// It begins with some of a catalog, or none, and goes on with anything.
-test "without --replace, pack replaces a file just if it's empty" (kept: u8, rest: List<u8>)
-    with scenarios {
-  with_tool(() => {
-    _ = output_of("pack - -o old", scan_line("old"))
-    held = concat([saved_bytes("old").first_items(kept), rest])
-    write_file("lot", held)
-    ran = run_command("pack - -o lot", input: scan_line("new"))
-    if held.is_empty() {
-      expect output_of("unpack lot") == scan_line("new")
-    } else {
-      expect read_file_bytes("lot") == held
-      is_catalog = held.starts_with("PRLS\u{1}") or held.starts_with("PRLS\u{2}")
-      expect ran == if is_catalog { needs_replace("lot") } else { not_a_catalog_refusal("lot") }
-    }
-  })
-}
-
-test "without --replace, whenever a catalog turns up, pack leaves it there" with scenarios {
-  start = each(Start.missing, Start.empty)
-  with_tool(() => {
-    expect_left_alone(start, may_replace: false, cases.old_catalog(), out => needs_replace(out))
-  })
-}
-
-test "pack --replace replaces an empty file or a partial download" with scenarios {
-  size = each(0, 5, 20)
-  with_tool(() => {
-    _ = output_of("pack - -o lot", scan_line("old"))
-    write_file("lot", saved_bytes("lot")[..size])
-    _ = output_of("pack - -o lot --replace", scan_line("new"))
-    expect output_of("unpack lot") == scan_line("new")
-  })
-}
-
-test "whatever fails, the catalog is the old one or the new one" with scenarios {
-  with_tool(() => {
-    _ = output_of("pack - -o lot", scan_line("old"))
-    write_file("scans", scan_line("new"))
-    check_all_or_nothing("pack scans -o lot --replace", reads: ["unpack lot"])
-  })
-}
-
-test "whatever fails, a free name or an empty file gets a whole catalog or none" with scenarios {
-  is_free = each(true, false)
-  with_tool(() => {
-    if not is_free { write_file("lot", "") }
-    write_file("scans", scan_line("new"))
-    check_all_or_nothing("pack scans -o lot", reads: ["unpack lot"])
-  })
-}
-
-test "two commands at once act as if one ran after the other" with scenarios {
-  other = each("pack second -o lot --replace", "pack second -o lot", "unpack lot")
-  with_tool(() => {
-    write_file("first", scan_line("a"))
-    write_file("second", scan_line("b"))
-    _ = output_of("pack - -o lot", scan_line("old"))
-    check_concurrent("pack first -o lot --replace", other)
-  })
-}
-
-test "two packs that race for a free name or an empty file act as if one ran first" with scenarios {
-  (is_free, option) = (each(true, false), each("", "--replace"))
-  with_tool(() => {
-    if not is_free { write_file("lot", "") }
-    write_file("first", scan_line("a"))
-    write_file("second", scan_line("b"))
-    check_concurrent("pack first -o lot", "pack second -o lot {option}")
   })
 }
 
