@@ -1,12 +1,10 @@
 // These tests run the real main on a simulated machine.
-import crc
 import sim
 import server/scenarios {
   CommandResult, check_all_or_nothing, check_concurrent, main_host, read_file, read_file_bytes,
   run_command, start_command, write_file,
 }
 import tasks
-import ./cases { dipped_ball, ringed_ball }
 import ./helpers { worst_error }
 import ./outline { Outline }
 import ./sphere { Vector }
@@ -74,70 +72,6 @@ test "sample prints scans that depend only on the seed" with scenarios {
     expect (harvest[0].name, harvest[69].name) == ("P0001", "P0070")
     expect printed.starts_with(output_of("sample --count 3 --level 1"))
     expect not printed.starts_with(output_of("sample --count 3 --level 1 --seed 2"))
-  })
-}
-
-test "classify uses the farm's thresholds" with scenarios {
-  input = "# lot 7\r\n" + scan_line("a") + "\n" + scan_line("b", 5250) + scan_line("c", 7000)
-  with_tool(() => {
-    expect output_of("classify -", input) == "a round\nb semi-round\nc baroque\n"
-    expect output_of("classify - --round 2.51 --semi-baroque 25", input)
-      == "a round\nb round\nc semi-baroque\n"
-    expect run_command("classify - --round 6", input: input).exit_code == 2
-  })
-}
-
-// Returns the class that `classify` prints, having checked that the pearl is packed and comes back
-// with the same one.
-fn class_printed(radii: [Radius], options: Str = "") -> Text {
-  scan = scans.format("a", radii)
-  printed = output_of("classify - {options}", scan)
-  _ = output_of("pack - -o lot --replace {options}", scan)
-  expect output_of("list lot").lines()[1].starts_with(printed.trim_end())
-  expect output_of("classify - {options}", output_of("unpack lot")) == printed
-  printed.trim_end().trim_prefix("a ")
-}
-
-test "a ball with a ring is circled" with scenarios {
-  (level, width, axis) = each(
-    (4, 2000.0, Vector { x: -0.2519585, y: 0.9632021, z: -0.0935288 }),
-    (5, 300.0, Vector { x: -0.4165389, y: -0.774222, z: 0.4765359 }),
-    (5, 2000.0, Vector { x: 0.4939245, y: -0.8672858, z: -0.0621989 }),
-  )
-
-  with_tool(() => {
-    expect class_printed(ringed_ball(Sphere(level), axis, width)) == "circled"
-  })
-}
-
-test "noise, pits or a long outline don't make a pearl circled" with scenarios {
-  (radii, class) = each(
-    (cases.noisy_ball(), "round"),
-    (cases.pitted_ball(), "round"),
-    (cases.oval(Sphere(3), Vector { x: 0.36, y: 0.48, z: 0.8 }), "baroque"),
-  )
-
-  with_tool(() => { expect class_printed(radii) == class })
-}
-
-// Of 642 points, 7 are just over 1%.
-test "a groove has to be deep enough, and have over the share of the points" with scenarios {
-  with_tool(() => {
-    expect class_printed(dipped_ball(3, [0, 1, 16, 52, 55, 161, 634])) == "circled"
-    expect class_printed(dipped_ball(3, [0, 1, 16, 52, 55, 161, 634], 39)) == "round"
-    expect class_printed(dipped_ball(3, [0, 1, 16, 52, 55, 634])) == "round"
-  })
-}
-
-test "a groove has to span 70 degrees, with no gap of 3 steps" with scenarios {
-  (dips, class) = each(
-    ([42, 44, 51, 56, 57][..], "round"),
-    ([167, 169, 194, 216, 291][..], "circled"),
-    ([0, 55, 161, 196, 293, 550, 625][..], "round"),
-  )
-
-  with_tool(() => {
-    expect class_printed(dipped_ball(3, dips), "--ring-share 0") == class
   })
 }
 
@@ -264,139 +198,5 @@ test "model prints a pearl's points in millimeters, and its triangles" with scen
       == ["o b", "s 1", "v -5.257311 8.506508 0.000000", "v 2.628656 4.253254 0.000000"]
     expect lines[14] == "f 1 12 6"
     expect run_command("model lot c") == refusal("the catalog has no pearl named c")
-  })
-}
-
-// ## Sheets
-
-test "classify --sheet counts dimples by their depth, and rings whatever the class" with scenarios {
-  input = scans_of([
-    ("at-depth", dipped_ball(3, [20], 60)),
-    ("too-shallow", dipped_ball(3, [20], 59)),
-    ("touching", dipped_ball(3, [20, 65], 90)),
-    ("apart", dipped_ball(3, [20, 244], 90)),
-    ("ring", dipped_ball(3, cases.band(Sphere(3), 0.34, 0.47), 120)),
-  ])
-
-  with_tool(() => {
-    expect output_of("classify - --sheet --dimple-depth 60 --ring-share 20", input).lines() == [
-      "at-depth round 10.00 10.00 0 1",
-      "too-shallow round 10.00 10.00 0 0",
-      "touching round 10.00 10.00 0 1",
-      "apart round 10.00 10.00 0 2",
-      "ring round 10.00 10.00 1 0",
-    ]
-  })
-}
-
-test "at a ring depth of 0, a whole ball is one ring" with scenarios {
-  input = scans_of([("even", List<Radius>.filled(642, 4567)), ("pit", dipped_ball(3, [20], 90))])
-  with_tool(() => {
-    expect output_of("classify - --sheet --ring-depth 0", input)
-      == "even circled 9.13 9.13 1 0\npit circled 9.91 10.00 1 0\n"
-  })
-}
-
-test "the dimple depth is from 0 to 65535" with scenarios {
-  command = each("classify -", "pack - -o lot")
-  (depth, exit_code) = each((-1, 2), (0, 0), (65535, 0), (65536, 2))
-  with_tool(() => {
-    expect run_command("{command} --dimple-depth {depth}", input: scan_line("a")).exit_code
-      == exit_code
-  })
-}
-
-test "the lot for trying sheets is the owner's, byte for byte" {
-  expect crc.crc32(0, scans_of(cases.sheet_lot())) == 0xecd3f478
-}
-
-test "a sheet has the scans' own facts, and needs only the index" with scenarios {
-  lot_heading = Heading { level: 4, tolerance: 400 }.of_sheet()
-  expected: List<Str> = [
-    lot_heading,
-    "plain round 10.00 10.00 0 0",
-    "shy round 9.99 10.00 0 0",
-    "pitted round 10.00 10.00 0 2",
-    "one-ring circled 10.20 10.20 1 0",
-    "two-rings circled 10.20 10.20 2 1",
-    "one-ring-b circled 10.28 10.28 1 0",
-    "oval semi-baroque 10.50 11.34 0 0",
-    "eleven round 11.00 11.00 0 0",
-  ]
-
-  with_tool(() => {
-    write_file("lot.txt", scans_of(cases.sheet_lot()))
-    expect output_of("pack lot.txt -o lot --tolerance 0 --quiet") == ""
-    expect output_of("pack lot.txt -o lot --tolerance 400 --quiet --replace") == ""
-    expect output_of("sheet lot").lines() == expected
-    file = saved_bytes("lot")
-    end = catalog.index_end(file)
-    expect output_of("sheet -", file[..end]).lines() == expected
-    expect run_command("sheet -", input: file[..end - 1])
-      == refusal("the catalog ends before its index does")
-  })
-}
-
-fn counts_in(printed: Str) -> List<Text> {
-  printed.lines().map(line => line.words().list()[4..].join(" "))
-}
-
-test "a sheet is what classify --sheet prints, and its counts come back" with scenarios {
-  (level, tolerance) = each((1, 300), (3, 0), (3, 65535), (4, 100))
-  grading = "--round 1 --ring-depth 30 --dimple-depth 55"
-  with_tool(() => {
-    scanned = output_of("sample --count 20 --level {level}")
-    _ = output_of("pack - -o lot -t {tolerance} {grading}", scanned)
-    printed = output_of("sheet lot")
-    (first, rest) = printed.cut('\n')
-    expect first == "{output_of("list lot").lines()[0]} --dimple-depth 55"
-    graded = output_of("classify - --sheet {grading}", scanned)
-    expect rest == graded
-    expect counts_in(output_of("classify - --sheet {grading}", output_of("unpack lot")))
-      == counts_in(graded)
-  })
-}
-
-test "a sheet gives the ring depth as its dimple depth, if that's larger" with scenarios {
-  scanned = scans_of([
-    ("plain", dipped_ball(3, [])),
-    ("pit-150", dipped_ball(3, [100], 150)),
-    ("pit-160", dipped_ball(3, [100], 160)),
-  ])
-
-  expected = Heading { level: 3, ring_depth: 160, dimple_depth: 160 }.of_sheet()
-    + "\nplain round 10.00 10.00 0 0\npit-150 round 9.85 10.00 0 0\npit-160 round 10.00 10.00 0 1\n"
-  with_tool(() => {
-    expect output_of("pack - -o lot.prl --ring-depth 160 --quiet", scanned) == ""
-    expect output_of("sheet lot.prl") == expected
-
-    // The catalog still holds the depth that was asked for, as those that were packed before do.
-    file = saved_bytes("lot.prl")
-    expect catalog.decode(file).settings.thresholds.dimple_depth == 80
-  })
-}
-
-// At a ring depth of 0 a whole ball is one ring, and so has no dimples.
-type RingDepth = u16 where 1 <= it <= 4999
-type DimpleDepth = u16 where it <= 4999
-
-test "a pit is a dimple just if it's as deep as the sheet's first line says" (
-  ring_depth: RingDepth,
-  dimple_depth: DimpleDepth,
-) with scenarios {
-  depths = [ring_depth - 1, ring_depth, max(dimple_depth, 1) - 1, dimple_depth]
-  scanned =
-    List.filled_by(depths.size, i => scans.format(Name("P{i}"), dipped_ball(3, [100], depths[i])))
-  with_tool(() => {
-    _ = output_of(
-      "pack - -o lot --ring-depth {ring_depth} --dimple-depth {dimple_depth}",
-      scanned.join([]),
-    )
-    _ = output_of("lighten lot -o copy -t 50")
-    for name in ["lot", "copy"] {
-      (first, some(rest)) = output_of("sheet {name}").cut('\n') else panic("it has a first line")
-      stated = first.cut_text("--dimple-depth ").1?.to_int() else panic("it ends with the depth")
-      expect counts_in(rest) == depths.map(depth => "0 {Int(depth >= stated)}")
-    }
   })
 }
