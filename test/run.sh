@@ -1,6 +1,38 @@
 #!/bin/sh
 # Runs the built program, $PROGRAM, on harvests of real size. It starts in an empty folder.
 set -eu
+top=$PWD
+
+# Begins a check, in an empty folder of its own, so that it can't depend on an earlier one's files.
+begin() {
+  echo "$1"
+  cd "$top"
+  rm -rf check
+  mkdir check
+  cd check
+}
+
+# Makes an ordinary harvest, as `scans` and as the catalog `lot`.
+pack_harvest() {
+  "$PROGRAM" sample --count 500 > scans
+  "$PROGRAM" pack scans -o lot
+}
+
+# Runs the program, which has to exit with 1. It takes a pattern for the message, and the arguments.
+expect_refusal() {
+  pattern=$1
+  shift
+  status=0
+  "$PROGRAM" "$@" > printed 2> refusal || status=$?
+  test "$status" -eq 1
+  test ! -s printed
+  grep -q -e "$pattern" refusal
+}
+
+# Prints the size of the index, from the summary that `pack` wrote to the file `summary`.
+index_size() {
+  awk '{ print $NF }' summary
+}
 
 # Checks what comes back from `lot` against the file `scans`. It takes a tolerance and thresholds.
 check_lot() {
@@ -34,72 +66,67 @@ lighten_lot() {
   check_lot "$@"
 }
 
-echo 'An ordinary harvest'
+begin 'An ordinary harvest'
 "$PROGRAM" sample --count 500 > scans
 round_trip 20
 test "$(wc -c < lot)" -lt 125000
 STET_CORES=1 "$PROGRAM" pack scans -o again
 cmp lot again
 
-echo "A summary that can't be printed"
+begin "A summary that can't be printed"
+pack_harvest
 expect_saved_with_warning() {
-  rm again
   "$PROGRAM" pack scans -o again 2> warning
   cmp lot again
   grep -q 'the catalog was saved' warning
   "$PROGRAM" lighten lot -o copy -t 50 2> warning
-  rm copy
   grep -q 'the catalog was saved' warning
+  rm again copy
 }
 expect_saved_with_warning 1< /dev/null
 if [ -c /dev/full ]; then expect_saved_with_warning > /dev/full; fi
 
-echo 'A lighter copy, and a copy of that'
+begin 'A lighter copy, and a copy of that'
+pack_harvest
 lighten_lot 50
 lighten_lot 90
 
-echo "A copy's name that's taken by a folder or a link"
+begin "A copy's name that's taken by a folder or a link"
+pack_harvest
 mkdir folder
 ln -s nowhere link
 for taken in folder link; do
-  status=0
-  "$PROGRAM" lighten lot -o "$taken" -t 100 2> refusal || status=$?
-  test "$status" -eq 1
-  grep -q 'already exists' refusal
+  expect_refusal 'already exists' lighten lot -o "$taken" -t 100
 done
 test ! -e nowhere
 
-echo "A catalog's name that's a link, to nothing and then to a catalog"
+begin "A catalog's name that's a link, to nothing and then to a catalog"
+pack_harvest
+ln -s nowhere link
 "$PROGRAM" pack scans -o link
-cmp nowhere again
-status=0
-"$PROGRAM" unpack link P0007 | "$PROGRAM" pack - -o link 2> refusal || status=$?
-test "$status" -eq 1
-grep -q -e --replace refusal
-cmp nowhere again
+cmp nowhere lot
+"$PROGRAM" unpack link P0007 | expect_refusal --replace pack - -o link
+cmp nowhere lot
 
-echo 'A tolerance that would blur the classes'
+begin 'A tolerance that would blur the classes, and the loosest, each packed over a catalog'
+pack_harvest
 round_trip 400 --round 1 --ring-depth 25 --dimple-depth 50
-
-echo 'The loosest tolerance'
 round_trip 65535
 
-echo "A file that's cut inside its last radius"
+begin "A file that's cut inside its last radius"
+pack_harvest
 head -c "$(($(wc -c < scans) - 3))" scans > cut
 cp lot before
-status=0
-"$PROGRAM" pack cut -o lot --replace > printed 2> refusal || status=$?
-test "$status" -eq 1
-test ! -s printed
-grep -q 'line 500: .*no line ending' refusal
+expect_refusal 'line 500: .*no line ending' pack cut -o lot --replace
 cmp lot before
 
-echo 'The size of 10,000 pearls, which may be 15% over what it was before sheets, and its index 20%'
-"$PROGRAM" sample --count 10000 | "$PROGRAM" pack - -o lot --replace > summary
-test "$(wc -c < lot)" -le "$((2397942 * 115 / 100))"
-test "$(awk '{ print $NF }' summary)" -le "$((441161 * 120 / 100))"
+begin '10,000 pearls: their size, and their sheet and pairs, filtered'
+"$PROGRAM" sample --count 10000 | "$PROGRAM" pack - -o lot > summary
 
-echo 'Their sheet and their pairs, filtered'
+# The catalog may be 15% over what it was before sheets, and its index 20%.
+test "$(wc -c < lot)" -le "$((2397942 * 115 / 100))"
+test "$(index_size)" -le "$((441161 * 120 / 100))"
+
 "$PROGRAM" sheet lot | awk 'NR > 1 && $3 >= 10.5 && $3 < 12 && $5 <= 2 && $6 <= 1' > passing
 set -- --from 10.5 --under 12 --max-rings 2 --max-dimples 1
 "$PROGRAM" sheet lot "$@" | tail -n +2 | cmp - passing
@@ -109,25 +136,24 @@ awk '
   NR == FNR { rings[$1] = $5; next }
   !($1 in rings) || !($2 in rings) || rings[$1] != rings[$2] { exit 1 }' passing pairs
 
-echo 'The finest level'
+begin 'The finest level'
 "$PROGRAM" sample --count 2 --level 8 > scans
 round_trip 20
 lighten_lot 50
 test "$("$PROGRAM" model lot P0002 | grep -c '^v ')" -eq 655362
 test "$("$PROGRAM" points --level 8 | sort -u | wc -l)" -eq 655362
 
-echo 'Pairs from a large harvest'
-"$PROGRAM" sample --count 100000 --level 2 | "$PROGRAM" pack - -o lot --replace > summary
+begin '100,000 pearls: their pairs, also from a download that stalls after the index'
+"$PROGRAM" sample --count 100000 --level 2 | "$PROGRAM" pack - -o lot > summary
 "$PROGRAM" pairs lot > pairs
 test "$(wc -l < pairs)" -gt 45000
 test -z "$(awk '{ print $1; print $2 }' pairs | sort | uniq -d)"
 
-echo 'A download that stalls after the index'
 mkfifo download
 "$PROGRAM" pairs - < download > early &
 exec 3> download
-head -c "$(awk '{ print $NF }' summary)" lot >&3
+head -c "$(index_size)" lot >&3
 wait $!
 exec 3>&-
 cmp pairs early
-test "$(head -c "$(awk '{ print $NF }' summary)" lot | "$PROGRAM" sheet - | wc -l)" -eq 100001
+test "$(head -c "$(index_size)" lot | "$PROGRAM" sheet - | wc -l)" -eq 100001
