@@ -207,6 +207,15 @@ test "lighten refuses a killed save's leftover until it's renamed" with scenario
   })
 }
 
+test "a leftover is refused for its name, even if it's no catalog and the copy's name is taken"
+    with scenarios {
+  with_tool(() => {
+    _ = output_of("pack - -o lot.prl", scan_line("a"))
+    write_file(leftover, "left by a save\n")
+    expect run_command("lighten {leftover} -o lot.prl -t 50") == rename_first(leftover)
+  })
+}
+
 test "a catalog that's only hidden, or has saving~ in its name, can be lightened" with scenarios {
   name = each(".lot.prl", "lot.saving~", "{leftover}.prl", "{leftover}/lot", ".partial-tree-of-a")
   with_tool(() => {
