@@ -1,7 +1,6 @@
 // The command line.
 import cli
 import error
-import file_trees
 import io
 import parallel
 import ./catalog { Catalog, Index, Settings, Unreadable }
@@ -12,6 +11,7 @@ import ./model
 import ./pairing { Pearl }
 import ./record { Record }
 import ./samples
+import ./saving
 import ./scans { Name, Radius }
 import ./shapes { Thresholds }
 import ./sheet { Filters }
@@ -87,27 +87,22 @@ fn pack(
   may_replace: Bool,
   is_quiet: Bool,
 ) {
-  claim never uses files except [files.read, save_catalog]
-  claim save_catalog.calls.size <= 1
-  claim succeeds == (save_catalog returned _)
+  claim never uses files except [files.read, saving.save_packed]
+  claim saving.save_packed.calls.size <= 1
+  claim succeeds == (saving.save_packed returned _)
   claim before record.pack(_, _, loosest, grading) {
     loosest == tolerance and grading == thresholds
   }
 
   // What's saved is the file of just the records that `harvest.map` returned.
-  claim before save_catalog(path, bytes, replaces) {
+  claim before saving.save_packed(path, bytes, replaces) {
     path == out and replaces == may_replace and any harvest.map<Record>(_, _) returned packed {
       settings = Settings { level: packed.0, tolerance, thresholds }
       bytes == catalog.file_bytes(Catalog { settings, records: packed.1 })
     }
   }
 
-  // The save would refuse this too, but only after all the scans had been read.
-  if io.stat(out) is some(stat) {
-    if stat.kind is not :file { fail not_a_catalog(out) }
-    check_replaceable(out, io.reader(out).next() else [], may_replace)
-  }
-
+  saving.check_before_packing(out, may_replace)
   (level, records) = harvest.map(io.reader_or_stdin(input), (grid, scan) => {
     record.pack(grid, scan.radii, tolerance, thresholds)
   })
@@ -115,7 +110,7 @@ fn pack(
   count = records.size
   file = catalog.encode(Catalog { settings: Settings { level, tolerance, thresholds }, records })
   index_size = catalog.index_end(file)
-  save_catalog(out, file, may_replace)
+  saving.save_packed(out, file, may_replace)
   if not is_quiet { print_summary(count, file.size, index_size) }
 }
 
@@ -126,58 +121,6 @@ fn print_summary(count: Size, size: Size, index_size: Size) {
   ) catch e {
     io.print_error("pearls: the catalog was saved, but its summary couldn't be printed: {e}")
   }
-}
-
-// A catalog can't bring back the scans, and may be all that's left of them, so a slip on the
-// command line mustn't replace either. This goes by what's there as it saves, since the file may
-// have been filled while `pack` was reading.
-fn save_catalog(out: Path, file: [u8], may_replace: Bool) {
-  claim never uses files except [io.save_new, io.update]
-  claim io.save_new.calls.size <= 1 and io.update.calls.size <= 1
-  claim succeeds == (io.save_new returned _ or io.update returned _)
-  claim before io.save_new(path, bytes, _) {
-    path == out and bytes == file and io.update never called
-  }
-
-  claim before io.update(path, _, _, _) { path == out and not (io.save_new returned _) }
-
-  // An update would lose a file that takes a free name in the instant before its rename.
-  if not may_replace and save_if_free(out, file) { return }
-
-  io.update(out, had => {
-    claim if had is some(bytes) and bytes.size > 0 {
-      succeeds
-        == (may_replace and (bytes.starts_with("PRLS\u{1}") or bytes.starts_with("PRLS\u{2}")))
-    } else {
-      succeeds
-    }
-
-    claim if succeeds { result == file }
-
-    check_replaceable(out, had else [], may_replace)
-    copy file
-  })
-}
-
-// Returns false if the name is taken, even by an empty file or a link.
-fn save_if_free(out: Path, file: [u8]) -> Bool {
-  io.save_new(out, file) catch io.Error { reason: :exists, .. } { return false }
-  true
-}
-
-// `start` is the first bytes of the file.
-fn check_replaceable(out: Path, start: [u8], may_replace: Bool) {
-  if start.is_empty() { return }
-  if not catalog.has_signature(start) { fail not_a_catalog(out) }
-  if not may_replace {
-    fail error.other(
-      "{out} is already a catalog, so it's been left alone. To replace it, give --replace"
-    )
-  }
-}
-
-fn not_a_catalog(out: Path) -> error.Error {
-  error.other("{out} exists and isn't a catalog, so it's been left alone")
 }
 
 fn read_catalog(input: Path?) -> Catalog { catalog.decode(io.reader_or_stdin(input).read_all()) }
@@ -198,33 +141,12 @@ fn lighten(input: Path?, out: Path, tolerance: Tolerance, is_quiet: Bool) {
     loosest == tolerance and any read_catalog(_) returned pearls { identical(pearls, original) }
   }
 
-  if input is some(source) and is_named_like_leftover(source) {
-    fail error.other(
-      "{source} is named like a save's leftover, which a later save may remove, so rename it first"
-    )
-  }
-
-  // The save would refuse this too, but only after all the work.
-  if io.exists(out) { fail already_exists(out) }
-
+  saving.check_before_copying(input, out)
   lightened = lighter.copy_of(read_catalog(input), tolerance)
   file = catalog.encode(lightened)
   index_size = catalog.index_end(file)
-  io.save_new(out, file) catch io.Error { reason: :exists, .. } { fail already_exists(out) }
+  saving.save_copy(out, file)
   if not is_quiet { print_summary(lightened.records.size, file.size, index_size) }
-}
-
-// A killed save may leave a whole catalog in a hidden file, which the next save to its name
-// removes.
-fn is_named_like_leftover(path: Path) -> Bool {
-  name = path.name() else return false
-
-  // Stet has names for unfinished folders too, but no save of a file removes those.
-  file_trees.is_unfinished(name.bytes) and name.bytes.ends_with_no_case_ascii(".saving~")
-}
-
-fn already_exists(out: Path) -> error.Error {
-  error.other("{out} already exists, so it's been left alone")
 }
 
 fn find_pearl(pearls: Catalog, name: Str) -> (Name, Record) {
