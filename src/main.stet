@@ -1,12 +1,12 @@
 // The command line.
 import cli
-import error
 import io
 import parallel
 import ./catalog { Catalog, Index, Settings, Unreadable }
 import ./facts
 import ./harvest
 import ./lighter
+import ./lookup
 import ./model
 import ./pairing { Pearl }
 import ./record { Record }
@@ -149,30 +149,6 @@ fn lighten(input: Path?, out: Path, tolerance: Tolerance, is_quiet: Bool) {
   if not is_quiet { print_summary(lightened.records.size, file.size, index_size) }
 }
 
-fn find_pearl(pearls: Catalog, name: Str) -> (Name, Record) {
-  // It's the pearl that was asked for, with its own record, and the exact spelling comes first.
-  claim if succeeds {
-    pearls.records.get(result.0) == result.1
-      and scans.appearance(result.0) == scans.appearance(name)
-  }
-
-  claim every known, _ in pearls.records {
-    if known == name { succeeds and result.0 == known }
-  }
-
-  if Name.of(name) is some(known) and pearls.records.get(known) is some(found) {
-    return (known, found)
-  }
-
-  // A keyboard may not spell it as the scanner did.
-  wanted = scans.appearance(name)
-  for known, found in pearls.records {
-    if scans.appearance(known) == wanted { return (known, found) }
-  }
-
-  fail error.other("the catalog has no pearl named {name}")
-}
-
 fn radii_of(sphere: Sphere, stored: Record) -> List<Radius> {
   record.unpack(sphere, stored.coarse, stored.detail) else fail Unreadable.damaged
 }
@@ -182,7 +158,7 @@ fn unpack(input: Path?, names: [Text]) {
   chosen = if names.is_empty() {
     pearls.records.map((name, stored) => (name, stored))
   } else {
-    names.map(name => find_pearl(pearls, name))
+    names.map(name => lookup.find_pearl(pearls, name))
   }
 
   sphere = Sphere(pearls.settings.level)
@@ -194,7 +170,7 @@ fn print_model(input: Path?, wanted: Str) {
   claim before model.to_obj(sphere, name, radii) {
     any read_catalog(_) returned pearls {
       sphere.level == pearls.settings.level
-        and (any find_pearl(_, asked) returned found { asked == wanted and found.0 == name })
+        and (any lookup.find_pearl(_, asked) returned found { asked == wanted and found.0 == name })
         and pearls.records.get(name) is some(stored)
         and record.unpack(sphere, stored.coarse, stored.detail) is some(decoded)
         and decoded == radii
@@ -202,7 +178,7 @@ fn print_model(input: Path?, wanted: Str) {
   }
 
   pearls = read_catalog(input)
-  (name, stored) = find_pearl(pearls, wanted)
+  (name, stored) = lookup.find_pearl(pearls, wanted)
   sphere = Sphere(pearls.settings.level)
   io.with_stdout(add => add(model.to_obj(sphere, name, radii_of(sphere, stored))))
 }
