@@ -6,9 +6,9 @@ import ./catalog { Catalog, Index, Settings, Unreadable }
 import ./facts
 import ./harvest
 import ./lighter
+import ./listing { Pearl }
 import ./lookup
 import ./model
-import ./pairing { Pearl }
 import ./record { Record }
 import ./samples
 import ./saving
@@ -199,15 +199,10 @@ fn read_index(input: Path?) -> Index {
 
 fn millimeters(micrometers: u32) -> Text { (F64(micrometers) / 1000.0).to_fixed(2) }
 
-fn heading(settings: Settings) -> Text {
-  Settings { level, tolerance, thresholds, .. } = settings
-  "# level {level}, packed with --tolerance {tolerance} {thresholds.as_options()}"
-}
-
 fn list(input: Path?) {
   index = read_index(input)
-  pearls = suggestions.pearls_of(index)
-  Console.print(heading(index.settings))
+  pearls = listing.pearls_of(index)
+  Console.print(listing.heading(index.settings))
   for pearl in pearls {
     Console.print("{pearl.name} {pearl.class.label} {millimeters(pearl.outline.size())}")
   }
@@ -216,7 +211,7 @@ fn list(input: Path?) {
 fn sheet_heading(settings: Settings) -> Text {
   // Only a sunken point can make a dimple, so no dip that's short of the ring depth was counted.
   depth = max(settings.thresholds.dimple_depth, settings.thresholds.ring_depth)
-  "{heading(settings)} --dimple-depth {depth}"
+  "{listing.heading(settings)} --dimple-depth {depth}"
 }
 
 fn sheet_line(pearl: Pearl) -> Text {
@@ -257,7 +252,7 @@ fn pair_line(pair: Suggestion) -> Text {
   "{pair.first.name} {pair.second.name} {pair.first.class.label} {size} {pair.gap()}"
 }
 
-spec fn listing(pairs: [Suggestion]) -> [u8] {
+spec fn pairs_text(pairs: [Suggestion]) -> [u8] {
   pairs.flat_map(pair => pair_line(pair).bytes + ['\n'])
 }
 
@@ -266,7 +261,7 @@ fn print_pairs(input: Path?, options: Pairs, filters: Filters) {
   // else.
   claim if succeeds {
     any read_index(_) returned index {
-      io.printed() == listing(
+      io.printed() == pairs_text(
         suggestions.among(sheet.choose(index, filters), options.within, options.same_rings)
       )
     }
@@ -277,7 +272,7 @@ fn print_pairs(input: Path?, options: Pairs, filters: Filters) {
   if needs_facts and not index.settings.has_facts() { fail Unreadable.no_facts }
   pairs = suggestions.among(sheet.choose(index, filters), options.within, options.same_rings)
   for i, pair in pairs {
-    invariant io.printed() == listing(pairs[..i])
+    invariant io.printed() == pairs_text(pairs[..i])
 
     Console.print(pair_line(pair))
   }

@@ -1,12 +1,6 @@
 // Suggests matching pairs. The result is what taking the closest two, again and again, would give:
 // no two pearls are closer to each other than both are to the partners that they got.
-import ./facts { Facts }
-import ./outline { Outline }
-import ./scans { Name }
-import ./shapes { Class }
-
-// A pearl from an old catalog has no facts.
-pub data Pearl { name: Name, class: Class, facts: Facts? = none, outline: Outline }
+import ./listing { Pearl }
 
 // These are positions in a list of pearls.
 pub data Pair { first: Size, second: Size }

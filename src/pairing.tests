@@ -1,4 +1,8 @@
 import random
+import ./facts { Facts }
+import ./outline { Outline }
+import ./scans { Name }
+import ./shapes { Class }
 
 fn pearl(name: Str, size: Int, taper: Int = 0, class: Class = :round) -> Pearl {
   var lengths = [u32(size); 7]

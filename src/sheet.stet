@@ -2,10 +2,9 @@
 import cli
 import ./catalog { Index, Unreadable }
 import ./facts { Facts }
-import ./pairing { Pearl }
+import ./listing { Pearl }
 import ./scans { Name }
 import ./shapes { Class, Hundredths }
-import ./suggestions
 
 pub fn line(name: Name, class: Class, facts: Facts) -> Text {
   "{name} {class.label} {facts.size} {facts.length} {facts.rings} {facts.dimples}"
@@ -63,12 +62,12 @@ fn Filters.pass(self, pearl: Pearl) -> Bool {
 
 // Returns the pearls of an index that pass, in its order.
 pub fn choose(index: Index, filters: Filters) -> List<Pearl> fails Unreadable {
-  claim if succeeds { suggestions.has_distinct_names(result) }
+  claim if succeeds { listing.has_distinct_names(result) }
   claim if succeeds {
-    result == suggestions.pearls_of(index).filter(pearl => passes(pearl, filters))
+    result == listing.pearls_of(index).filter(pearl => passes(pearl, filters))
   }
 
-  suggestions.pearls_of(index).filter(pearl => filters.pass(pearl))
+  listing.pearls_of(index).filter(pearl => filters.pass(pearl))
 }
 
 // The table of filters in README.md. A pearl with no facts can't be known to pass any.

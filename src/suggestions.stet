@@ -1,13 +1,8 @@
-// The pairs that a buyer is shown. These claims go from the names in a catalog's index to the names
+// The pairs that a buyer is shown. These claims go from the names of the pearls to the names
 // in the pairs, where those in pairing.stet speak of positions.
-import parallel
-import ./catalog { Entry, Index, Unreadable }
-import ./entropy
-import ./outline { Outline }
-import ./pairing { Pair, Pearl }
-import ./record
+import ./listing { Pearl, has_distinct_names }
+import ./pairing { Pair }
 import ./scans { Name }
-import ./sphere { Level, Sphere }
 
 pub data Suggestion { first: Pearl, second: Pearl }
 
@@ -22,43 +17,6 @@ spec fn is_paired(pairs: [Suggestion], name: Name, gap: Int) -> Bool {
 
 spec fn are_of_a_kind(a: Pearl, b: Pearl, same_rings: Bool) -> Bool {
   a.class == b.class and if same_rings { a.facts?.rings == b.facts?.rings }
-}
-
-pub spec fn has_distinct_names(pearls: [Pearl]) -> Bool {
-  every j in 0..pearls.size {
-    every i in 0..j { pearls[i].name != pearls[j].name }
-  }
-}
-
-// Returns the pearls of an index, in its order.
-pub fn pearls_of(index: Index) -> List<Pearl> fails Unreadable {
-  spec entries = index.entries.entry_list()
-  spec level = index.settings.level
-  claim if succeeds { result.size == entries.size and has_distinct_names(result) }
-  claim if succeeds {
-    every i, pearl in result {
-      pearl.name == entries[i].key
-        and pearl.class == entries[i].value.class
-        and pearl.facts == entries[i].value.facts
-        and pearl.outline
-          == outline_of(Sphere(entropy.coarse_level(level)), level, entries[i].value)
-    }
-  }
-
-  scan_level = index.settings.level
-  sphere = Sphere(entropy.coarse_level(scan_level))
-  parallel.map(index.entries.entry_list(), entry => {
-    Pearl {
-      name: entry.key,
-      class: entry.value.class,
-      facts: entry.value.facts,
-      outline: outline_of(sphere, scan_level, entry.value),
-    }
-  })
-}
-
-fn outline_of(sphere: Sphere, scan_level: Level, entry: Entry) -> Outline fails Unreadable {
-  Outline(sphere, record.unpack_coarse(sphere, scan_level, entry.coarse) else fail :damaged)
 }
 
 // Returns the pairs among some pearls, closest first.
