@@ -208,20 +208,10 @@ fn list(input: Path?) {
   }
 }
 
-fn sheet_heading(settings: Settings) -> Text {
-  // Only a sunken point can make a dimple, so no dip that's short of the ring depth was counted.
-  depth = max(settings.thresholds.dimple_depth, settings.thresholds.ring_depth)
-  "{listing.heading(settings)} --dimple-depth {depth}"
-}
-
-fn sheet_line(pearl: Pearl) -> Text {
-  sheet.line(pearl.name, pearl.class, pearl.facts else panic("a catalog with a sheet has facts"))
-}
-
 spec fn sheet_text(settings: Settings, pearls: [Pearl]) -> [u8] {
-  sheet_heading(settings).bytes
+  sheet.heading(settings).bytes
     + ['\n']
-    + pearls.flat_map(pearl => sheet_line(pearl).bytes + ['\n'])
+    + pearls.flat_map(pearl => sheet.line_of(pearl).bytes + ['\n'])
 }
 
 fn print_sheet(input: Path?, filters: Filters) {
@@ -236,11 +226,11 @@ fn print_sheet(input: Path?, filters: Filters) {
   index = read_index(input)
   if not index.settings.has_facts() { fail Unreadable.no_facts }
   pearls = sheet.choose(index, filters)
-  Console.print(sheet_heading(index.settings))
+  Console.print(sheet.heading(index.settings))
   for i, pearl in pearls {
     invariant io.printed() == sheet_text(index.settings, pearls[..i])
 
-    Console.print(sheet_line(pearl))
+    Console.print(sheet.line_of(pearl))
   }
 }
 

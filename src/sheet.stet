@@ -1,13 +1,23 @@
 // The sheet that buyers order from, and the filters that choose its pearls.
 import cli
-import ./catalog { Index, Unreadable }
+import ./catalog { Index, Settings, Unreadable }
 import ./facts { Facts }
 import ./listing { Pearl }
 import ./scans { Name }
 import ./shapes { Class, Hundredths }
 
+pub fn heading(settings: Settings) -> Text {
+  // Only a sunken point can make a dimple, so no dip that's short of the ring depth was counted.
+  depth = max(settings.thresholds.dimple_depth, settings.thresholds.ring_depth)
+  "{listing.heading(settings)} --dimple-depth {depth}"
+}
+
 pub fn line(name: Name, class: Class, facts: Facts) -> Text {
   "{name} {class.label} {facts.size} {facts.length} {facts.rings} {facts.dimples}"
+}
+
+pub fn line_of(pearl: Pearl) -> Text {
+  line(pearl.name, pearl.class, pearl.facts else panic("a catalog with a sheet has facts"))
 }
 
 // A size on the command line. Unlike a plain decimal, it can't be written as 10.500 or 1e1.
