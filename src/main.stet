@@ -1,8 +1,8 @@
-// The command line.
-import cli
+// Runs each command: it reads the input, calls the module that does the work, and prints or saves.
 import io
 import parallel
 import ./catalog { Catalog, Index, Settings, Unreadable }
+import ./command_line { Command, Pairs, Points, Sample }
 import ./facts
 import ./harvest
 import ./lighter
@@ -23,61 +23,6 @@ const batch_size = 64
 
 // No command changes a file, except that `pack` saves its catalog, and `lighten` its copy.
 claim never uses files except [files.read, pack, lighten]
-
-// Stores scanned pearl surfaces in a compact catalog, and suggests matching pairs.
-data Pearls { command: Command }
-
-type Command =
-  | pack(scans: cli.FileOrDash, Pack, Thresholds)  // store scans in a catalog
-  | lighten(catalog: cli.FileOrDash, Lighten)  // copy a catalog with a looser tolerance
-  | unpack(catalog: cli.FileOrDash, names: List<Text>)  // print the named pearls as scans, or all
-  | model(catalog: cli.FileOrDash, name: Text)  // print one pearl as a 3D model, in OBJ format
-  | list(catalog: cli.FileOrDash)  // print each pearl's class and diameter
-  | sheet(catalog: cli.FileOrDash, Filters)  // print each pearl's size, rings and dimples
-  | pairs(catalog: cli.FileOrDash, Pairs, Filters)  // suggest matching pairs, closest first
-  | classify(scans: cli.FileOrDash, Classify, Thresholds)  // print the shape class of each scan
-  | points(Points)  // print the direction of each point of a scan, in order
-  | sample(Sample)  // print made-up scans, to try the other commands on
-
-data Pack {
-  out: cli.File,              // the catalog to write
-  tolerance: Tolerance = 20,  // how many micrometers a radius may be off
-  replace: Bool,              // replace a catalog that's already there
-  quiet: Bool,                // print no summary
-}
-
-data Lighten {
-  out: cli.File,         // the copy to write, which mustn't exist yet
-  tolerance: Tolerance,  // how many micrometers a radius may be off from its scan
-  quiet: Bool,           // print no summary
-}
-
-data Pairs {
-  within: u32 = 100,  // how many micrometers a pair may differ by
-  same_rings: Bool,   // pair only pearls with the same number of rings
-}
-
-data Classify {
-  sheet: Bool,  // print size, length, rings and dimples too
-}
-
-data Points {
-  level: Level = 5,  // how many times the solid is subdivided
-}
-
-data Sample {
-  count: Size = 100,  // how many pearls
-  level: Level = 5,   // how many times the solid is subdivided
-  seed: Int = 1,      // which harvest
-}
-
-Pearls is cli.Cli { command as "COMMAND" }
-Pack is cli.Cli { out as "-o --out CATALOG", tolerance as "-t --tolerance N" }
-Lighten is cli.Cli { out as "-o --out COPY", tolerance as "-t --tolerance N" }
-Pairs is cli.Cli
-Classify is cli.Cli
-Points is cli.Cli
-Sample is cli.Cli
 
 fn pack(
   input: Path?,
@@ -351,19 +296,8 @@ fn run(command: Command) {
   }
 }
 
-// Stet says that any option that's read as a list can be repeated, but a filter's list is only
-// there so that a repeat is refused.
-fn print_help(lines: [LogLine]) {
-  for line in lines { Console.print("{line}".trim_suffix(" (can be repeated)")) }
-}
-
 fn main() -> u8 {
-  pearls = cli.read<Pearls>("pearls", prints_help: false) catch e {
-    if e.reason is not :help { return cli.report(e) }
-    print_help(e.help)
-    return 0
-  }
-
-  run(pearls.command) catch e { return io.report(1, "pearls: {e}") }
+  command = command_line.read() catch e { return command_line.report(e) }
+  run(command) catch e { return io.report(1, "pearls: {e}") }
   0
 }
