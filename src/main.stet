@@ -268,9 +268,12 @@ fn run(command: Command) {
   }
 
   claim if command is :lighten(_, _) { pack never called }
-  claim before print_sheet(_, filters) { command is :sheet(_, given) and filters == given }
+  claim before print_sheet(_, filters) {
+    command is :sheet(_, given) and filters == given.filters()
+  }
+
   claim before print_pairs(_, options, filters) {
-    command is :pairs(_, asked, given) and options == asked and filters == given
+    command is :pairs(_, asked, given) and options == asked and filters == given.filters()
   }
 
   match command {
@@ -287,8 +290,8 @@ fn run(command: Command) {
     :unpack(input, names) => unpack(input.path(), names)
     :model(input, name) => print_model(input.path(), name)
     :list(input) => list(input.path())
-    :sheet(input, filters) => print_sheet(input.path(), filters)
-    :pairs(input, options, filters) => print_pairs(input.path(), options, filters)
+    :sheet(input, given) => print_sheet(input.path(), given.filters())
+    :pairs(input, options, given) => print_pairs(input.path(), options, given.filters())
     :classify(input, options, thresholds) if options.sheet => print_grades(input.path(), thresholds)
     :classify(input, _, thresholds) => print_classes(input.path(), thresholds)
     :points(options) => print_points(options)
