@@ -42,6 +42,9 @@ pub data Thresholds {
 
 pub Thresholds is cli.Cli
 
+// Only a sunken point can make a dimple, so no dip that's short of the ring depth counts as one.
+pub fn Thresholds.applied_dimple_depth(self) -> u16 { max(@dimple_depth, @ring_depth) }
+
 // These are the thresholds that a class depends on.
 pub fn Thresholds.as_options(self) -> Text {
   "--round {@round} --semi-round {@semi_round} --semi-baroque {@semi_baroque}"

@@ -6,9 +6,7 @@ import ./scans { Name }
 import ./shapes { Class, Hundredths }
 
 pub fn heading(settings: Settings) -> Text {
-  // Only a sunken point can make a dimple, so no dip that's short of the ring depth was counted.
-  depth = max(settings.thresholds.dimple_depth, settings.thresholds.ring_depth)
-  "{listing.heading(settings)} --dimple-depth {depth}"
+  "{listing.heading(settings)} --dimple-depth {settings.thresholds.applied_dimple_depth()}"
 }
 
 pub fn line(name: Name, class: Class, facts: Facts) -> Text {

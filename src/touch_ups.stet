@@ -115,16 +115,15 @@ fn mark_culprits(
   proved require wanted.fit(grid), found.fit(grid)
   claim every point in result { point < grid.sphere.size() }
 
-  Thresholds { ring_depth, dimple_depth, .. } = thresholds
-  deep = max(ring_depth, dimple_depth)
+  (ring_depth, dimple_depth) = (thresholds.ring_depth, thresholds.applied_dimple_depth())
   if wanted.rings.size > found.rings.size {
     disputed_marks(grid, wanted.rings, found.rings, scan, decoded, ring_depth)
   } else if found.rings.size > wanted.rings.size {
     disputed_marks(grid, found.rings, wanted.rings, decoded, scan, ring_depth)
   } else if wanted.dimples.size > found.dimples.size {
-    disputed_marks(grid, wanted.dimples, found.dimples, scan, decoded, deep)
+    disputed_marks(grid, wanted.dimples, found.dimples, scan, decoded, dimple_depth)
   } else {
-    disputed_marks(grid, found.dimples, wanted.dimples, decoded, scan, deep)
+    disputed_marks(grid, found.dimples, wanted.dimples, decoded, scan, dimple_depth)
   }
 }
 
