@@ -32,14 +32,17 @@ const checksum_size = 4
 
 pub type Version = u8 where 1 <= it <= latest_version
 
+// Sheets came with version 2, which added each pearl's facts and the dimple depth.
+fn has_facts(version: Version) -> Bool { version > 1 }
+
 pub data Settings {
   version: Version = latest_version,
   level: Level,
   tolerance: Tolerance,
   thresholds: Thresholds,
-} where version > 1 or thresholds.dimple_depth == shapes.default_dimple_depth
+} where has_facts(version) or thresholds.dimple_depth == shapes.default_dimple_depth
 
-pub fn Settings.has_facts(self) -> Bool { @version > 1 }
+pub fn Settings.has_facts(self) -> Bool { has_facts(@version) }
 
 pub data Entry { class: Class, facts: Facts?, coarse: List<u8> }
 
@@ -124,7 +127,7 @@ fn put_settings(edit out: List<u8>, settings: Settings) {
   out.put_le16(settings.tolerance)
   for percent in [round, semi_round, semi_baroque, ring_share] { out.put_le16(u16(percent.units)) }
   out.put_le16(ring_depth)
-  if settings.version > 1 { out.put_le16(dimple_depth) }
+  if settings.has_facts() { out.put_le16(dimple_depth) }
 }
 
 fn put_entry(edit out: List<u8>, previous: [u8], name: Name, record: Record) {
@@ -228,10 +231,10 @@ fn read_index(version: Version, bytes: [u8]) -> Index {
 }
 
 // `spelling` is the name before, and becomes this one.
-fn read_entry(edit input: Cursor, edit spelling: List<u8>, has_facts: Bool) -> (Name, Entry) {
+fn read_entry(edit input: Cursor, edit spelling: List<u8>, with_facts: Bool) -> (Name, Entry) {
   claim every pearl: MapEntry<Name, Record> {
     bytes = entry_bytes(old spelling, pearl.key, pearl.value)
-    if (pearl.value.facts is not none) == has_facts and (old input.rest).starts_with(bytes) {
+    if (pearl.value.facts is not none) == with_facts and (old input.rest).starts_with(bytes) {
       succeeds
         and result.0 == pearl.key
         and spelling == pearl.key.bytes
@@ -249,7 +252,7 @@ fn read_entry(edit input: Cursor, edit spelling: List<u8>, has_facts: Bool) -> (
   name = scans.parse_name(spelling) else fail Unreadable.damaged
   class = Class.all.get(input.u8()) else fail Unreadable.damaged
   coarse = read_string(edit input)
-  (name, Entry { class, facts: if has_facts { read_facts(edit input) } else { none }, coarse })
+  (name, Entry { class, facts: if with_facts { read_facts(edit input) } else { none }, coarse })
 }
 
 fn read_facts(edit input: Cursor) -> Facts {
@@ -301,7 +304,7 @@ fn read_settings(edit input: Cursor, version: Version) -> Settings {
   semi_baroque = read_percent(edit input)
   ring_share = read_percent(edit input)
   ring_depth = input.le16()
-  dimple_depth = if version > 1 { input.le16() } else { shapes.default_dimple_depth }
+  dimple_depth = if has_facts(version) { input.le16() } else { shapes.default_dimple_depth }
   if not (round <= semi_round <= semi_baroque) { fail Unreadable.damaged }
   Settings {
     version,

@@ -1,7 +1,7 @@
 fn catalog_of(version: Version, names: [Str]) -> Catalog {
   var records = Map<Name, Record>()
   for i, name in names {
-    facts: Facts? = if version > 1 {
+    facts: Facts? = if has_facts(version) {
       Facts { size: 9.87, length: 10.42, rings: u16(i), dimples: 300 }
     } else {
       none

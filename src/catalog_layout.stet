@@ -33,6 +33,7 @@ spec fn index_bytes(catalog: Catalog) -> [u8] {
     + entries_from(catalog.records.entry_list(), 0)
 }
 
+// This doesn't call `has_facts`, so that a slip in that can't change the layout too.
 spec fn settings_bytes(settings: Settings) -> [u8] {
   Thresholds { round, semi_round, semi_baroque, ring_depth, ring_share, dimple_depth } =
     settings.thresholds
