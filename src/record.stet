@@ -18,9 +18,12 @@ import ./touch_ups { TouchUp, applied }
 import ./wavelet { Tolerance, Wavelets, is_within }
 
 // The class and the facts are the scan's own. A record from an old catalog has no facts.
-pub data Record { class: Class, facts: Facts? = none, coarse: List<u8>, detail: List<u8> }
+pub data Record { class: Class, facts: Facts?, coarse: List<u8>, detail: List<u8> }
 
 fn Record.size(self) -> Int { @coarse.size + @detail.size }
+
+// The part of a record that gives its radii.
+data Encoded { coarse: List<u8>, detail: List<u8> }
 
 // Whether a record keeps all that a catalog promises of a scan.
 pub spec fn is_faithful(
@@ -55,13 +58,14 @@ pub fn pack(grid: Grid, scan: [Radius], tolerance: Tolerance, thresholds: Thresh
   claim is_faithful(grid, result, scan, tolerance, thresholds)
 
   wanted = measure(grid, scan, thresholds)
-  record = propose(grid, scan, wanted, tolerance, thresholds)
-  radii = unpack(grid.sphere, record.coarse, record.detail) else panic("a new record can be read")
+  class = wanted.class(thresholds)
+  Encoded { coarse, detail } = propose(grid, scan, wanted, tolerance, thresholds)
+  radii = unpack(grid.sphere, coarse, detail) else panic("a new record can be read")
   if worst_error(radii, scan) > tolerance { panic("a new record is within the tolerance") }
   found = measure(grid, radii, thresholds)
-  if found.class(thresholds) != record.class { panic("a new record keeps its class") }
+  if found.class(thresholds) != class { panic("a new record keeps its class") }
   if not found.has_as_many_marks(wanted) { panic("a new record keeps its rings and dimples") }
-  Record { ..record, facts: Facts(grid, scan, wanted) }
+  Record { class, facts: Facts(grid, scan, wanted), coarse, detail }
 }
 
 // Returns a record of the same pearl whose radii are within `slack` of this one's, or none if this
@@ -117,13 +121,12 @@ fn propose(
   wanted: Measures,
   loosest: Tolerance,
   thresholds: Thresholds,
-) -> Record {
+) -> Encoded {
   require scan.size == grid.sphere.size()
   proved require wanted == measure(grid, scan, thresholds)
-  claim result.class == classify(grid, scan, thresholds)
   claim unpack(grid.sphere, result.coarse, result.detail) is some(radii)
     and is_within(radii, scan, loosest)
-    and classify(grid, radii, thresholds) == result.class
+    and classify(grid, radii, thresholds) == classify(grid, scan, thresholds)
     and marks_agree(grid, radii, scan, thresholds)
 
   var tolerance = loosest
@@ -132,7 +135,7 @@ fn propose(
 
     (wavelets, decoded) = wavelet.analyze(grid.sphere, scan, tolerance)
     if touch_ups.find(grid, scan, wanted, decoded, thresholds) is some(exact) {
-      return write(grid.sphere, wanted.class(thresholds), wavelets, exact)
+      return write(grid.sphere, wavelets, exact)
     }
 
     if tolerance == 0 { panic("an exact copy has the scan's measures") }
@@ -140,10 +143,9 @@ fn propose(
   }
 }
 
-fn write(sphere: Sphere, class: Class, take wavelets: Wavelets, exact: [TouchUp]) -> Record {
+fn write(sphere: Sphere, take wavelets: Wavelets, exact: [TouchUp]) -> Encoded {
   proved require wavelets.scan_level == sphere.level, wavelets.corrections.size == sphere.size()
   proved require every touch_up in exact { touch_up.point < sphere.size() }
-  claim result.class == class
   claim unpack(sphere, result.coarse, result.detail) is some(radii)
     and radii == applied(wavelet.synthesize(sphere, wavelets), exact)
 
@@ -152,7 +154,7 @@ fn write(sphere: Sphere, class: Class, take wavelets: Wavelets, exact: [TouchUp]
   coarse.put_le16(wavelets.base)
   put_touch_ups(edit detail, exact)
   streams = entropy.encode(sphere, take wavelets.corrections)
-  Record { class, coarse: coarse + streams.coarse, detail: detail + streams.detail }
+  Encoded { coarse: coarse + streams.coarse, detail: detail + streams.detail }
 }
 
 fn put_touch_ups(edit out: List<u8>, exact: [TouchUp]) {

@@ -184,6 +184,6 @@ test "a record is lightened only if that makes it smaller" {
 }
 
 test "a record that can't be read can't be lightened" {
-  stored = Record { class: :round, coarse: [20, 0x88, 0x13], detail: [1, 12, 7, 0] }
+  stored = Record { class: :round, facts: none, coarse: [20, 0x88, 0x13], detail: [1, 12, 7, 0] }
   expect lighten(Grid(0), stored, 10, Thresholds {}) is none
 }

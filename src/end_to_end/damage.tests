@@ -1,7 +1,7 @@
 // What each command makes of a catalog that's half downloaded, damaged or forged.
 import server/scenarios { run_command }
 import ../catalog { Catalog, Settings }
-import ../facts
+import ../facts { Facts }
 import ../main { Heading, SmallLevel, output_of, refusal, saved_bytes, scan_line, with_tool }
 import ../record { Record }
 import ../scans { Name }
@@ -71,11 +71,15 @@ test "wherever the detail is cut, the refusal names just the commands that work"
 
 // ## Forgeries
 
+fn forged_record(take coarse: List<u8>, take detail: List<u8>) -> Record {
+  facts = Facts { size: 10, length: 10, rings: 0, dimples: 0 }
+  Record { class: :round, facts, coarse, detail }
+}
+
 // Returns a catalog whose checksums are right, whatever its records hold.
 fn forged_catalog(level: Level, records: [Record]) -> List<u8> {
   var named = Map<Name, Record>()
-  found = facts.Facts { size: 10, length: 10, rings: 0, dimples: 0 }
-  for i, forged in records { named[Name("P{i}")] = Record { ..forged, facts: found } }
+  for i, forged in records { named[Name("P{i}")] = forged }
   settings = Settings { level, tolerance: 20, thresholds: Thresholds {} }
   catalog.encode(Catalog { settings, records: named })
 }
@@ -86,11 +90,7 @@ test "any streams make pearls that can be listed, paired and shown" (
 ) with scenarios {
   // Each has a tolerance of 127, a base radius of 5 mm and no touch-ups.
   records = streams.map(((coarse, detail)) => {
-    Record {
-      class: :round,
-      coarse: concat([[127, 0x88, 0x13], coarse]),
-      detail: concat([[0], detail]),
-    }
+    forged_record(concat([[127, 0x88, 0x13], coarse]), concat([[0], detail]))
   })
 
   file = forged_catalog(level, records)
@@ -105,7 +105,7 @@ test "any streams make pearls that can be listed, paired and shown" (
 test "a record that can't be read is refused by every command" with scenarios {
   command =
     each("list -", "sheet -", "pairs -", "unpack -", "model - P0", "lighten - -o copy -t 50")
-  file = forged_catalog(0, [Record { class: :round, coarse: [20, 0, 0], detail: [0] }])
+  file = forged_catalog(0, [forged_record([20, 0, 0], [0])])
   with_tool(() => {
     expect run_command(command, input: file) == refusal("the catalog is damaged")
   })
