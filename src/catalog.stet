@@ -195,10 +195,11 @@ pub fn decode_index(file: [u8]) -> Index fails Unreadable {
   covered = file[..end - checksum_size]
   if crc.crc32(0, covered) != file.load_le32(covered.size) { fail :damaged }
   version = version_of(file) else fail :other_version
-  read_index(version, covered[header_size..]) catch _ { fail :damaged }
+  decode_index_body(version, covered[header_size..]) catch _ { fail :damaged }
 }
 
-fn read_index(version: Version, bytes: [u8]) -> Index {
+// `bytes` is what lies between the header and the index's checksum.
+fn decode_index_body(version: Version, bytes: [u8]) -> Index {
   claim every catalog: Catalog {
     if version == catalog.settings.version and bytes == index_bytes(catalog) {
       succeeds and is_index_of(result, catalog)
@@ -232,7 +233,7 @@ fn read_index(version: Version, bytes: [u8]) -> Index {
 
 // `spelling` is the name before, and becomes this one.
 fn read_entry(edit input: Cursor, edit spelling: List<u8>, with_facts: Bool) -> (Name, Entry) {
-  claim every pearl: MapEntry<Name, Record> {
+  claim every pearl: NamedRecord {
     bytes = entry_bytes(old spelling, pearl.key, pearl.value)
     if (pearl.value.facts is not none) == with_facts and (old input.rest).starts_with(bytes) {
       succeeds

@@ -2,7 +2,7 @@
 // that if they come next, it returns what was written.
 part of catalog
 
-type Pearl = MapEntry<Name, Record>
+type NamedRecord = MapEntry<Name, Record>
 
 pub spec fn file_bytes(catalog: Catalog) -> [u8] {
   detail = details_from(catalog.records.entry_list(), 0)
@@ -47,7 +47,7 @@ spec fn settings_bytes(settings: Settings) -> [u8] {
     + if settings.version > 1 { le16(dimple_depth) } else { [] }
 }
 
-spec fn entries_from(pearls: [Pearl], at: Int) -> [u8] {
+spec fn entries_from(pearls: [NamedRecord], at: Int) -> [u8] {
   decreases pearls.size - at
 
   if not (0 <= at < pearls.size) { return [] }
@@ -55,7 +55,7 @@ spec fn entries_from(pearls: [Pearl], at: Int) -> [u8] {
     + entries_from(pearls, at + 1)
 }
 
-spec fn name_before(pearls: [Pearl], at: Int) -> [u8] {
+spec fn name_before(pearls: [NamedRecord], at: Int) -> [u8] {
   if 0 < at <= pearls.size { pearls[at - 1].key.bytes } else { [] }
 }
 
@@ -77,7 +77,7 @@ spec fn facts_bytes(facts: Facts) -> [u8] {
     + leb128.encoding(facts.dimples)
 }
 
-spec fn details_from(pearls: [Pearl], at: Int) -> [u8] {
+spec fn details_from(pearls: [NamedRecord], at: Int) -> [u8] {
   decreases pearls.size - at
 
   if not (0 <= at < pearls.size) { return [] }
@@ -112,7 +112,7 @@ spec fn is_index_of(index: Index, catalog: Catalog) -> Bool {
 }
 
 // Whether the entries are those of the first pearls, in order.
-spec fn begins(entries: Map<Name, Entry>, pearls: [Pearl]) -> Bool {
+spec fn begins(entries: Map<Name, Entry>, pearls: [NamedRecord]) -> Bool {
   entries.size <= pearls.size and every i, entry in entries.entry_list() {
     entry.key == pearls[i].key
       and entry.value.class == pearls[i].value.class

@@ -52,8 +52,9 @@ inline fn predict(sphere: Sphere, base: Radius, radii: [Radius], point: Size) ->
   }
 }
 
-// How a level is corrected: in multiples of `step`, where a prediction misses by more than `slack`.
-data Quantizer { step: Step, slack: Tolerance }
+// How a level is corrected: in multiples of `step`, where a prediction misses by more than
+// `dead_zone`.
+data Quantizer { step: Step, dead_zone: Tolerance }
 
 // A step of twice the tolerance would be the most compact at the finest level, but a point that
 // just misses would then jump so far that it looked like a pit. An error at a coarse point spreads
@@ -61,17 +62,17 @@ data Quantizer { step: Step, slack: Tolerance }
 // part of the catalog's format.
 fn Quantizer.new(tolerance: Tolerance, finer_levels: Int) -> Quantizer {
   if finer_levels <= 2 {
-    Quantizer { step: 5 * Int(tolerance) / 4 + 1, slack: tolerance }
+    Quantizer { step: 5 * Int(tolerance) / 4 + 1, dead_zone: tolerance }
   } else {
-    Quantizer { step: 7 * Int(tolerance) / 8 + 1, slack: tolerance / 2 }
+    Quantizer { step: 7 * Int(tolerance) / 8 + 1, dead_zone: tolerance / 2 }
   }
 }
 
 inline fn Quantizer.correction(self, prediction: Radius, radius: Radius) -> Correction {
-  claim is_near(@corrected(prediction, result), radius, max(Int(@slack), @step / 2))
+  claim is_near(@corrected(prediction, result), radius, max(Int(@dead_zone), @step / 2))
 
   miss = Int(radius) - Int(prediction)
-  if miss.abs() <= @slack { 0 } else { i32(miss.sign() * ((miss.abs() + @step / 2) / @step)) }
+  if miss.abs() <= @dead_zone { 0 } else { i32(miss.sign() * ((miss.abs() + @step / 2) / @step)) }
 }
 
 inline fn Quantizer.corrected(self, prediction: Radius, correction: Correction) -> Radius {
