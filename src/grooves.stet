@@ -19,20 +19,21 @@ pub data Dips {
   dimples: List<Hollow>,
 }
 
-pub fn find(grid: Grid, radii: [Radius], depth: u16, dimple_depth: u16) -> Dips {
+pub fn find(grid: Grid, radii: [Radius], ring_depth: u16, dimple_depth: u16) -> Dips {
   require radii.size == grid.sphere.size()
   claim never panics
   claim terminates
   claim result.fit(grid)
-  claim result.sunken == sunken_points(grid, radii, depth)
+  claim result.sunken == sunken_points(grid, radii, ring_depth)
   claim every point, is_in in result.in_groove {
-    is_in == lies_in_groove(grid, radii, depth, point)
+    is_in == lies_in_groove(grid, radii, ring_depth, point)
   }
 
-  claim result.rings.size == ring_count(grid, radii, depth)
-  claim result.dimples.size == dimple_count(grid, radii, depth, dimple_depth)
+  claim result.rings.size == ring_count(grid, radii, ring_depth)
+  claim result.dimples.size == dimple_count(grid, radii, ring_depth, dimple_depth)
 
-  sunken = List.filled_by(grid.neighborhoods.size, point => is_sunken(grid, radii, point, depth))
+  sunken =
+    List.filled_by(grid.neighborhoods.size, point => is_below_rim(grid, radii, point, ring_depth))
   sort_hollows(grid, radii, sunken, dimple_depth)
 }
 
@@ -51,13 +52,14 @@ pub spec fn are_judged(grid: Grid, hollows: [Hollow]) -> Bool {
   }
 }
 
-// Whether a point's radius is at least `depth` below the mean of those on its rim.
-pub inline fn is_sunken(grid: Grid, radii: [Radius], point: Size, depth: u16) -> Bool {
+// Whether a point's radius is at least `min_dip` below the mean of those on its rim. By the ring
+// depth, that makes it sunken, and by the dimple depth, deep enough for a dimple.
+pub inline fn is_below_rim(grid: Grid, radii: [Radius], point: Size, min_dip: u16) -> Bool {
   require radii.size == grid.sphere.size(), point < grid.neighborhoods.size
-  claim result == dips_by(grid, radii, point, depth)
+  claim result == dips_by(grid, radii, point, min_dip)
 
   rim = grid.neighborhoods[point].rim
-  rim.total(radii) >= Int(rim.size) * (Int(radii[point]) + Int(depth))
+  rim.total(radii) >= Int(rim.size) * (Int(radii[point]) + Int(min_dip))
 }
 
 fn sort_hollows(grid: Grid, radii: [Radius], take sunken: List<Bool>, dimple_depth: u16) -> Dips {
@@ -102,7 +104,7 @@ fn sort_hollows(grid: Grid, radii: [Radius], take sunken: List<Bool>, dimple_dep
       }
 
       rings.push(hollow)
-    } else if hollow.any(point => is_sunken(grid, radii, point, dimple_depth)) {
+    } else if hollow.any(point => is_below_rim(grid, radii, point, dimple_depth)) {
       dimples.push(hollow)
     }
   }
@@ -181,15 +183,15 @@ fn is_groove(grid: Grid, hollow: [Point]) -> Bool {
   hollow.any(a => hollow.any(b => directions[a].dot(directions[b]) <= cosine_of_70_degrees))
 }
 
-pub proof fn even_ball_has_none(grid: Grid, radii: [Radius], depth: u16, lowest: Int) {
+pub proof fn even_ball_has_none(grid: Grid, radii: [Radius], ring_depth: u16, lowest: Int) {
   require radii.size == grid.sphere.size()
-  require every radius in radii { lowest <= radius < lowest + depth }
+  require every radius in radii { lowest <= radius < lowest + ring_depth }
   claim every point in 0..grid.neighborhoods.size {
-    not lies_in_groove(grid, radii, depth, point)
+    not lies_in_groove(grid, radii, ring_depth, point)
   } by {
     rim = grid.neighborhoods[point].rim.points()
-    prove rim.sum(other => Int(radii[other])) <= rim.size * (lowest + depth - 1)
-    prove not dips_by(grid, radii, point, depth)
+    prove rim.sum(other => Int(radii[other])) <= rim.size * (lowest + ring_depth - 1)
+    prove not dips_by(grid, radii, point, ring_depth)
   }
 }
 
@@ -197,39 +199,42 @@ pub proof fn even_ball_has_none(grid: Grid, radii: [Radius], depth: u16, lowest:
 pub proof fn even_ball_is_unmarked(
   grid: Grid,
   radii: [Radius],
-  depth: u16,
+  ring_depth: u16,
   dimple_depth: u16,
   lowest: Int,
 ) {
   require radii.size == grid.sphere.size()
-  require every radius in radii { lowest <= radius < lowest + depth }
-  claim ring_count(grid, radii, depth) == 0 and dimple_count(grid, radii, depth, dimple_depth) == 0
+  require every radius in radii { lowest <= radius < lowest + ring_depth }
+  claim ring_count(grid, radii, ring_depth) == 0
+    and dimple_count(grid, radii, ring_depth, dimple_depth) == 0
 
-  prove every point in 0..grid.neighborhoods.size { not dips_by(grid, radii, point, depth) } by {
+  prove every point in 0..grid.neighborhoods.size {
+    not dips_by(grid, radii, point, ring_depth)
+  } by {
     rim = grid.neighborhoods[point].rim.points()
-    prove rim.sum(other => Int(radii[other])) <= rim.size * (lowest + depth - 1)
+    prove rim.sum(other => Int(radii[other])) <= rim.size * (lowest + ring_depth - 1)
   }
 }
 
 // ## The rule, as README.md gives it
 // These call none of the code above, so that a slip in it can't change them too.
 
-pub spec fn lies_in_groove(grid: Grid, radii: [Radius], depth: u16, point: Int) -> Bool {
+pub spec fn lies_in_groove(grid: Grid, radii: [Radius], ring_depth: u16, point: Int) -> Bool {
   require radii.size == grid.sphere.size()
 
-  has_long_hollow(grid, sunken_points(grid, radii, depth), point)
+  has_long_hollow(grid, sunken_points(grid, radii, ring_depth), point)
 }
 
-pub spec fn ring_count(grid: Grid, radii: [Radius], depth: u16) -> Int {
+pub spec fn ring_count(grid: Grid, radii: [Radius], ring_depth: u16) -> Int {
   require radii.size == grid.sphere.size()
 
-  rings_before(grid, sunken_points(grid, radii, depth), grid.neighborhoods.size)
+  rings_before(grid, sunken_points(grid, radii, ring_depth), grid.neighborhoods.size)
 }
 
-pub spec fn dimple_count(grid: Grid, radii: [Radius], depth: u16, dimple_depth: u16) -> Int {
+pub spec fn dimple_count(grid: Grid, radii: [Radius], ring_depth: u16, dimple_depth: u16) -> Int {
   require radii.size == grid.sphere.size()
 
-  sunken = sunken_points(grid, radii, depth)
+  sunken = sunken_points(grid, radii, ring_depth)
   dimples_before(grid, radii, sunken, dimple_depth, grid.neighborhoods.size)
 }
 
@@ -242,13 +247,19 @@ spec fn rings_before(grid: Grid, sunken: [Bool], end: Int) -> Int {
   })
 }
 
-spec fn dimples_before(grid: Grid, radii: [Radius], sunken: [Bool], depth: u16, end: Int) -> Int {
+spec fn dimples_before(
+  grid: Grid,
+  radii: [Radius],
+  sunken: [Bool],
+  dimple_depth: u16,
+  end: Int,
+) -> Int {
   require radii.size == grid.sphere.size(), sunken.size == grid.neighborhoods.size
 
   range_list(0, end).count(point => {
     is_first_of_hollow(grid, sunken, point)
       and not has_long_hollow(grid, sunken, point)
-      and has_deep_hollow(grid, radii, sunken, depth, point)
+      and has_deep_hollow(grid, radii, sunken, dimple_depth, point)
   })
 }
 
@@ -264,27 +275,27 @@ spec fn has_deep_hollow(
   grid: Grid,
   radii: [Radius],
   sunken: [Bool],
-  depth: u16,
+  dimple_depth: u16,
   point: Int,
 ) -> Bool {
   require radii.size == grid.sphere.size(), sunken.size == grid.neighborhoods.size
 
   any deep in 0..sunken.size {
-    share_hollow(grid, sunken, point, deep) and dips_by(grid, radii, deep, depth)
+    share_hollow(grid, sunken, point, deep) and dips_by(grid, radii, deep, dimple_depth)
   }
 }
 
-pub spec fn sunken_points(grid: Grid, radii: [Radius], depth: Int) -> [Bool] {
+pub spec fn sunken_points(grid: Grid, radii: [Radius], ring_depth: Int) -> [Bool] {
   require radii.size == grid.sphere.size()
 
-  range_list(0, grid.neighborhoods.size).map(point => dips_by(grid, radii, point, depth))
+  range_list(0, grid.neighborhoods.size).map(point => dips_by(grid, radii, point, ring_depth))
 }
 
-spec fn dips_by(grid: Grid, radii: [Radius], point: Int, depth: Int) -> Bool {
+spec fn dips_by(grid: Grid, radii: [Radius], point: Int, min_dip: Int) -> Bool {
   require radii.size == grid.sphere.size(), 0 <= point < grid.neighborhoods.size
 
   rim = grid.neighborhoods[point].rim.points()
-  rim.size * Int(radii[point]) <= rim.sum(other => Int(radii[other])) - rim.size * depth
+  rim.size * Int(radii[point]) <= rim.sum(other => Int(radii[other])) - rim.size * min_dip
 }
 
 // Whether two points of a point's hollow are at least 70° apart.

@@ -13,8 +13,13 @@ test "no two points are so nearly 70 degrees apart that rounding could decide a 
   }
 }
 
-fn marks_of(grid: Grid, radii: [Radius], depth: u16 = 40, dimple_depth: u16 = 80) -> (Int, Int) {
-  dips = find(grid, radii, depth, dimple_depth)
+fn marks_of(
+  grid: Grid,
+  radii: [Radius],
+  ring_depth: u16 = 40,
+  dimple_depth: u16 = 80,
+) -> (Int, Int) {
+  dips = find(grid, radii, ring_depth, dimple_depth)
   (dips.rings.size, dips.dimples.size)
 }
 
@@ -45,9 +50,9 @@ test "rings and dimples are counted as the rule says" {
   var rng = random.new(level), seen = Set<(Int, Int)>()
   for _ in 0..count {
     scan = cases.scratched_ball(grid.sphere, edit rng)
-    (depth, dimple_depth) = (u16(rng.between(20, 45)), u16(rng.below(80)))
-    expected = model.marks(scan, depth, dimple_depth)
-    expect marks_of(grid, scan, depth, dimple_depth) == expected
+    (ring_depth, dimple_depth) = (u16(rng.between(20, 45)), u16(rng.below(80)))
+    expected = model.marks(scan, ring_depth, dimple_depth)
+    expect marks_of(grid, scan, ring_depth, dimple_depth) == expected
     _ = seen.add(expected)
   }
 

@@ -212,12 +212,12 @@ proof fn deep_just_if_a_point_is(
   grid: Grid,
   radii: [Radius],
   sunken: [Bool],
-  depth: u16,
+  dimple_depth: u16,
   start: Int,
   hollow: [Point],
 ) {
   require radii.size == grid.sphere.size(), sunken.size == grid.neighborhoods.size
   require is_hollow_of(grid, sunken, start, hollow)
-  claim has_deep_hollow(grid, radii, sunken, depth, start)
-    == any point in hollow { dips_by(grid, radii, point, depth) }
+  claim has_deep_hollow(grid, radii, sunken, dimple_depth, start)
+    == any point in hollow { dips_by(grid, radii, point, dimple_depth) }
 }

@@ -25,17 +25,17 @@ pub fn RingModel.new(level: Level) -> RingModel {
   RingModel { sphere, steps }
 }
 
-pub fn RingModel.is_below_mean(self, radii: [Radius], point: Int, depth: u16) -> Bool {
+pub fn RingModel.is_below_mean(self, radii: [Radius], point: Int, min_dip: u16) -> Bool {
   if @sphere.level < 3 { return false }
   away = [1, 2, 4][@sphere.level - 3]
   others =
     @steps[point].filter_map((other, steps) => if steps == away { radii[other] } else { none })
-  F64(radii[point]) + F64(depth) <= F64(others.sum(radius => Int(radius))) / F64(others.size)
+  F64(radii[point]) + F64(min_dip) <= F64(others.sum(radius => Int(radius))) / F64(others.size)
 }
 
-fn RingModel.hollows(self, radii: [Radius], depth: u16) -> List<List<Int>> {
+fn RingModel.hollows(self, radii: [Radius], ring_depth: u16) -> List<List<Int>> {
   points = List.filled_by(@sphere.size(), point => point)
-  sunken = points.filter(point => @is_below_mean(radii, point, depth))
+  sunken = points.filter(point => @is_below_mean(radii, point, ring_depth))
 
   // Each point takes the lowest number of any that it's chained to.
   var hollow_of = Map.of(sunken, point => (point, point)), is_settled = false
@@ -58,13 +58,13 @@ fn RingModel.is_groove(self, hollow: [Int]) -> Bool {
   hollow.any(a => hollow.any(b => @degrees_apart(a, b) >= 70.0))
 }
 
-pub fn RingModel.points_in_grooves(self, radii: [Radius], depth: u16) -> Int {
-  @hollows(radii, depth).filter(hollow => @is_groove(hollow)).sum(groove => groove.size)
+pub fn RingModel.points_in_grooves(self, radii: [Radius], ring_depth: u16) -> Int {
+  @hollows(radii, ring_depth).filter(hollow => @is_groove(hollow)).sum(groove => groove.size)
 }
 
 // Returns the number of rings, and the number of dimples.
-pub fn RingModel.marks(self, radii: [Radius], depth: u16, dimple_depth: u16) -> (Int, Int) {
-  hollows = @hollows(radii, depth)
+pub fn RingModel.marks(self, radii: [Radius], ring_depth: u16, dimple_depth: u16) -> (Int, Int) {
+  hollows = @hollows(radii, ring_depth)
   others = hollows.filter(hollow => not @is_groove(hollow))
   dimples = others.count(hollow => hollow.any(point => @is_below_mean(radii, point, dimple_depth)))
   (hollows.size - others.size, dimples)

@@ -1,7 +1,7 @@
 // Extra detail for a pearl near a threshold. A class, a ring or a dimple usually hangs on a few
 // points, so storing those exactly is much cheaper than a tighter tolerance for the whole pearl.
 import ./grid { Grid }
-import ./grooves { Dips, Hollow, are_judged, is_sunken }
+import ./grooves { Dips, Hollow, are_judged, is_below_rim }
 import ./scans { Radius }
 import ./shapes { Measures, Thresholds, classify, diameter, marks_agree, measure }
 import ./sphere { Point, Sphere }
@@ -135,7 +135,7 @@ fn disputed_marks(
   other_marks: [Hollow],
   radii: [Radius],
   other: [Radius],
-  depth: u16,
+  min_dip: u16,
 ) -> List<Point> {
   proved require radii.size == grid.sphere.size(), other.size == radii.size
   proved require are_judged(grid, marks), are_judged(grid, other_marks)
@@ -148,13 +148,13 @@ fn disputed_marks(
 
   for mark in marks {
     if mark.any(point => is_shared[point]) { continue }
-    for point in mark { suspects[point] = is_sunken(grid, radii, point, depth) }
+    for point in mark { suspects[point] = is_below_rim(grid, radii, point, min_dip) }
   }
 
-  disputed_dips(grid, suspects, radii, other, depth, mark_points_per_round)
+  disputed_dips(grid, suspects, radii, other, min_dip, mark_points_per_round)
 }
 
-// Finds up to `count` suspects, which dip by the depth in `radii`, that don't in `other`. For each,
+// Finds up to `count` suspects, which dip by `min_dip` in `radii`, that don't in `other`. For each,
 // it returns the point itself if that's higher in `other`, or else the one on its rim that has
 // dropped the most.
 fn disputed_dips(
@@ -162,7 +162,7 @@ fn disputed_dips(
   suspects: [Bool],
   radii: [Radius],
   other: [Radius],
-  depth: u16,
+  min_dip: u16,
   count: Int,
 ) -> List<Point> {
   proved require radii.size == grid.sphere.size(), other.size == radii.size
@@ -173,7 +173,7 @@ fn disputed_dips(
   var blamed = List<Point>()
   for point, is_suspect in suspects {
     if blamed.size >= count { break }
-    if not is_suspect or is_sunken(grid, other, point, depth) { continue }
+    if not is_suspect or is_below_rim(grid, other, point, min_dip) { continue }
     rim = grid.neighborhoods[point].rim.points()
     if other[point] > radii[point] {
       blamed.push(u32(point))
