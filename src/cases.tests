@@ -8,10 +8,13 @@ fn radius_of(length: F64) -> Radius {
   Radius(u16(length.round().to_int(1, scans.max_radius) else panic("it's the size of a pearl")))
 }
 
-// Each of the points is lower by the depth.
-pub fn dipped_ball(level: Level, points: [Int], depth: u16 = 40) -> List<Radius> {
-  var radii = List<Radius>.filled(point_count(level), 5000)
-  for point in points { radii[point] = 5000 - depth }
+pub fn ball(level: Level, radius: Radius = 5000) -> List<Radius> {
+  List.filled(point_count(level), radius)
+}
+
+// Returns the scan with each of the points lower by the depth.
+pub fn dipped(take radii: List<Radius>, points: [Int], depth: u16 = 40) -> List<Radius> {
+  for point in points { radii[point] -= depth }
   radii
 }
 
@@ -77,25 +80,15 @@ pub fn sheet_lot() -> List<(Str, List<Radius>)> {
   sphere = Sphere(4)
   (upper, lower) = (band(sphere, 0.36, 0.44), band(sphere, -0.74, -0.66))
   [
-    ("plain", ball(5000, [])),
-    ("shy", ball(5000, [([700], 1)])),
-    ("pitted", ball(5000, [([0], 150), ([1], 80), ([200], 79)])),
-    ("one-ring", ball(5100, [(upper, 120)])),
-    ("two-rings", ball(5100, [(upper + lower, 120), ([25], 100)])),
-    ("one-ring-b", ball(5140, [(upper, 120)])),
+    ("plain", ball(4)),
+    ("shy", dipped(ball(4), [700], 1)),
+    ("pitted", dipped(dipped(dipped(ball(4), [0], 150), [1], 80), [200], 79)),
+    ("one-ring", dipped(ball(4, 5100), upper, 120)),
+    ("two-rings", dipped(dipped(ball(4, 5100), upper + lower, 120), [25], 100)),
+    ("one-ring-b", dipped(ball(4, 5140), upper, 120)),
     ("oval", sphere.directions.map(at => radius_of(5250.0 + 420.0 * at.z * at.z))),
-    ("eleven", ball(5500, [])),
+    ("eleven", ball(4, 5500)),
   ]
-}
-
-// It has level 4, and each list of points is lower by its depth.
-fn ball(radius: Radius, dips: [(List<Int>, u16)]) -> List<Radius> {
-  var radii = List<Radius>.filled(point_count(4), radius)
-  for (points, depth) in dips {
-    for point in points { radii[point] -= depth }
-  }
-
-  radii
 }
 
 // This has level 4, and 15 pits.
@@ -108,7 +101,7 @@ pub fn pitted_ball() -> List<Radius> {
   depths = "33 9 109 129 8 30 26 89 144 90 5 9 34 4 85 140 15 46 43 4 115 27 40 93 57 22 1 111 87 "
     + "94 98 1 127 58 3 21 8 101 106 22 69 58 11 15 10 20 110 63 79 103 100 97 5 100 94 2 10 "
     + "37 10 23 14 9 48 49 95 124 40 91 115 93 29 114 56 117 4 37 17 71 108 24 60 140 5"
-  var radii = dipped_ball(4, [])
+  var radii = ball(4)
   for i, point in numbers(points) { radii[point] -= u16(numbers(depths)[i]) }
   radii
 }

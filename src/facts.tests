@@ -1,5 +1,5 @@
 import random
-import ./cases { dipped_ball }
+import ./cases { ball, dipped }
 import ./ring_model { RingModel }
 import ./samples
 import ./sphere { Sphere }
@@ -9,31 +9,30 @@ fn facts_of(grid: Grid, radii: [Radius], thresholds: Thresholds = Thresholds {})
 }
 
 test "size and length are rounded down" {
-  var radii = dipped_ball(3, [7], 1)
+  var radii = dipped(ball(3), [7], 1)
   radii[9] = 5019
   expect facts_of(Grid(3), radii) == Facts { size: 9.99, length: 10.01, rings: 0, dimples: 0 }
 }
 
 test "the smallest and the largest pearl can be measured" {
   (radius, size) = each((Radius(1), Width(0)), (Radius(65535), Width(131.07)))
-  expect facts_of(Grid(0), List.filled(12, radius))
-    == Facts { size, length: size, rings: 0, dimples: 0 }
+  expect facts_of(Grid(0), ball(0, radius)) == Facts { size, length: size, rings: 0, dimples: 0 }
 }
 
 test "calipers bridge a hollow at either end, but not a dip that isn't sunken" {
   grid = Grid(3)
   point = Int(grid.sphere.diameters[100][each(0, 1)])
-  expect facts_of(grid, dipped_ball(3, [point], 40)).size == 10
-  expect facts_of(grid, dipped_ball(3, [point], 39)).size == 9.96
+  expect facts_of(grid, dipped(ball(3), [point], 40)).size == 10
+  expect facts_of(grid, dipped(ball(3), [point], 39)).size == 9.96
 }
 
 test "if every diameter has a sunken end, the size is the narrowest of all" {
-  expect facts_of(Grid(3), dipped_ball(3, [20], 90), Thresholds { ring_depth: 0 }).size == 9.91
+  expect facts_of(Grid(3), dipped(ball(3), [20], 90), Thresholds { ring_depth: 0 }).size == 9.91
 }
 
 test "below level 3 nothing is sunken" {
   level = each(0..3)
-  expect facts_of(Grid(level), dipped_ball(level, [5], 500))
+  expect facts_of(Grid(level), dipped(ball(level), [5], 500))
     == Facts { size: 9.5, length: 10, rings: 0, dimples: 0 }
 }
 
@@ -41,7 +40,7 @@ test "a finer scan is measured as level 5" {
   set_time_limit(120s)
   (grid, level_5) = (Grid(each(6..=sphere.max_level)), Sphere(5))
   expect grid.sphere.diameters[..level_5.diameters.size] == level_5.diameters
-  var radii = dipped_ball(grid.sphere.level, [0], 100)
+  var radii = dipped(ball(grid.sphere.level), [0], 100)
   radii[level_5.size()..].fill(each(4000, 6000))
   radii[level_5.diameters[level_5.diameters.size - 1][0]] = 5030
   expect facts_of(grid, radii) == Facts { size: 10, length: 10.03, rings: 0, dimples: 1 }

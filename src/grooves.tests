@@ -1,5 +1,5 @@
 import random
-import ./cases { dipped_ball, equator }
+import ./cases { ball, dipped, equator }
 import ./ring_model { RingModel }
 import ./sphere { Sphere }
 
@@ -25,22 +25,22 @@ fn marks_of(
 
 test "a dimple is measured from the unrounded mean" {
   grid = Grid(3)
-  var radii = dipped_ball(3, [20], 80)
+  var radii = dipped(ball(3), [20], 80)
   expect marks_of(grid, radii) == (0, 1)
   radii[grid.neighborhoods[20].rim.points()[0]] -= 1
   expect marks_of(grid, radii) == (0, 0)
 }
 
 test "a dimple has to be sunken, however low the dimple depth is" {
-  expect marks_of(Grid(3), dipped_ball(3, [20], 39), dimple_depth: 0) == (0, 0)
-  expect marks_of(Grid(3), dipped_ball(3, [20], 40), dimple_depth: 0) == (0, 1)
+  expect marks_of(Grid(3), dipped(ball(3), [20], 39), dimple_depth: 0) == (0, 0)
+  expect marks_of(Grid(3), dipped(ball(3), [20], 40), dimple_depth: 0) == (0, 1)
 }
 
 test "a ring is no dimple, but the short pieces of a broken one are" {
   grid = Grid(3)
   ring = equator(grid.sphere)
-  expect marks_of(grid, dipped_ball(3, ring, 200)) == (1, 0)
-  expect marks_of(grid, dipped_ball(3, ring[..10] + ring[14..24] + ring[27..29], 200)) == (2, 1)
+  expect marks_of(grid, dipped(ball(3), ring, 200)) == (1, 0)
+  expect marks_of(grid, dipped(ball(3), ring[..10] + ring[14..24] + ring[27..29], 200)) == (2, 1)
 }
 
 test "rings and dimples are counted as the rule says" {

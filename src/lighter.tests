@@ -1,3 +1,4 @@
+import ./cases { ball }
 import ./facts
 import ./helpers { worst_error }
 import ./samples
@@ -38,7 +39,7 @@ test "a copy of a copy still has each pearl, in order and within its tolerance o
 }
 
 test "a copy has to be looser than its catalog" {
-  original = catalog_of(Grid(0), [List<Radius>.filled(12, 5000)], 20)
+  original = catalog_of(Grid(0), [ball(0)], 20)
   expect copy_of(original, each(0, 19, 20)) fails Refusal.nothing_to_gain(20)
   expect copy_of(original, 21).settings.tolerance == 21
 }
@@ -49,7 +50,7 @@ test "a catalog from before sheets is refused" {
 }
 
 test "a pearl that can't be read isn't left out, but refuses the whole copy" {
-  var original = catalog_of(Grid(0), List.filled(3, List<Radius>.filled(12, 5000)), 20)
+  var original = catalog_of(Grid(0), List.filled(3, ball(0)), 20)
   original.records[Name(each("P0", "P37", "P74"))].detail = []
   expect copy_of(original, 50) fails Unreadable.damaged
 }

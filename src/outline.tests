@@ -1,4 +1,5 @@
 import random
+import ./cases { ball }
 import ./helpers { scan_of }
 import ./samples { Form }
 
@@ -9,13 +10,13 @@ fn outline_of(form: Form) -> Outline {
 
 test "a sphere's lengths are its diameter, at any level" {
   sphere = Sphere(each(0..=2))
-  expect Outline(sphere, List.filled(sphere.size(), 5000)).lengths
+  expect Outline(sphere, ball(sphere.level)).lengths
     == [10000, 10000, 10000, 10000, 10000, 10000, 0]
 }
 
 test "an outline, worked by hand" {
   sphere = Sphere(0)
-  var radii = List<Radius>.filled(12, 5000)
+  var radii = ball(0)
   for i, [a, b] in sphere.diameters {
     radius = Radius(u16([5300, 5000, 5050, 5600, 5100, 5201][i]))
     (radii[a], radii[b]) = (radius, radius)

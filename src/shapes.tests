@@ -1,5 +1,5 @@
 import random
-import ./cases { any_direction, dipped_ball, equator }
+import ./cases { any_direction, ball, dipped, equator }
 import ./helpers { scan_of }
 import ./ring_model { RingModel }
 import ./samples { Dimple, Form, Ring }
@@ -21,7 +21,7 @@ test "a variation that's exactly at a threshold falls in the next class" {
     (1200, Class.baroque),
   )
 
-  var radii = List<Radius>.filled(42, 5000)
+  var radii = ball(1)
   radii[each(0, 41)] += u16(extra)
   expect classify(Grid(1), radii, Thresholds {}) == class
 }
@@ -29,7 +29,7 @@ test "a variation that's exactly at a threshold falls in the next class" {
 test "a pearl is circled once more than the share is in grooves of the depth" {
   (level, allowed) = each((3, 6), (4, 25), (5, 102), (6, 102))  // These are just under 1%.
   (grid, ring) = (Grid(level), equator(Sphere(min(level, 5))))
-  var radii = dipped_ball(level, ring[..allowed], 80)
+  var radii = dipped(ball(level), ring[..allowed], 80)
   expect classify(grid, radii, Thresholds {}) == :round
   radii[ring[allowed]] = 4920
   expect classify(grid, radii, Thresholds {}) == :circled
@@ -38,14 +38,14 @@ test "a pearl is circled once more than the share is in grooves of the depth" {
 
 // At a depth of 0, every point of a ball is sunken, and they make one groove.
 test "exactly the share isn't enough" {
-  (grid, ball) = (Grid(3), dipped_ball(3, []))
-  expect classify(grid, ball, Thresholds { ring_depth: 0, ring_share: 100 }) == :round
-  expect classify(grid, ball, Thresholds { ring_depth: 0, ring_share: 99.99 }) == :circled
+  grid = Grid(3)
+  expect classify(grid, ball(3), Thresholds { ring_depth: 0, ring_share: 100 }) == :round
+  expect classify(grid, ball(3), Thresholds { ring_depth: 0, ring_share: 99.99 }) == :circled
 }
 
 test "the points that are finer than level 5 don't make a pearl circled" {
   grid = Grid(each(6, 7))
-  var radii = List<Radius>.filled(grid.sphere.size(), 5000)
+  var radii = ball(grid.sphere.level)
   radii[10_242..].fill(4960)
   expect classify(grid, radii, Thresholds { ring_share: 0 }) == :round
 }
@@ -62,9 +62,8 @@ test "a scan below level 3 is never circled" (scan: [Radius; 162], ring_depth: u
 
 test "a ball is round at any size, and the most uneven scan is baroque" {
   grid = Grid(each(0, 4))
-  expect classify(grid, List<Radius>.filled(grid.sphere.size(), each(1, 65535)), Thresholds {})
-    == :round
-  var radii = List<Radius>.filled(grid.sphere.size(), 1)
+  expect classify(grid, ball(grid.sphere.level, each(1, 65535)), Thresholds {}) == :round
+  var radii = ball(grid.sphere.level, 1)
   radii[0] = 65535
   expect classify(grid, radii, Thresholds { semi_baroque: 100 }) == :baroque
 }

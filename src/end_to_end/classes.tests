@@ -1,6 +1,6 @@
 // The class that `classify` prints, and that a catalog keeps.
 import server/scenarios { run_command }
-import ../cases { dipped_ball, ringed_ball }
+import ../cases { ball, dipped, ringed_ball }
 import ../main { output_of, scan_line, with_tool }
 import ../scans { Radius }
 import ../sphere { Sphere, Vector }
@@ -53,9 +53,9 @@ test "noise, pits or a long outline don't make a pearl circled" with scenarios {
 // Of 642 points, 7 are just over 1%.
 test "a groove has to be deep enough, and have over the share of the points" with scenarios {
   with_tool(() => {
-    expect class_printed(dipped_ball(3, [0, 1, 16, 52, 55, 161, 634])) == "circled"
-    expect class_printed(dipped_ball(3, [0, 1, 16, 52, 55, 161, 634], 39)) == "round"
-    expect class_printed(dipped_ball(3, [0, 1, 16, 52, 55, 634])) == "round"
+    expect class_printed(dipped(ball(3), [0, 1, 16, 52, 55, 161, 634])) == "circled"
+    expect class_printed(dipped(ball(3), [0, 1, 16, 52, 55, 161, 634], 39)) == "round"
+    expect class_printed(dipped(ball(3), [0, 1, 16, 52, 55, 634])) == "round"
   })
 }
 
@@ -67,6 +67,6 @@ test "a groove has to span 70 degrees, with no gap of 3 steps" with scenarios {
   )
 
   with_tool(() => {
-    expect class_printed(dipped_ball(3, dips), "--ring-share 0") == class
+    expect class_printed(dipped(ball(3), dips), "--ring-share 0") == class
   })
 }

@@ -2,7 +2,7 @@
 import codec
 import crc
 import server/scenarios { CommandResult, run_command, write_file }
-import ../cases { dipped_ball }
+import ../cases { ball, dipped }
 import ../main { output_of, refusal, scan_line, with_tool }
 import ../scans
 
@@ -26,7 +26,7 @@ test "an old catalog keeps its radii, classes and pairs, until it's packed again
       == ["pits-a circled 10.00", "pits-b circled 10.02", "groove round 10.00", "ball round 10.04"]
     expect output_of("pairs lot") == "pits-a pits-b circled 10.01 20\ngroove ball round 10.02 55\n"
     expect output_of("unpack lot groove").bytes
-      == scans.format("groove", dipped_ball(3, [0, 1, 16, 52, 55, 161, 634]))
+      == scans.format("groove", dipped(ball(3), [0, 1, 16, 52, 55, 161, 634]))
 
     _ = output_of("pack - -o lot -t 0 --replace", output_of("unpack lot"))
     expect output_of("list lot").lines()[1..]

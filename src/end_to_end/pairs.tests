@@ -1,17 +1,16 @@
 // The pairs that `pairs` suggests. Its filters are tried in filters.tests.
 import server/scenarios
+import ../cases { ball }
 import ../catalog
-import ../main { output_of, saved_bytes, scan_line, with_tool }
+import ../main { output_of, saved_bytes, scan_line, scans_of, with_tool }
 import ../outline { Outline }
-import ../scans
+import ../scans { Radius }
 import ../sphere { Sphere }
 
-fn ball_line(name: Str, radius: Int) -> Text { "{name}{" {radius}".repeat(642)}\n" }
-
 test "pairs come closest first, from the index alone" with scenarios {
-  sizes = [("a", 4000), ("b", 6000), ("c", 4040), ("d", 6010), ("e", 6025)]
+  sizes: List<(Str, Radius)> = [("a", 4000), ("b", 6000), ("c", 4040), ("d", 6010), ("e", 6025)]
   with_tool(() => {
-    _ = output_of("pack - -o lot", sizes.map(((name, radius)) => ball_line(name, radius)).join(""))
+    _ = output_of("pack - -o lot", scans_of(sizes.map(((name, radius)) => (name, ball(3, radius)))))
     file = saved_bytes("lot")
     expect output_of("pairs -", file[..catalog.index_end(file)])
       == "b d round 12.01 20\na c round 8.04 80\n"

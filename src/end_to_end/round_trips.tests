@@ -1,8 +1,9 @@
 // Making scans with `points` and `sample`, packing them, and getting them back.
 import server/scenarios { read_file_bytes, run_command, write_file }
+import ../cases { ball }
 import ../helpers { worst_error }
 import ../main { Heading, output_of, refusal, saved_bytes, scan_line, with_tool }
-import ../scans
+import ../scans { Name, Radius }
 
 test "points prints a direction for each point" with scenarios {
   with_tool(() => {
@@ -189,11 +190,11 @@ test "the model of the mixed lot's drop has every point and triangle" with scena
 }
 
 test "the mixed lot is replaced by balls, which are paired by the last --within" with scenarios {
-  radii = [4000, 6000, 4040, 6010, 6025, 6100]
-  balls = List.filled_by(radii.size, i => "B{i + 1}{" {radii[i]}".repeat(12)}\n")
+  radii: List<Radius> = [4000, 6000, 4040, 6010, 6025, 6100]
+  balls = List.filled_by(radii.size, i => scans.format(Name("B{i + 1}"), ball(0, radii[i])))
   with_tool(() => {
     pack_mixed_lot()
-    write_file("balls.txt", balls.join(""))
+    write_file("balls.txt", balls.join([]))
     expect output_of("pack balls.txt -o lot.prl --replace")
       == "6 pearls in 140 bytes, of which the index is the first 124\n"
     expect output_of("pairs lot.prl --within 0 --within 80")

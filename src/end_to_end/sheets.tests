@@ -1,7 +1,7 @@
 // What `sheet` and `classify --sheet` say of each pearl.
 import crc
 import server/scenarios { run_command, write_file }
-import ../cases { dipped_ball }
+import ../cases { ball, dipped }
 import ../catalog
 import ../main { Heading, output_of, refusal, saved_bytes, scan_line, scans_of, with_tool }
 import ../scans { Name, Radius }
@@ -15,11 +15,11 @@ fn counts_in(printed: Str) -> List<Text> {
 
 test "classify --sheet counts dimples by their depth, and rings whatever the class" with scenarios {
   input = scans_of([
-    ("at-depth", dipped_ball(3, [20], 60)),
-    ("too-shallow", dipped_ball(3, [20], 59)),
-    ("touching", dipped_ball(3, [20, 65], 90)),
-    ("apart", dipped_ball(3, [20, 244], 90)),
-    ("ring", dipped_ball(3, cases.band(Sphere(3), 0.34, 0.47), 120)),
+    ("at-depth", dipped(ball(3), [20], 60)),
+    ("too-shallow", dipped(ball(3), [20], 59)),
+    ("touching", dipped(ball(3), [20, 65], 90)),
+    ("apart", dipped(ball(3), [20, 244], 90)),
+    ("ring", dipped(ball(3), cases.band(Sphere(3), 0.34, 0.47), 120)),
   ])
 
   with_tool(() => {
@@ -34,7 +34,7 @@ test "classify --sheet counts dimples by their depth, and rings whatever the cla
 }
 
 test "at a ring depth of 0, a whole ball is one ring" with scenarios {
-  input = scans_of([("even", List<Radius>.filled(642, 4567)), ("pit", dipped_ball(3, [20], 90))])
+  input = scans_of([("even", ball(3, 4567)), ("pit", dipped(ball(3), [20], 90))])
   with_tool(() => {
     expect output_of("classify - --sheet --ring-depth 0", input)
       == "even circled 9.13 9.13 1 0\npit circled 9.91 10.00 1 0\n"
@@ -103,9 +103,9 @@ test "a sheet is what classify --sheet prints, and its counts come back" with sc
 
 test "a sheet gives the ring depth as its dimple depth, if that's larger" with scenarios {
   scanned = scans_of([
-    ("plain", dipped_ball(3, [])),
-    ("pit-150", dipped_ball(3, [100], 150)),
-    ("pit-160", dipped_ball(3, [100], 160)),
+    ("plain", ball(3)),
+    ("pit-150", dipped(ball(3), [100], 150)),
+    ("pit-160", dipped(ball(3), [100], 160)),
   ])
 
   expected = Heading { level: 3, ring_depth: 160, dimple_depth: 160 }.of_sheet()
@@ -131,7 +131,7 @@ test "a pit is a dimple just if it's as deep as the sheet's first line says" (
 ) with scenarios {
   depths = [ring_depth - 1, ring_depth, max(dimple_depth, 1) - 1, dimple_depth]
   scanned =
-    List.filled_by(depths.size, i => scans.format(Name("P{i}"), dipped_ball(3, [100], depths[i])))
+    List.filled_by(depths.size, i => scans.format(Name("P{i}"), dipped(ball(3), [100], depths[i])))
   with_tool(() => {
     _ = output_of(
       "pack - -o lot --ring-depth {ring_depth} --dimple-depth {dimple_depth}",
