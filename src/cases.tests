@@ -1,6 +1,7 @@
 // Scans for trying the ring rule, most of which are the owner's. Each but the oval is a 10 mm ball.
 import codec
 import random
+import ./samples { random_direction }
 import ./scans { Radius }
 import ./sphere { Level, Sphere, Vector, point_count }
 
@@ -40,10 +41,6 @@ pub fn ringed_ball(sphere: Sphere, axis: Vector, width: F64) -> List<Radius> {
   })
 }
 
-pub fn any_direction(edit rng: random.Rng) -> Vector {
-  Vector { x: rng.normal(), y: rng.normal(), z: rng.normal() }.unit()
-}
-
 // It has a few scratches, whole or dotted, that are about as long and as deep as a groove has to
 // be.
 pub fn scratched_ball(sphere: Sphere, edit rng: random.Rng) -> List<Radius> {
@@ -51,7 +48,7 @@ pub fn scratched_ball(sphere: Sphere, edit rng: random.Rng) -> List<Radius> {
   var radii = List.filled_by(sphere.size(), _ => Radius(u16(5000 + rng.below(noise + 1))))
   spacing = 1.2 / F64(1 << min(sphere.level, 5))
   for _ in 0..1 + rng.below(4) {
-    (axis, toward) = (any_direction(edit rng), any_direction(edit rng))
+    (axis, toward) = (random_direction(edit rng), random_direction(edit rng))
     middle = toward.plus(axis.times(-toward.dot(axis))).unit()
     (half_length, half_width) = (0.45 + 0.4 * rng.float(), spacing * (0.4 + 0.6 * rng.float()))
     (depth, density) = (rng.between(38, 80), 0.6 + 0.6 * rng.float())

@@ -1,6 +1,5 @@
 import ./cases { ball }
-import ./facts
-import ./helpers { worst_error }
+import ./helpers { expect_faithful }
 import ./samples
 import ./scans { Radius }
 import ./shapes { Thresholds }
@@ -28,12 +27,7 @@ test "a copy of a copy still has each pearl, in order and within its tolerance o
     expect latest.settings == Settings { ..original.settings, tolerance }
     expect latest.records.keys() == original.records.keys()
     for i, stored in latest.records.values() {
-      radii = record.unpack(grid.sphere, stored.coarse, stored.detail) else panic("unreadable")
-      expect worst_error(radii, scanned[i]) <= tolerance
-      (class, own) = facts.grade(grid, scanned[i], grading)
-      expect stored.class == class and stored.facts == own
-      (class_back, back) = facts.grade(grid, radii, grading)
-      expect (class_back, back.rings, back.dimples) == (class, own.rings, own.dimples)
+      expect_faithful(grid, stored, scanned[i], tolerance, grading)
     }
   }
 }

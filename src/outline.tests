@@ -1,7 +1,7 @@
 import random
 import ./cases { ball }
 import ./helpers { scan_of }
-import ./samples { Form }
+import ./samples { Form, random_direction }
 
 fn outline_of(form: Form) -> Outline {
   sphere = Sphere(2)
@@ -39,7 +39,7 @@ test "turning a drop changes its outline by little" {
   drop = Form { radius: 5500.0, stretch: 0.1, taper: 0.04 }
   var rng = random.new(1)
   for _ in 0..50 {
-    axis = Vector { x: rng.normal(), y: rng.normal(), z: rng.normal() }.unit()
+    axis = random_direction(edit rng)
     expect outline_of(Form { ..drop, axis }).gap(outline_of(drop)) <= 30
   }
 }

@@ -1,25 +1,7 @@
 import random
 import ./cases
-import ./facts
-import ./helpers { scan_of }
+import ./helpers { expect_faithful, scan_of }
 import ./samples { Form, Ring }
-
-// Expects all that's promised of what comes back from a scan's record.
-fn expect_faithful(
-  grid: Grid,
-  record: Record,
-  scan: [Radius],
-  tolerance: Int,
-  thresholds: Thresholds,
-) {
-  radii = unpack(grid.sphere, record.coarse, record.detail) else panic("it can't be read")
-  expect helpers.worst_error(radii, scan) <= tolerance
-  expect classify(grid, radii, thresholds) == classify(grid, scan, thresholds)
-  (back, own) = (facts.grade(grid, radii, thresholds).1, facts.grade(grid, scan, thresholds).1)
-  expect record.facts == own
-  expect (back.rings, back.dimples) == (own.rings, own.dimples)
-  expect record.class == classify(grid, scan, thresholds)
-}
 
 fn round_trip(
   grid: Grid,

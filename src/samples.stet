@@ -40,7 +40,7 @@ pub fn Form.random(edit rng: random.Rng) -> Form {
   }
 }
 
-fn random_direction(edit rng: random.Rng) -> Vector {
+pub fn random_direction(edit rng: random.Rng) -> Vector {
   Vector { x: rng.normal(), y: rng.normal(), z: rng.normal() }.unit()
 }
 

@@ -1,8 +1,8 @@
 import random
-import ./cases { any_direction, ball, dipped, equator }
+import ./cases { ball, dipped, equator }
 import ./helpers { scan_of }
 import ./ring_model { RingModel }
-import ./samples { Dimple, Form, Ring }
+import ./samples { Dimple, Form, Ring, random_direction }
 import ./sphere { Level, Vector }
 
 fn class_of(form: Form, level: Level = 4) -> Class {
@@ -91,13 +91,13 @@ test "however it lies, a ringed pearl is circled, and a noisy, pitted or long on
   grid = Grid(each(4, 5))
   var rng = random.new(1)
   for _ in 0..20 {
-    axis = any_direction(edit rng)
+    axis = random_direction(edit rng)
     ringed = cases.ringed_ball(grid.sphere, axis, 600.0 + 1400.0 * rng.float())
     expect classify(grid, ringed, Thresholds {}) == :circled
 
     noisy = Form { radius: 5000.0, noise: 15.0 }.scan(grid.sphere, edit rng)
     expect classify(grid, noisy, Thresholds {}) == :round
-    dimples = List.filled_by(15, _ => Dimple { center: any_direction(edit rng), depth: 150.0 })
+    dimples = List.filled_by(15, _ => Dimple { center: random_direction(edit rng), depth: 150.0 })
     pitted = Form { radius: 5000.0, dimples }.scan(grid.sphere, edit rng)
     expect classify(grid, pitted, Thresholds {}) != :circled
     expect classify(grid, cases.oval(grid.sphere, axis), Thresholds {}) == :baroque
