@@ -23,7 +23,7 @@ fn noisy_lot_heading(tolerance: Int) -> Text {
 test "the owner's noisy lot is lightened, and keeps its sheet" with scenarios {
   grading = "--round 3 --ring-depth 35 --dimple-depth 60"
   with_tool(() => {
-    scanned = output_of("unpack -", cases.packed_noisy_lot())
+    scanned = output_of("unpack -", cases.packed_noisy_lot)
     expect crc.crc32(0, scanned) == 0x3d965da0
     write_file("lot.txt", scanned)
     expect output_of("pack lot.txt -o lot.prl --tolerance 0 {grading} --quiet") == ""
@@ -105,7 +105,7 @@ test "lighten says why it can't use a catalog, and writes nothing" with scenario
     )
 
     command = "lighten - -o copy -t 50"
-    expect run_command(command, input: cases.old_catalog())
+    expect run_command(command, input: cases.old_catalog)
       == refusal("this catalog was packed before there were sheets, so it can't be lightened")
     expect run_command(command, input: scan_line("a")) == refusal("this isn't a pearl catalog")
     for at in 0..file.size {

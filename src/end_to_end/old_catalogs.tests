@@ -1,5 +1,4 @@
 // What each command makes of a catalog that an earlier version of the program packed.
-import codec
 import crc
 import server/scenarios { CommandResult, run_command, write_file }
 import ../cases { ball, dipped }
@@ -7,21 +6,16 @@ import ../main { output_of, refusal, scan_line, with_tool }
 import ../scans
 
 // A round trip would still pass if the odds, the steps or the order of the points changed, but the
-// catalogs that buyers already have would decode wrongly. This one is a circled pearl with
-// touch-ups.
+// catalogs that buyers already have would decode wrongly.
 test "a catalog of version 1 still decodes to the same radii" with scenarios {
-  encoded = "UFJMUwEwAAAAAAAAAARQAMgA9AGwBGQAKAABAAVQMDAwMQQIUI8VuFI+Vv2lHeY5cBXkBkwV3wFrFd4B"
-    + "lhXmBjQVOpkV4AGJFecGMxWpBykV8AGOFeMBlBW3CDkVFYkVlQI7FbkIMhWXApUV7QgrFaICkRVKlBWK"
-    + "CywVYJMV7gKVFWhGceKMjURQOUW4oif3HnBfCk/b32uu2t57PbF4NIG2lBnc"
-  file = codec.from_base64(encoded) else panic("it's base64")
   with_tool(() => {
-    expect crc.crc32(0, output_of("unpack -", file)) == 0x3cd215e9
+    expect crc.crc32(0, output_of("unpack -", cases.old_touched_up_pearl)) == 0x3cd215e9
   })
 }
 
 test "an old catalog keeps its radii, classes and pairs, until it's packed again" with scenarios {
   with_tool(() => {
-    write_file("lot", cases.old_catalog())
+    write_file("lot", cases.old_catalog)
     expect output_of("list lot").lines()[1..]
       == ["pits-a circled 10.00", "pits-b circled 10.02", "groove round 10.00", "ball round 10.04"]
     expect output_of("pairs lot") == "pits-a pits-b circled 10.01 20\ngroove ball round 10.02 55\n"
@@ -40,7 +34,7 @@ fn no_facts() -> CommandResult {
 
 test "an old catalog has no sheet until it's packed again" with scenarios {
   with_tool(() => {
-    write_file("lot", cases.old_catalog())
+    write_file("lot", cases.old_catalog)
     expect run_command("sheet lot") == no_facts()
     _ = output_of("pack - -o lot --replace", scan_line("a"))
     expect output_of("sheet lot").lines()[1..] == ["a round 10.00 10.00 0 0"]
@@ -58,6 +52,6 @@ test "an old catalog can't be paired with any new option" with scenarios {
   )
 
   with_tool(() => {
-    expect run_command("pairs - {option}", input: cases.old_catalog()) == no_facts()
+    expect run_command("pairs - {option}", input: cases.old_catalog) == no_facts()
   })
 }

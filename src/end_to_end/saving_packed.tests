@@ -167,7 +167,7 @@ test "whenever other data takes the catalog's place, pack leaves it there" with 
 test "without --replace, whenever a catalog turns up, pack leaves it there" with scenarios {
   start = each(Start.missing, Start.empty)
   with_tool(() => {
-    expect_left_alone(start, may_replace: false, cases.old_catalog(), out => needs_replace(out))
+    expect_left_alone(start, may_replace: false, cases.old_catalog, out => needs_replace(out))
   })
 }
 
