@@ -20,7 +20,7 @@ pub fn worst_error(decoded: [Radius], scan: [Radius]) -> Int {
   worst
 }
 
-// Expects all that's promised of what comes back from a scan's stored.
+// Expects all that's promised of what comes back from a scan's record.
 pub fn expect_faithful(
   grid: Grid,
   stored: Record,
