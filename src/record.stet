@@ -48,13 +48,6 @@ pub fn pack(grid: Grid, scan: [Radius], tolerance: Tolerance, thresholds: Thresh
   require scan.size == grid.sphere.size()
   claim never panics
   claim terminates
-  claim result.class == classify(grid, scan, thresholds)
-  claim result.facts == facts.grade(grid, scan, thresholds).1
-  claim unpack(grid.sphere, result.coarse, result.detail) is some(radii)
-    and is_within(radii, scan, tolerance)
-    and classify(grid, radii, thresholds) == result.class
-    and marks_agree(grid, radii, scan, thresholds)
-
   claim is_faithful(grid, result, scan, tolerance, thresholds)
 
   wanted = measure(grid, scan, thresholds)
