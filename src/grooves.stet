@@ -183,18 +183,6 @@ fn is_groove(grid: Grid, hollow: [Point]) -> Bool {
   hollow.any(a => hollow.any(b => directions[a].dot(directions[b]) <= cosine_of_70_degrees))
 }
 
-pub proof fn even_ball_has_none(grid: Grid, radii: [Radius], ring_depth: u16, lowest: Int) {
-  require radii.size == grid.sphere.size()
-  require every radius in radii { lowest <= radius < lowest + ring_depth }
-  claim every point in 0..grid.neighborhoods.size {
-    not lies_in_groove(grid, radii, ring_depth, point)
-  } by {
-    rim = grid.neighborhoods[point].rim.points()
-    prove rim.sum(other => Int(radii[other])) <= rim.size * (lowest + ring_depth - 1)
-    prove not dips_by(grid, radii, point, ring_depth)
-  }
-}
-
 // A ball that's more even than the ring depth has no marks, however low the dimple depth is.
 pub proof fn even_ball_is_unmarked(
   grid: Grid,
@@ -205,6 +193,10 @@ pub proof fn even_ball_is_unmarked(
 ) {
   require radii.size == grid.sphere.size()
   require every radius in radii { lowest <= radius < lowest + ring_depth }
+  claim every point in 0..grid.neighborhoods.size {
+    not lies_in_groove(grid, radii, ring_depth, point)
+  }
+
   claim ring_count(grid, radii, ring_depth) == 0
     and dimple_count(grid, radii, ring_depth, dimple_depth) == 0
 

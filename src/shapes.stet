@@ -129,7 +129,7 @@ pub proof fn even_ball_is_not_circled(
   require every radius in radii { lowest <= radius < lowest + thresholds.ring_depth }
   claim classify(grid, radii, thresholds) != :circled
 
-  grooves.even_ball_has_none(grid, radii, thresholds.ring_depth, lowest)
+  grooves.even_ball_is_unmarked(grid, radii, thresholds.ring_depth, thresholds.dimple_depth, lowest)
 }
 
 // ## The rules, as README.md gives them
