@@ -7,7 +7,7 @@
 part entropy_reading
 
 import ./arithmetic { Coder, Decoder, Encoder, Odds, Reading }
-import ./sphere { Level, Sphere, corner_count, first_point, point_count }
+import ./sphere { Level, Sphere, corner_count, first_point, point_count, points_below }
 import ./wavelet { Correction }
 
 // Pairs are suggested from the levels up to this one, which have 162 points.

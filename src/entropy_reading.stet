@@ -19,12 +19,6 @@ spec fn zeros(count: Int) -> List<Correction> {
   if count <= 0 { [] } else { zeros(count - 1) + [0] }
 }
 
-spec fn points_below(level: Int) -> Int {
-  require 0 <= level <= sphere.max_level + 1
-
-  if level == 0 { 0 } else { point_count(level - 1) }
-}
-
 spec data Levels { model: Model, coarse: Reading, detail: Reading, corrections: List<Correction> }
 
 // Reads the first `count` levels.

@@ -20,6 +20,13 @@ pub fn first_point(level: Level) -> Size {
   if level == 0 { 0 } else { point_count(level - 1) }
 }
 
+// Returns how many points the levels before one have, for a loop that ends past the last level.
+pub spec fn points_below(level: Int) -> Int {
+  require 0 <= level <= max_level + 1
+
+  if level == 0 { 0 } else { point_count(level - 1) }
+}
+
 // Returns the level that has this many points, if there is one.
 pub fn level_with(points: Int) -> Level? {
   claim if result is some(level) { point_count(level) == points }

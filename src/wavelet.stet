@@ -6,7 +6,7 @@
 // don't add up from level to level. Everything is in whole numbers, so both get the same
 // predictions.
 import ./scans { Radius, max_radius }
-import ./sphere { Butterfly, Level, Sphere, corner_count, first_point, point_count }
+import ./sphere { Butterfly, Level, Sphere, corner_count, first_point, point_count, points_below }
 
 // This is in micrometers. At 0, nothing is lost.
 pub type Tolerance = u16
@@ -93,12 +93,10 @@ pub fn analyze(sphere: Sphere, scan: [Radius], tolerance: Tolerance) -> (Wavelet
   base = mean(scan)
   var corrections = List<Correction>.filled(scan.size, 0), decoded = List.filled(scan.size, base)
   for level in 0..sphere.level + 1 {
-    invariant every i in 0..(if level == 0 { 0 } else { point_count(level - 1) }) {
-      is_near(decoded[i], scan[i], tolerance)
-    }
+    invariant every i in 0..points_below(level) { is_near(decoded[i], scan[i], tolerance) }
 
     invariant corrections.size == scan.size and decoded.size == scan.size
-    invariant every i in 0..(if level == 0 { 0 } else { point_count(level - 1) }) {
+    invariant every i in 0..points_below(level) {
       follows(
         sphere,
         Wavelets { scan_level: sphere.level, tolerance, base, corrections },
@@ -147,9 +145,7 @@ pub fn synthesize(sphere: Sphere, wavelets: Wavelets) -> List<Radius> {
   var decoded = List.filled(sphere.size(), wavelets.base)
   for level in 0..sphere.level + 1 {
     invariant decoded.size == sphere.size()
-    invariant every i in 0..(if level == 0 { 0 } else { point_count(level - 1) }) {
-      follows(sphere, wavelets, decoded, i)
-    }
+    invariant every i in 0..points_below(level) { follows(sphere, wavelets, decoded, i) }
 
     quantizer = Quantizer(wavelets.tolerance, wavelets.scan_level - level)
     for point in first_point(level)..point_count(level) {
