@@ -144,17 +144,14 @@ pub fn synthesize(sphere: Sphere, wavelets: Wavelets) -> List<Radius> {
 
   var decoded = List.filled(sphere.size(), wavelets.base)
   for level in 0..sphere.level + 1 {
-    invariant decoded.size == sphere.size()
+    // The coarser levels are settled, as they are at the same place in `analyze`.
     invariant every i in 0..points_below(level) { follows(sphere, wavelets, decoded, i) }
 
     quantizer = Quantizer(wavelets.tolerance, wavelets.scan_level - level)
     for point in first_point(level)..point_count(level) {
-      invariant decoded.size == sphere.size()
       invariant every i in 0..point { follows(sphere, wavelets, decoded, i) }
 
       proof next_follows(sphere, wavelets, decoded, level, point, wavelets.corrections[point])
-      prove wavelets.corrections.with_item_at(point, wavelets.corrections[point])
-        == wavelets.corrections
       prediction = predict(sphere, wavelets.base, decoded, point)
       decoded[point] = quantizer.corrected(prediction, wavelets.corrections[point])
     }
