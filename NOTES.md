@@ -14,7 +14,8 @@
 6. No pearl is suggested in two pairs, or paired with itself.
 7. The pearls of a suggested pair have the same class, and are as alike as I asked, going by the
    catalog's coarse levels.
-8. A damaged or half-downloaded catalog is refused, and never shown as the wrong pearls.
+8. A damaged or half-downloaded catalog is refused, and never shown as the wrong pearls. For `list`,
+   `sheet` and `pairs`, that goes by the index, which is all that they read.
 9. A scan that's cut short is never packed or classified.
 10. No pearl is left out. When `pack` succeeds, every line that ends in a whole scan's radii after a
     name is in the catalog. A lighter copy has every pearl of its catalog, under its own name and in
@@ -46,10 +47,7 @@
 - A leftover's name is a point, any name, a point, 16 hexadecimal digits and `.saving~`. `lighten`
   refuses a CATALOG that's named so whatever COPY is, and before it looks at either.
 - Pearls keep the order of their scans, and the same scans and options always give the same catalog.
-- `list`, `sheet` and `pairs` don't notice damage in the detail. `unpack`, `model` and `lighten` need
-  the whole catalog. Their refusal of a partial one names all three of the others, even for an old
-  catalog, which has no sheet.
-- The size and length on a sheet are the scan's, so those of an unpacked pearl may differ. So may the
-  places of its rings and dimples, since only their numbers are kept.
+- When `unpack`, `model` or `lighten` refuses a partial catalog, it names `list`, `sheet` and `pairs`
+  as the commands that can read it, even for an old catalog, which has no sheet.
 - A size in a filter is digits and a point, and its decimals are counted as they're written, so
   `--from 10.500` is refused.

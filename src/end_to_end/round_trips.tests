@@ -5,6 +5,25 @@ import ../helpers { worst_error }
 import ../main { Heading, output_of, refusal, saved_bytes, scan_line, with_tool }
 import ../scans { Name, Radius }
 
+test "the first run in README.md prints what's shown there" with scenarios {
+  with_tool(() => {
+    write_file("scans.txt", output_of("sample --count 6"))
+    expect output_of("pack scans.txt -o lot.prl --tolerance 20")
+      == "6 pearls in 477 bytes, of which the index is the first 290\n"
+    expect output_of("sheet lot.prl").lines() == [
+      Heading { level: 5 }.of_sheet(),
+      "P0001 round 10.84 10.95 0 2",
+      "P0002 round 10.88 11.01 0 0",
+      "P0003 round 12.81 12.95 0 1",
+      "P0004 round 12.93 13.07 0 0",
+      "P0005 semi-round 11.02 11.17 0 3",
+      "P0006 semi-baroque 9.01 9.87 0 2",
+    ]
+
+    expect output_of("pairs lot.prl") == "P0001 P0002 round 10.91 96\n"
+  })
+}
+
 test "points prints a direction for each point" with scenarios {
   with_tool(() => {
     printed = output_of("points --level 1")
