@@ -77,12 +77,14 @@ print the index's size, unless they're given `--quiet`.
 
 ### Scans
 Scans are text, with a pearl to a line. A line has a one-word name, and then the radii in whole
-micrometers, from 1 to 65535. `./pearls points --level 5` prints the direction of each radius, in
-order. The level is how many times the solid was subdivided, from 0 (12 points) to 8 (655,362), and is
-the same for a whole file. Blank lines are skipped, as are comments, which begin with `#`. Every
-scan's line has to end in a line feed, or `pack` and `classify` refuse the whole file, since it may be
-cut short. A last line that's blank or a comment needs no ending. A cut exactly between two lines
-can't be noticed, and nor can one in a comment or among the blanks that begin a line.
+micrometers, from 1 to 65535. They're measured at the points of a twenty-sided solid whose triangles
+have been subdivided, and `./pearls points --level 5` prints those directions in order. The level is how
+many times that was done, from 0 (12 points) to 8 (655,362), and is the same for a whole file.
+
+Blank lines are skipped, as are comments, which begin with `#`. Every scan's line has to end in a line
+feed, or `pack` and `classify` refuse the whole file, since it may be cut short. A last line that's
+blank or a comment needs no ending. A cut exactly between two lines can't be noticed, and nor can one in
+a comment or among the blanks that begin a line.
 
 A name can't begin with `#`, and a scan can't be commented out. If a comment has twelve or more words
 after its first, and the last twelve are all digits, then it looks like a scan, and `pack` and
